@@ -1,0 +1,99 @@
+// Cuts a line into bones, with a knuckle at each of its sharpest bends.
+import ./geometry { Point }
+import ./lines
+
+pub const most_knuckles = 4
+
+// A line is looked at in samples this far apart.
+const sample_spacing = 3.0
+
+// A bend is measured over this many samples each way, so that a shaky hand doesn't count as one.
+const bend_window = 5
+
+// In samples.
+const shortest_bone = 7
+
+// In radians. A gentler bend gets a knuckle only where the finger would be too stiff without one.
+const sharp_bend = 0.55
+
+// A finger can hardly curl if one bone is more than this share of it.
+const longest_bone_share = 0.62
+
+// A rigid piece of a finger, where it was drawn on the board.
+pub data Bone { from: Point, to: Point, ink: List<Point> } where (to - from).is_within(1000.0)
+
+pub fn Bone.span(self) -> Point { @to - @from }
+pub fn Bone.length(self) -> F64 { @span().length() }
+
+// The bones run from the palm to the tip. `stroke` is the position of the stroke that it came from.
+pub data Finger { stroke: Int, bones: List<Bone> } where 2 <= bones.size <= most_knuckles + 1
+
+// Makes a finger of a line that starts at the palm.
+pub fn Finger.new(stroke: Int, line: [Point]) -> Finger {
+  claim result.stroke == stroke
+
+  gaps = (lines.length(line) / sample_spacing).round().to_int_clamped(low: 2)
+  samples = lines.spaced_evenly(line, gaps)
+  joints = find_joints(samples)
+  var bones = List<Bone>()
+  for i in 1..joints.size {
+    (from, to) = (joints[i - 1], joints[i])
+    bones.push(Bone { from: samples[from], to: samples[to], ink: samples[from..=to].list() })
+  }
+
+  Finger { stroke, bones }
+}
+
+pub fn Finger.root(self) -> Point { @bones[0].from }
+pub fn Finger.tip(self) -> Point { @bones[@bones.size - 1].to }
+pub fn Finger.knuckles(self) -> List<Point> { @bones[1..].map(bone => bone.from) }
+
+// How far it reaches with every knuckle straight.
+pub fn Finger.length(self) -> F64 { @bones.sum(bone => bone.length()) }
+
+// The angle that was drawn at each knuckle.
+pub fn Finger.bends(self) -> List<F64> {
+  List.filled_by(@bones.size - 1, i => @bones[i].span().angle_to(@bones[i + 1].span()))
+}
+
+// Whether its bends add up to more than about 125 degrees.
+pub fn Finger.is_crooked(self) -> Bool { @bends().sum(bend => bend.abs()) > 2.2 }
+
+// The positions of the samples at which bones end, in order, including the first and the last.
+fn find_joints(samples: [Point]) -> List<Int> {
+  last = samples.size - 1
+  var joints: List<Int> = [0, last]
+  for at in List.filled_by(samples.size, i => i).sorted_by(i => -sharpness(samples, i)) {
+    if sharpness(samples, at) < sharp_bend or joints.size == most_knuckles + 2 { break }
+    if joints.all(joint => (joint - at).abs() >= shortest_bone) { joints.push(at) }
+  }
+
+  joints.sort()
+  if joints.size < most_knuckles + 2 { split_stiff_bone(samples, edit joints) }
+  joints
+}
+
+fn split_stiff_bone(samples: [Point], edit joints: List<Int>) {
+  for i in 1..joints.size {
+    if F64(joints[i] - joints[i - 1]) > F64(samples.size - 1) * longest_bone_share {
+      joints.insert(i, sharpest_near_middle(samples, joints[i - 1], joints[i]))
+      return
+    }
+  }
+}
+
+// The sharpest bend in the middle third of a bone, or its very middle if none stands out.
+fn sharpest_near_middle(samples: [Point], from: Int, to: Int) -> Int {
+  middle = (from + to) / 2
+  var best = middle
+  for at in middle - (to - from) / 6..=middle + (to - from) / 6 {
+    if sharpness(samples, at) > sharpness(samples, best) { best = at }
+  }
+
+  if sharpness(samples, best) > sharpness(samples, middle) + 0.15 { best } else { middle }
+}
+
+fn sharpness(samples: [Point], at: Int) -> F64 {
+  if not (bend_window <= at < samples.size - bend_window) { return 0.0 }
+  (samples[at] - samples[at - bend_window]).angle_to(samples[at + bend_window] - samples[at]).abs()
+}
