@@ -1,0 +1,123 @@
+// Sorts a drawing's strokes into a palm, fingers and decorations.
+import ./finger { Finger }
+import ./geometry { Point }
+import ./lines
+import ./palm { Palm, find }
+import ./sketch { Stroke }
+
+// A decoration sticks to a part that it comes this close to.
+const sticking_range = 14.0
+
+// A finger can carry a nail, a ring or a shoe, but nothing wider than this.
+const largest_trinket = 90.0
+
+pub type Mount = on_palm | on_bone(finger: Int, bone: Int) | towed
+pub data Decoration { stroke: Int, ink: List<Point>, mount: Mount }
+
+pub type Hand {
+  pub readonly stroke_count: Int,
+  pub readonly palm: Palm,
+  pub readonly fingers: List<Finger>,
+  pub readonly decorations: List<Decoration>,
+}
+  // Every stroke is exactly one body, finger or decoration.
+  claim every stroke in 0..@stroke_count {
+    parts_from(stroke, @fingers, @decorations) == if stroke == @palm.stroke { 0 } else { 1 }
+  }
+  // No part comes from nowhere.
+  claim 1 + @fingers.size + @decorations.size == @stroke_count
+
+// How many fingers and decorations were made of this stroke.
+spec fn parts_from(stroke: Int, fingers: [Finger], decorations: [Decoration]) -> Int {
+  fingers.count(it => it.stroke == stroke) + decorations.count(it => it.stroke == stroke)
+}
+
+// Any drawing makes a hand, unless it's blank.
+pub fn Hand.of(strokes: [Stroke]) -> Hand? {
+  claim (result is none) == strokes.is_empty()
+  claim if result is some(hand) { hand.stroke_count == strokes.size }
+
+  inks = strokes.map(stroke => stroke.points())
+  body = try find(inks)
+  var fingers = List<Finger>(), loose = List<Decoration>()
+  for stroke, ink in inks {
+    invariant every other in 0..inks.size {
+      parts_from(other, fingers, loose)
+        == if other < stroke and other != body.stroke { 1 } else { 0 }
+    }
+
+    invariant fingers.size + loose.size == if body.stroke < stroke { stroke - 1 } else { stroke }
+
+    if stroke == body.stroke { continue }
+    if body.finger_line(ink) is some(line) {
+      fingers.push(Finger(stroke, line))
+    } else {
+      loose.push(Decoration { stroke, ink, mount: :towed })
+    }
+  }
+
+  Hand {
+    stroke_count: strokes.size,
+    decorations: mounted(loose, body, fingers),
+    palm: body,
+    fingers,
+  }
+}
+
+fn mounted(loose: [Decoration], body: Palm, fingers: [Finger]) -> List<Decoration> {
+  claim result.size == loose.size
+  claim every stroke: Int {
+    parts_from(stroke, [], result) == parts_from(stroke, [], loose)
+  }
+
+  var placed = List<Decoration>()
+  for at, decoration in loose {
+    invariant every stroke: Int {
+      parts_from(stroke, [], placed) == parts_from(stroke, [], loose[..at])
+    }
+
+    placed.push(Decoration {
+      ..decoration,
+      mount: find_mount(decoration.ink, body, fingers, placed),
+    })
+  }
+
+  placed
+}
+
+// What touches an earlier decoration on the palm rides there too, as a bobble does on a hat.
+fn find_mount(ink: [Point], body: Palm, fingers: [Finger], earlier: [Decoration]) -> Mount {
+  probes = lines.spaced_evenly(ink, 24)
+  if probes.any(point => body.distance_to(point) <= sticking_range) { return :on_palm }
+  if earlier.any(other => other.mount == :on_palm and gap(probes, other.ink) <= sticking_range) {
+    return :on_palm
+  }
+
+  if lines.bounds(ink).longer_side() > largest_trinket { return :towed }
+  nearest_bone(probes, fingers) else :towed
+}
+
+fn nearest_bone(probes: [Point], fingers: [Finger]) -> Mount? {
+  var nearest: Mount? = none, least = sticking_range
+  for f, finger in fingers {
+    for b, bone in finger.bones {
+      distance = gap(probes, bone.ink)
+      if distance <= least { (nearest, least) = (Mount.on_bone(f, b), distance) }
+    }
+  }
+
+  nearest
+}
+
+fn gap(probes: [Point], line: [Point]) -> F64 {
+  probes.map(point => lines.distance_to_line(point, line)).min() else F64.infinity()
+}
+
+pub fn Hand.decorations_at(self, mount: Mount) -> List<Decoration> {
+  @decorations.filter(decoration => decoration.mount == mount)
+}
+
+// The band round the palm and all that's stuck to it, which has to stay above the floor.
+pub fn Hand.shell(self) -> List<Point> {
+  lines.hull(@palm.ink + @decorations_at(:on_palm).flat_map(decoration => decoration.ink))
+}

@@ -1,0 +1,65 @@
+import ./scribbles { blob, hand_of, leg, line, ring }
+
+expect Hand.of([]) is none
+
+test "the blob is the palm, whether it's drawn first or last" {
+  at = each(0..=2)
+  var strokes: List<Stroke> = [
+    leg(330.0, 150.0),
+    line([(420.0, 200.0), (700.0, 200.0), (700.0, 440.0)]),
+  ]
+  strokes.insert(at, blob())
+  expect hand_of(strokes).palm.stroke == at
+  expect hand_of(strokes).fingers.size == 2
+}
+
+test "a bigger balloon isn't taken for a palm that has fingers" {
+  hand = hand_of([ring(120.0, 120.0, 90.0), blob(), leg(330.0, 150.0), leg(390.0, 150.0)])
+  expect hand.palm.stroke == 1
+  expect hand.decorations.map(it => (it.stroke, it.mount)) == [(0, :towed)]
+}
+
+test "a palm that's scribbled to and fro is solid" {
+  scrawl = line([
+    (300.0, 150.0), (420.0, 150.0), (300.0, 200.0), (420.0, 200.0), (300.0, 250.0), (420.0, 250.0),
+  ])
+  hand = hand_of([scrawl, leg(330.0, 150.0)])
+  expect hand.palm.stroke == 0 and hand.fingers.size == 1
+  expect hand.palm.distance_to(Point(415.0, 180.0)) == 0.0
+}
+
+test "a finger that's drawn toward the palm still has its root there" {
+  hand = hand_of([blob(), line([(600.0, 200.0), (420.0, 200.0)])])
+  expect hand.fingers.map(it => (it.root().x, it.tip().x)) == [(420.0, 600.0)]
+}
+
+test "a line may stop a little short of the palm, but not a lot" {
+  expect hand_of([blob(), line([(446.0, 200.0), (600.0, 200.0)])]).fingers.size == 1
+  expect hand_of([blob(), line([(447.0, 200.0), (600.0, 200.0)])]).fingers.size == 0
+}
+
+test "a thin loop is a finger up its middle, and a fat one is an ear" {
+  sausage = line([(418.0, 188.0), (540.0, 188.0), (552.0, 200.0), (540.0, 212.0), (418.0, 212.0)])
+  ear = line([(330.0, 150.0), (330.0, 110.0), (360.0, 100.0), (390.0, 110.0), (390.0, 150.0)])
+  hand = hand_of([blob(), sausage, ear])
+  expect hand.fingers.map(it => (it.root(), it.tip()))
+    == [(Point(418.0, 200.0), Point(552.0, 200.0))]
+  expect hand.decorations.map(it => it.mount) == [:on_palm]
+}
+
+test "a decoration rides on what it touches, or else is towed" {
+  (eye, hat, bobble) = (ring(380.0, 190.0, 9.0), ring(360.0, 115.0, 25.0), ring(360.0, 80.0, 9.0))
+  (nail, stray) = (ring(390.0, 400.0, 8.0), ring(100.0, 300.0, 20.0))
+  hand = hand_of([nail, blob(), leg(330.0, 150.0), leg(390.0, 150.0), eye, hat, bobble, stray])
+  expect hand.decorations.map(it => it.mount)
+    == [:on_bone(1, 1), :on_palm, :on_palm, :on_palm, :towed]
+}
+
+test "any strokes at all make a hand, with each used once" (first: Stroke, others: List<Stroke>) {
+  strokes =
+    (others.first_items(8).list() + [first]).map(it => Stroke.through(it.points().first_items(8)))
+  hand = hand_of(strokes)
+  used =
+    hand.fingers.map(it => it.stroke) + hand.decorations.map(it => it.stroke) + [hand.palm.stroke]
+  expect used.sorted() == List.filled_by(strokes.size, i => i)
+}

@@ -1,0 +1,87 @@
+// Picks out the body of a drawing, and the lines that stick out of it.
+import math { pi }
+import ./geometry { Point }
+import ./lines
+
+// A line may start this far short of the palm and still be a finger.
+const attaching_range = 26.0
+
+// A finger has to get at least this much further from the palm than it starts.
+const shortest_stub = 12.0
+
+// `outline` is the closed shape that's filled in, and `stroke` the position of its stroke.
+pub data Palm { stroke: Int, ink: List<Point>, outline: List<Point>, center: Point, radius: F64 }
+
+fn Palm.new(stroke: Int, ink: [Point]) -> Palm {
+  claim result.stroke == stroke
+
+  box = lines.bounds(ink)
+  Palm {
+    stroke,
+    ink: ink.list(),
+    outline: outline_of(ink),
+    center: box.center(),
+    radius: box.longer_side() / 2.0,
+  }
+}
+
+// A loop is its own outline. A zigzag or a spiral gets the band that would go round it.
+fn outline_of(ink: [Point]) -> List<Point> {
+  (ring, band) = (lines.closed(ink), lines.hull(ink))
+  if 0.35 * lines.area(band) < lines.area(ring) < 1.15 * lines.area(band) { ring } else { band }
+}
+
+// The palm is the most blob-like stroke. Having fingers counts too, so a big balloon beside a small
+// hand isn't mistaken for it.
+pub fn find(inks: [List<Point>]) -> Palm? {
+  claim (result is none) == inks.is_empty()
+  claim if result is some(palm) { 0 <= palm.stroke < inks.size }
+
+  var best: Palm? = none, best_score = 0.0
+  for i, ink in inks {
+    palm = Palm(i, ink)
+    spokes = inks.count(other => palm.is_near(other[0]) != palm.is_near(lines.end(other)))
+    score = blobbiness(ink) * (1.0 + F64(min(spokes, 5)))
+    if best is none or score > best_score { (best, best_score) = (palm, score) }
+  }
+
+  best
+}
+
+// A stroke's area, marked down for being thin and, more heavily, for being left open.
+fn blobbiness(ink: [Point]) -> F64 {
+  band = lines.hull(ink)
+  (area, perimeter) = (lines.area(band), lines.length(band))
+  if area == 0.0 { return 0.0 }
+  roundness = 4.0 * pi * area / (perimeter * perimeter)
+  area * roundness * min(lines.length(ink) / perimeter, 1.0).powi(6)
+}
+
+pub fn Palm.distance_to(self, point: Point) -> F64 { lines.distance_to_shape(point, @outline) }
+
+fn Palm.is_near(self, point: Point) -> Bool { @distance_to(point) <= attaching_range }
+
+// If a stroke is a finger of this palm, gives the line from its root to its tip.
+pub fn Palm.finger_line(self, ink: [Point]) -> List<Point>? {
+  is_backward = @distance_to(lines.end(ink)) < @distance_to(ink[0])
+  line = if is_backward { ink.reversed() } else { ink.list() }
+  if not @is_near(line[0]) { return none }
+
+  furthest = try line.find_max_by(point => @distance_to(point))
+  reach = @distance_to(line[furthest])
+  if reach < @distance_to(line[0]) + shortest_stub { return none }
+
+  comes_back = @is_near(lines.end(line)) and reach >= @distance_to(lines.end(line)) + shortest_stub
+  if comes_back { middle_of_sausage(line, furthest) } else { line }
+}
+
+// Children often draw round a finger. That gives the line up its middle, unless the loop is so fat
+// that it's more likely an ear or a hat.
+fn middle_of_sausage(line: [Point], tip: Int) -> List<Point>? {
+  gaps = 40
+  out = lines.spaced_evenly(line[..=tip], gaps)
+  back = lines.spaced_evenly(line[tip..].reversed(), gaps)
+  middle = List.filled_by(gaps + 1, i => out[i].toward(back[i], 0.5))
+  width = lines.area(lines.closed(line)) / lines.length(middle)
+  if width < 0.45 * lines.length(middle) { middle } else { none }
+}

@@ -1,0 +1,23 @@
+// Strokes for the other tests to draw with.
+import math { tau }
+import ./geometry { Point }
+import ./hand { Hand }
+import ./sketch { Stroke }
+
+pub fn line(corners: [(F64, F64)]) -> Stroke {
+  Stroke.through(corners.map(((x, y)) => Point(x, y)))
+}
+
+pub fn ring(x: F64, y: F64, radius: F64) -> Stroke {
+  Stroke.through(
+    List.filled_by(17, i => Point(x, y) + Point.at_angle(tau * F64(i) / 16.0) * radius)
+  )
+}
+
+// It runs from 300 to 420 across, and from 140 to 260 down.
+pub fn blob() -> Stroke { ring(360.0, 200.0, 60.0) }
+
+// A straight finger that hangs from the blob.
+pub fn leg(x: F64, length: F64) -> Stroke { line([(x, 250.0), (x, 250.0 + length)]) }
+
+pub fn hand_of(strokes: [Stroke]) -> Hand { Hand.of(strokes) else panic("the drawing is blank") }
