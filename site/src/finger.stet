@@ -2,7 +2,8 @@
 import ./geometry { Point }
 import ./lines
 
-pub const most_knuckles = 4
+// This many bends get a knuckle each, and one more knuckle may be added to a stiff bone.
+const most_bends = 4
 
 // A line is looked at in samples this far apart.
 const sample_spacing = 3.0
@@ -26,7 +27,7 @@ pub fn Bone.span(self) -> Point { @to - @from }
 pub fn Bone.length(self) -> F64 { @span().length() }
 
 // The bones run from the palm to the tip. `stroke` is the position of the stroke that it came from.
-pub data Finger { stroke: Int, bones: List<Bone> } where 2 <= bones.size <= most_knuckles + 1
+pub data Finger { stroke: Int, bones: List<Bone> } where 2 <= bones.size <= most_bends + 2
 
 // Makes a finger of a line that starts at the palm.
 pub fn Finger.new(stroke: Int, line: [Point]) -> Finger {
@@ -64,12 +65,12 @@ fn find_joints(samples: [Point]) -> List<Int> {
   last = samples.size - 1
   var joints: List<Int> = [0, last]
   for at in List.filled_by(samples.size, i => i).sorted_by(i => -sharpness(samples, i)) {
-    if sharpness(samples, at) < sharp_bend or joints.size == most_knuckles + 2 { break }
+    if sharpness(samples, at) < sharp_bend or joints.size == most_bends + 2 { break }
     if joints.all(joint => (joint - at).abs() >= shortest_bone) { joints.push(at) }
   }
 
   joints.sort()
-  if joints.size < most_knuckles + 2 { split_stiff_bone(samples, edit joints) }
+  split_stiff_bone(samples, edit joints)
   joints
 }
 

@@ -52,6 +52,11 @@ pub fn Turn.undo(self, point: Point) -> Point {
 // Where a rigid part is: it's turned about its own origin, which is then put at `at`.
 pub data Placement { at: Point, turn: Turn }
 
+// The placement that turns a part, and puts its point `drawn` at `place`.
+pub fn Placement.pinning(drawn: Point, place: Point, turn: Turn) -> Placement {
+  Placement { at: place - turn.apply(drawn), turn }
+}
+
 pub fn Placement.apply(self, point: Point) -> Point { @at + @turn.apply(point) }
 
 pub proof fn turning_keeps_length(turn: Turn, span: Point) {

@@ -1,0 +1,155 @@
+// Bends a finger so that it spans two points.
+//
+// All of a finger's knuckles bend together, as if one tendon pulled them. So one number, the curl,
+// gives its whole shape, and it keeps the look of its drawing: a hook coils, and a zigzag folds.
+import ./finger { Bone, Finger }
+import ./geometry { Placement, Point, Turn, moving_keeps_length, turning_keeps_length }
+
+// No knuckle bends further than this, in radians.
+const tightest_bend = 2.4
+
+// A finger that's ready to move. It can span any distance from `shortest` to `longest`.
+pub type Limb {
+  pub readonly finger: Finger,
+  pub readonly shortest: F64,
+  pub readonly longest: F64,
+  bends: List<F64>,
+  fullest_curl: F64,
+}
+
+pub fn Limb.new(finger: Finger) -> Limb {
+  claim identical(result.finger, finger)
+
+  bends = working_bends(finger.bends())
+  fullest_curl = find_fullest_curl(finger, bends)
+  shortest = chord(finger.bones, bends, fullest_curl).length()
+  Limb { finger, shortest, longest: finger.length(), bends, fullest_curl }
+}
+
+// The same finger with its knuckles bending the other way.
+pub fn Limb.flipped(self) -> Limb {
+  claim identical(result.finger, @finger)
+
+  Limb { ..self, bends: @bends.map(bend => -bend) }
+}
+
+// How far each knuckle bends at a curl of 1. One that was drawn straight follows the others.
+fn working_bends(drawn: [F64]) -> List<F64> {
+  drawn.map(
+    bend => bend.abs().clamp(0.9, 1.5).copysign(if bend.abs() < 0.15 { drawn.sum() } else { bend })
+  )
+}
+
+// Curling stops when a knuckle is shut, the tip nears the root, or the tip starts to go past it.
+fn find_fullest_curl(finger: Finger, bends: [F64]) -> F64 {
+  var curl = 0.0, span = finger.length()
+  loop {
+    next_curl = curl + 0.05
+    next_span = chord(finger.bones, bends, next_curl).length()
+    is_shut = bends.any(bend => bend.abs() * next_curl > tightest_bend)
+    if is_shut or next_span < 0.3 * finger.length() or next_span >= span { return curl }
+    (curl, span) = (next_curl, next_span)
+  }
+}
+
+// The way from root to tip at this curl, if the first bone points along the x axis.
+fn chord(bones: [Bone], bends: [F64], curl: F64) -> Point {
+  var tip = Point(bones[0].length(), 0.0), heading = 0.0
+  for i, bend in bends {
+    heading += bend * curl
+    tip += Point.at_angle(heading) * bones[i + 1].length()
+  }
+
+  tip
+}
+
+fn Limb.curl_to_span(self, distance: F64) -> F64 {
+  var loose = 0.0, tight = @fullest_curl
+  for _ in 0..20 {
+    curl = (loose + tight) / 2.0
+    if chord(@finger.bones, @bends, curl).length() > distance { loose = curl } else { tight = curl }
+  }
+
+  loose
+}
+
+// The nearest that the tip can get to a target.
+pub fn Limb.nearest_tip(self, root: Point, target: Point) -> Point {
+  way = if target == root { Point(1.0, 0.0) } else { target - root }
+  root + way.unit() * min(max(way.length(), @shortest), @longest)
+}
+
+// A finger in one position: where its joints are, from root to tip, and how each bone is turned.
+pub data Chain { joints: List<Point>, turns: List<Turn> }
+
+pub fn Chain.tip(self) -> Point { @joints[@joints.size - 1] }
+
+// Where to draw the finger's bone at this position.
+pub fn Chain.placement(self, position: Int, bone: Bone) -> Placement {
+  Placement.pinning(bone.to, @joints[position + 1], @turns[position])
+}
+
+// Floats round, so the lengths' squares may differ by a thousandth.
+spec fn is_as_long_as(bone: Bone, from: Point, to: Point) -> Bool {
+  ((to - from).length_squared() - bone.span().length_squared()).abs() <= 1e-3
+}
+
+// Floats are too coarse for this beyond ten million units, which is some 2,000 workshops away.
+pub spec fn keeps_lengths(chain: Chain, finger: Finger) -> Bool {
+  chain.joints.size == finger.bones.size + 1
+    and if chain.tip().is_within(1e7) {
+      every i, bone in finger.bones { is_as_long_as(bone, chain.joints[i], chain.joints[i + 1]) }
+    }
+}
+
+// Puts the tip exactly at `tip`. The other end meets `root` if that's within reach.
+pub fn Limb.reach(self, root: Point, tip: Point) -> Chain {
+  claim keeps_lengths(result, @finger)
+  claim identical(result.tip(), tip)
+
+  lay_out(@finger, @turns_to_span(tip - root), tip)
+}
+
+fn Limb.turns_to_span(self, way: Point) -> List<Turn> {
+  curl = @curl_to_span(way.length())
+  var heading = chord(@finger.bones, @bends, curl).angle_to(way), turns = List<Turn>()
+  for i, bone in @finger.bones {
+    if i > 0 { heading += @bends[i - 1] * curl }
+    turns.push(Turn.by(bone.span().angle_to(Point.at_angle(heading))))
+  }
+
+  turns
+}
+
+// Lays the bones end to end, starting from the tip. So whatever turns it's given, the tip can't
+// slip and no bone can stretch.
+fn lay_out(finger: Finger, take turns: List<Turn>, tip: Point) -> Chain {
+  claim keeps_lengths(result, finger)
+  claim identical(result.tip(), tip)
+
+  count = finger.bones.size
+  var joints = List.filled(count + 1, tip)
+  for i, bone in reverse finger.bones {
+    invariant joints.size == count + 1 and identical(joints[count], tip)
+    invariant if tip.is_within(1e7) {
+      joints[i].is_within(1e7 + 3000.0 * F64(count - i))
+        and every j in i..count { is_as_long_as(finger.bones[j], joints[j], joints[j + 1]) }
+    }
+
+    joints[i] = start_of(bone, turns[i], joints[i + 1])
+  }
+
+  Chain { joints, turns }
+}
+
+fn start_of(bone: Bone, turn: Turn, end: Point) -> Point {
+  claim if end.is_within(2e7) { is_as_long_as(bone, result, end) }
+  claim if end.is_within(2e7) {
+    result.x.abs() <= end.x.abs() + 2200.0 and result.y.abs() <= end.y.abs() + 2200.0
+  }
+
+  span = turn.apply(bone.span())
+  proof turning_keeps_length(turn, bone.span())
+  proof if end.is_within(2e7) { moving_keeps_length(end, span) }
+  end - span
+}

@@ -1,0 +1,28 @@
+import ./sketch { Stroke }
+
+fn limb_through(corners: [(F64, F64)]) -> Limb {
+  Limb(Finger(0, corners.map(((x, y)) => Point(x, y))))
+}
+
+test "two bones of 75 span 120 with the knuckle 45 to one side, or to the other if flipped" {
+  limb = limb_through([(0.0, 0.0), (75.0, 0.0), (75.0, 75.0)])
+  (root, tip) = (Point(0.0, 0.0), Point(120.0, 0.0))
+  expect limb.reach(root, tip).joints[1].distance_to(Point(60.0, -45.0)) < 0.01
+  expect limb.flipped().reach(root, tip).joints[1].distance_to(Point(60.0, 45.0)) < 0.01
+}
+
+test "a finger points at what it can't reach" {
+  limb = limb_through([(0.0, 0.0), (90.0, 0.0)])
+  expect limb.nearest_tip(Point(10.0, 0.0), Point(10.0, 500.0)) == Point(10.0, 90.0)
+}
+
+test "any finger meets its root, from any tip that's within reach" (stroke: Stroke, x: i8, y: i8) {
+  limb = Limb(Finger(0, stroke.points().first_items(8)))
+  root = Point(40.0, -70.0)
+  chain = limb.reach(root, limb.nearest_tip(root, Point(F64(x), F64(y)) * 4.0))
+  expect chain.joints[0].distance_to(root) < 0.01
+  for i, bone in limb.finger.bones {
+    expect chain.placement(i, bone).apply(bone.from).distance_to(chain.joints[i]) < 1e-6
+    expect chain.placement(i, bone).apply(bone.to).distance_to(chain.joints[i + 1]) < 1e-6
+  }
+}
