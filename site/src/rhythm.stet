@@ -1,0 +1,28 @@
+// When one finger is planted and lifted. Time is counted in whole ticks, so that a step's start is
+// exactly the same number however it's reached.
+
+// Every crawl repeats after this many ticks. Quicker hands get through them sooner.
+pub const cycle = 12_000
+
+// The finger is planted at `start` and stays down for `hold` ticks, once in every `period`.
+pub data Rhythm { start: Int, hold: Int, period: Int }
+  where 0 <= start < period and 0 < hold < period <= cycle
+
+// Ticks since the finger was last put down.
+pub fn Rhythm.age(self, tick: Int) -> Int { (tick - @start).floor_mod(@period) }
+
+pub fn Rhythm.is_planted(self, tick: Int) -> Bool { @age(tick) < @hold }
+
+// The tick at which the finger was last put down.
+pub fn Rhythm.planted_at(self, tick: Int) -> Int { tick - @age(tick) }
+
+// How far a lifted finger is through its swing, from 0 to 1.
+pub fn Rhythm.swing(self, tick: Int) -> F64 { F64(@age(tick) - @hold) / F64(@period - @hold) }
+
+// The ticks of the first cycle at which the finger is put down.
+pub fn Rhythm.plantings(self) -> List<Int> {
+  List.filled_by(cycle / @period, i => @start + i * @period)
+}
+
+// How far a tick is through its cycle, from 0 to 1.
+pub fn phase(tick: Int) -> F64 { F64(tick.floor_mod(cycle)) / F64(cycle) }
