@@ -1,5 +1,6 @@
 // Strokes for the other tests to draw with.
 import math { tau }
+import ./crawler { Crawler }
 import ./geometry { Point }
 import ./hand { Hand }
 import ./sketch { Stroke }
@@ -21,3 +22,6 @@ pub fn blob() -> Stroke { ring(360.0, 200.0, 60.0) }
 pub fn leg(x: F64, length: F64) -> Stroke { line([(x, 250.0), (x, 250.0 + length)]) }
 
 pub fn hand_of(strokes: [Stroke]) -> Hand { Hand.of(strokes) else panic("the drawing is blank") }
+
+// The plan for the blob with these strokes added.
+pub fn crawler_with(strokes: [Stroke]) -> Crawler { Crawler(hand_of(strokes.list() + [blob()])) }

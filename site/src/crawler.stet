@@ -1,0 +1,127 @@
+// Puts a hand, its stance and its gait together into a whole plan for crawling.
+import ./gait { Style, Walker, choose_style }
+import ./geometry { Point }
+import ./hand { Hand }
+import ./limb { Limb }
+import ./rhythm { Rhythm, cycle }
+import ./sketch { Stroke }
+import ./stance { Footing, Stance, choose }
+
+const skating_stride = 130.0
+
+// A hand with a tiny stride steps faster, to go this many units a second and not hold up the rest.
+const least_speed = 90.0
+const shortest_cycle_seconds = 0.25
+
+// When a finger treads, and where.
+pub data Step { rhythm: Rhythm, footing: Footing }
+
+// A finger with no step is dragged along.
+pub data Leg { limb: Limb, step: Step? }
+
+pub type Crawler {
+  pub readonly hand: Hand,
+  pub readonly stance: Stance,
+  pub readonly style: Style,
+  pub readonly legs: List<Leg>,
+  pub readonly stride: F64,
+  pub readonly cycle_seconds: F64,
+}
+  claim @legs.size == @hand.fingers.size
+  claim every i, leg in @legs { identical(leg.limb.finger, @hand.fingers[i]) }
+  // A finger too short to reach the floor is never given a step.
+  claim every leg in @legs {
+    if @stance.is_too_short(leg.limb.finger) { leg.step is none }
+  }
+
+pub fn Crawler.of(strokes: [Stroke]) -> Crawler? { Crawler(try Hand.of(strokes)) }
+
+pub fn Crawler.new(take hand: Hand) -> Crawler {
+  limbs = hand.fingers.map(finger => Limb(finger))
+  held = choose(hand, limbs)
+  walkers = limbs.filter_map(limb => as_walker(limb, held))
+  style = choose_style(held.posture, walkers)
+  legs = give_steps(limbs, held, style, walkers)
+  stride = legs.filter_map(leg => leg.step?.longest_stride(style)).min() else skating_stride
+  cycle_seconds =
+    max(min(style.cycle_seconds(walkers), stride / least_speed), shortest_cycle_seconds)
+  Crawler { hand, stance: held, style, legs, stride, cycle_seconds }
+}
+
+fn as_walker(limb: Limb, held: Stance) -> Walker? {
+  footing = try held.footing(limb)
+  Walker { length: limb.longest, is_crooked: limb.finger.is_crooked(), place: footing.middle }
+}
+
+fn give_steps(limbs: [Limb], held: Stance, style: Style, walkers: [Walker]) -> List<Leg> {
+  claim result.size == limbs.size
+  claim every i, leg in result { identical(leg.limb.finger, limbs[i].finger) }
+  claim every leg in result {
+    if held.is_too_short(leg.limb.finger) { leg.step is none }
+  }
+
+  var legs = List<Leg>(), walkers_done = 0
+  for limb in limbs {
+    if held.footing(limb) is some(footing) {
+      step = Step { rhythm: style.rhythm(walkers, walkers_done), footing }
+      legs.push(Leg {
+        limb: if should_flip(limb, held, footing) { limb.flipped() } else { limb },
+        step,
+      })
+
+      walkers_done += 1
+    } else {
+      legs.push(Leg { limb, step: none })
+    }
+  }
+
+  legs
+}
+
+// A finger bends the way it was drawn, unless that would push a knuckle into the floor. One that
+// was drawn straight bends whichever way holds its knuckles higher.
+fn should_flip(limb: Limb, held: Stance, footing: Footing) -> Bool {
+  lowest = lowest_knuckle(limb, held, footing)
+  is_free = lowest > 0.0 or limb.finger.bends().all(bend => bend.abs() < 0.3)
+  is_free and lowest_knuckle(limb.flipped(), held, footing) < lowest
+}
+
+fn lowest_knuckle(limb: Limb, held: Stance, footing: Footing) -> F64 {
+  var lowest = F64.min_value()
+  for share in [-0.5, 0.0, 0.5] {
+    tip = Point(footing.middle + footing.width * share, 0.0)
+    joints = limb.reach(held.place(limb.finger.root()), tip).joints
+    for knuckle in joints[1..joints.size - 1] { lowest = max(lowest, knuckle.y) }
+  }
+
+  lowest
+}
+
+// The longest stride that never carries the palm out of this finger's reach while it's planted.
+fn Step.longest_stride(self, style: Style) -> F64 {
+  carried =
+    @rhythm.plantings().map(tick => style.strides(tick + @rhythm.hold) - style.strides(tick))
+  @footing.width / (carried.max() else 1.0)
+}
+
+// How far the palm has gone by this tick.
+pub fn Crawler.travel(self, tick: Int) -> F64 { @stride * @style.strides(tick) }
+
+// In the board's units a second.
+pub fn Crawler.speed(self) -> F64 { @stride / @cycle_seconds }
+
+pub fn Crawler.ticks_in(self, seconds: F64) -> Int {
+  (seconds / @cycle_seconds * F64(cycle)).round().to_int_clamped(low: 0)
+}
+
+// The fingers' positions in the order that they're put down, grouped if they land together.
+pub fn Crawler.step_order(self) -> List<List<Int>> {
+  var landings = List<(Int, Int)>()
+  for position, leg in @legs {
+    step = leg.step else continue
+    for tick in step.rhythm.plantings() { landings.push((tick, position)) }
+  }
+
+  landings.sort()
+  landings.chunks_by(it => it.0).map(together => together.map(it => it.1))
+}
