@@ -19,6 +19,10 @@ pub data Step { rhythm: Rhythm, footing: Footing }
 // A finger with no step is dragged along.
 pub data Leg { limb: Limb, step: Step? }
 
+pub fn Leg.is_planted(self, tick: Int) -> Bool {
+  @step is some(step) and step.rhythm.is_planted(tick)
+}
+
 pub type Crawler {
   pub readonly hand: Hand,
   pub readonly stance: Stance,

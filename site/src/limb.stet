@@ -80,7 +80,7 @@ pub fn Limb.nearest_tip(self, root: Point, target: Point) -> Point {
 }
 
 // A finger in one position: where its joints are, from root to tip, and how each bone is turned.
-pub data Chain { joints: List<Point>, turns: List<Turn> }
+pub data Chain { joints: List<Point>, turns: List<Turn> } where joints.size >= 1
 
 pub fn Chain.tip(self) -> Point { @joints[@joints.size - 1] }
 

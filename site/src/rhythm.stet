@@ -16,6 +16,18 @@ pub fn Rhythm.is_planted(self, tick: Int) -> Bool { @age(tick) < @hold }
 // The tick at which the finger was last put down.
 pub fn Rhythm.planted_at(self, tick: Int) -> Int { tick - @age(tick) }
 
+// A finger that's down at every tick of a stretch was put down just once for it.
+pub proof fn one_planting(rhythm: Rhythm, from: Size, to: Size) {
+  require from <= to, every tick in from..=to { rhythm.is_planted(tick) }
+
+  claim rhythm.planted_at(to) == rhythm.planted_at(from)
+
+  if from < to {
+    one_planting(rhythm, from, to - 1)
+    prove rhythm.is_planted(to - 1)
+  }
+}
+
 // How far a lifted finger is through its swing, from 0 to 1.
 pub fn Rhythm.swing(self, tick: Int) -> F64 { F64(@age(tick) - @hold) / F64(@period - @hold) }
 

@@ -1,0 +1,104 @@
+// Where every part of a crawling hand is at any tick. Nothing is simulated, so nothing can drift.
+import math { pi, tau }
+import ./crawler { Crawler, Leg, Step }
+import ./gait { ease }
+import ./geometry { Placement, Point, Turn }
+import ./limb { Chain, Limb, keeps_lengths }
+import ./rhythm { one_planting, phase }
+
+pub data Pose { body: Placement, fingers: List<Chain> }
+
+pub fn Pose.of(crawler: Crawler, tick: Size) -> Pose {
+  // Bones keep their drawn lengths.
+  claim result.fingers.size == crawler.hand.fingers.size
+  claim every i, chain in result.fingers { keeps_lengths(chain, crawler.hand.fingers[i]) }
+  claim is_on_footholds(result, crawler, tick)
+
+  body = place_body(crawler, tick)
+  var fingers = List<Chain>()
+  for leg in crawler.legs {
+    fingers.push(
+      leg.limb.reach(body.apply(leg.limb.finger.root()), place_tip(crawler, leg, body, tick))
+    )
+  }
+
+  Pose { body, fingers }
+}
+
+// Each planted fingertip is on the spot that was chosen when it was put down.
+spec fn is_on_footholds(pose: Pose, crawler: Crawler, tick: Size) -> Bool {
+  pose.fingers.size == crawler.legs.size and every i, leg in crawler.legs {
+    if leg.step is some(step) and step.rhythm.is_planted(tick) {
+      identical(pose.fingers[i].tip(), foothold(crawler, step, step.rhythm.planted_at(tick)))
+    }
+  }
+}
+
+// Take any two poses that `Pose.of` gives. If a finger wasn't lifted between them, its tip is at
+// the very same spot in both, and that's on the floor.
+pub proof fn planted_tip_stays_put(
+  crawler: Crawler,
+  finger: Int,
+  from: Size,
+  to: Size,
+  first: Pose,
+  last: Pose,
+) {
+  require is_on_footholds(first, crawler, from), is_on_footholds(last, crawler, to)
+  require 0 <= finger < crawler.legs.size, from <= to
+  require every tick in from..=to { crawler.legs[finger].is_planted(tick) }
+
+  claim identical(last.fingers[finger].tip(), first.fingers[finger].tip())
+  claim first.fingers[finger].tip().y == 0.0
+
+  prove crawler.legs[finger].is_planted(from) and crawler.legs[finger].is_planted(to)
+
+  if crawler.legs[finger].step is some(step) { one_planting(step.rhythm, from, to) }
+}
+
+// The palm spends half of its sway on bobbing and half on rocking.
+fn place_body(crawler: Crawler, tick: Int) -> Placement {
+  stance = crawler.stance
+  beat = tau * phase(tick)
+  bob = stance.sway / 2.0 * beat.sin().powi(2)
+  furthest_root =
+    crawler.hand.fingers.map(finger => finger.root().distance_to(stance.center)).max() else 0.0
+  rock = stance.sway / 2.0 / max(furthest_root, max(crawler.hand.palm.radius, 20.0)) * beat.cos()
+  jump = crawler.style.jump(tick) * min(crawler.stride * 0.3, 60.0)
+  center = Point(crawler.travel(tick), -(stance.height + bob + jump))
+  Placement.pinning(stance.center, center, Turn.by(stance.tilt + rock))
+}
+
+fn place_tip(crawler: Crawler, leg: Leg, body: Placement, tick: Int) -> Point {
+  root = body.apply(leg.limb.finger.root())
+  step = leg.step else return leg.limb.nearest_tip(root, trailing_tip(leg.limb, body, tick))
+  if step.rhythm.is_planted(tick) { return foothold(crawler, step, step.rhythm.planted_at(tick)) }
+  leg.limb.nearest_tip(root, swinging_tip(crawler, leg.limb, step, tick))
+}
+
+// The spot is chosen so that the palm passes the middle of the footing halfway through the step.
+fn foothold(crawler: Crawler, step: Step, planted_at: Int) -> Point {
+  claim result.y == 0.0
+
+  halfway = (crawler.travel(planted_at) + crawler.travel(planted_at + step.rhythm.hold)) / 2.0
+  Point(halfway + step.footing.middle, 0.0)
+}
+
+// A lifted tip arcs over to its next foothold.
+fn swinging_tip(crawler: Crawler, limb: Limb, step: Step, tick: Int) -> Point {
+  planted_at = step.rhythm.planted_at(tick)
+  last = foothold(crawler, step, planted_at)
+  next = foothold(crawler, step, planted_at + step.rhythm.period)
+  swing = step.rhythm.swing(tick)
+  lift = limb.longest * if crawler.style == :bounce { 0.3 } else { 0.2 }
+  last.toward(next, ease(swing)) - Point(0.0, lift * (pi * swing).sin())
+}
+
+// A finger with no step droops, trails behind and wobbles, and scrapes the floor if it gets there.
+fn trailing_tip(limb: Limb, body: Placement, tick: Int) -> Point {
+  drawn = body.turn.apply(limb.finger.tip() - limb.finger.root()).unit()
+  beat = tau * phase(tick) + F64(limb.finger.stroke)
+  way = Turn.by(0.2 * beat.sin()).apply((drawn + Point(-0.55, 0.3)).unit())
+  tip = body.apply(limb.finger.root()) + way * limb.longest * (0.88 + 0.06 * beat.cos())
+  Point(tip.x, min(tip.y, 0.0))
+}

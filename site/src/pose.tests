@@ -1,0 +1,69 @@
+import random
+import ./rhythm { cycle }
+import ./scribbles { crawler_with, hand_of, leg, ring }
+import ./sketch { Stroke }
+
+// Watches two cycles, going by where each bone is drawn and not by the joints that are proved.
+pub fn expect_a_sound_crawl(crawler: Crawler) {
+  for tick in 0..2 * cycle by 397 {
+    (now, next) = (Pose.of(crawler, tick), Pose.of(crawler, tick + 397))
+    for i, finger in crawler.hand.fingers {
+      var joint = now.body.apply(finger.root())
+      for b, bone in finger.bones {
+        expect now.fingers[i].placement(b, bone).apply(bone.from).distance_to(joint) < 0.01
+        joint = now.fingers[i].placement(b, bone).apply(bone.to)
+      }
+
+      if crawler.legs[i].is_planted(tick) and crawler.legs[i].is_planted(tick + 397) {
+        expect joint.y.abs() < 1e-6 and joint.distance_to(next.fingers[i].tip()) < 1e-6
+      }
+
+      expect joint.y < 0.01
+    }
+  }
+}
+
+// A palm of any size, with lines that wander off it in any direction.
+fn wild_strokes(seed: Int) -> List<Stroke> {
+  var dice = random.new(seed)
+  radius = 10.0 + 110.0 * dice.float()
+  var strokes: List<Stroke> = [ring(360.0, 220.0, radius)]
+  for _ in 0..dice.below(9) {
+    var heading = tau * dice.float()
+    var points: List<Point> = [
+      Point(360.0, 220.0) + Point.at_angle(heading) * radius * (0.6 + 0.5 * dice.float()),
+    ]
+    for _ in 0..=dice.below(6) {
+      points.push(points[points.size - 1] + Point.at_angle(heading) * 110.0 * dice.float())
+      heading += dice.normal()
+    }
+
+    strokes.push(Stroke.through(points))
+  }
+
+  strokes
+}
+
+test "a wild hand stays in one piece, and its fingertips stay out of the floor" (seed: u32) {
+  expect_a_sound_crawl(Crawler(hand_of(wild_strokes(seed))))
+}
+
+test "so does one that's made of any strokes at all" (first: Stroke, others: List<Stroke>) {
+  strokes =
+    (others.first_items(6).list() + [first]).map(it => Stroke.through(it.points().first_items(8)))
+  expect_a_sound_crawl(Crawler(hand_of(strokes)))
+}
+
+test "so does one with sixty fingers, which all get to step" {
+  crawler = crawler_with(List.filled_by(60, i => leg(330.0 + F64(i), 150.0)))
+  expect crawler.step_order().size == 60
+  expect_a_sound_crawl(crawler)
+}
+
+test "a lifted finger leaves the floor, and comes down a stride further on" {
+  crawler = crawler_with([leg(330.0, 150.0), leg(390.0, 150.0)])
+  tips = [0, 9600, cycle].map(tick => Pose.of(crawler, tick).fingers[0].tip())
+  (planted, lifted, replanted) = (tips[0], tips[1], tips[2])
+  expect lifted.y.is_near(-30.0, 1e-6)
+  expect (replanted.x - planted.x).is_near(crawler.stride, 1e-6) and crawler.stride > 100.0
+}
