@@ -89,7 +89,9 @@ fn mounted(loose: [Decoration], body: Palm, fingers: [Finger]) -> List<Decoratio
 fn find_mount(ink: [Point], body: Palm, fingers: [Finger], earlier: [Decoration]) -> Mount {
   probes = lines.spaced_evenly(ink, 24)
   if probes.any(point => body.distance_to(point) <= sticking_range) { return :on_palm }
-  if earlier.any(other => other.mount == :on_palm and gap(probes, other.ink) <= sticking_range) {
+  if earlier.any(
+    other => other.mount == :on_palm and lines.gap(probes, other.ink) <= sticking_range
+  ) {
     return :on_palm
   }
 
@@ -101,16 +103,12 @@ fn nearest_bone(probes: [Point], fingers: [Finger]) -> Mount? {
   var nearest: Mount? = none, least = sticking_range
   for f, finger in fingers {
     for b, bone in finger.bones {
-      distance = gap(probes, bone.ink)
+      distance = lines.gap(probes, bone.ink)
       if distance <= least { (nearest, least) = (Mount.on_bone(f, b), distance) }
     }
   }
 
   nearest
-}
-
-fn gap(probes: [Point], line: [Point]) -> F64 {
-  probes.map(point => lines.distance_to_line(point, line)).min() else F64.infinity()
 }
 
 pub fn Hand.decorations_at(self, mount: Mount) -> List<Decoration> {

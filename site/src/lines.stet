@@ -70,6 +70,11 @@ pub fn distance_to_line(point: Point, line: [Point]) -> F64 {
   nearest
 }
 
+// How close the nearest of the points comes to the line.
+pub fn gap(points: [Point], line: [Point]) -> F64 {
+  points.map(point => distance_to_line(point, line)).min() else F64.infinity()
+}
+
 // The distance to the shape that a closed line encloses, which is 0 inside it.
 pub fn distance_to_shape(point: Point, outline: [Point]) -> F64 {
   if encloses(outline, point) { 0.0 } else { distance_to_line(point, outline) }

@@ -1,0 +1,132 @@
+// The drawing board, which shows what the page has made of each stroke.
+import icons { Icon }
+import ./drawing
+import ./finger { Finger }
+import ./geometry { Point }
+import ./hand { Hand }
+import ./sketch { board_height, board_width }
+import ./svg
+
+pub view Board() {
+  <section class="panel" aria-labelledby="board-title">
+    <header class="bar">
+      <h2 id="board-title">"Drawing board"</h2>
+      <Tools/>
+    </header>
+    <Sheet/>
+    <footer class="bar">
+      <p class="tally" role="status">
+        if drawing.plan is some(plan) { {tally(plan.hand)} } else { "Nothing drawn yet." }
+      </p>
+    </footer>
+  </section>
+}
+
+fn tally(hand: Hand) -> Text {
+  "{hand.stroke_count.with_noun("stroke")}: 1 palm, {hand.fingers.size.with_noun("finger")}, "
+    + hand.decorations.size.with_noun("decoration")
+}
+
+view Tools() {
+  <div class="segmented" role="group" aria-label="Tool">
+    <button aria-pressed={drawing.tool == :pen} on.click={drawing.pick_up(:pen)}>
+      <Icon name={icons.pencil}/>"Pen"
+    </button>
+    <button
+      aria-pressed={drawing.tool == :eraser}
+      disabled={drawing.strokes.is_empty()}
+      on.click={drawing.pick_up(:eraser)}
+    >
+      <Icon name={icons.eraser}/>"Eraser"
+    </button>
+  </div>
+  <button
+    class="ghost icon"
+    aria-label="Undo"
+    disabled={not drawing.can_undo}
+    on.click={drawing.step_back()}
+  >
+    <Icon name={icons.undo_2}/>
+  </button>
+  <button
+    class="ghost icon"
+    aria-label="Redo"
+    disabled={not drawing.can_redo}
+    on.click={drawing.step_forward()}
+  >
+    <Icon name={icons.redo_2}/>
+  </button>
+  <button class="ghost" disabled={drawing.strokes.is_empty()} on.click={drawing.start_from([])}>
+    "Clear"
+  </button>
+}
+
+fn on_board(event: PointerEvent) -> Point {
+  Point(event.x, event.y) * (F64(board_width) / event.width)
+}
+
+view Sheet() {
+  <svg
+    class="picture sheet"
+    class.erasing={drawing.tool == :eraser}
+    viewBox="0 0 {board_width} {board_height}"
+    role="img"
+    aria-label="Your drawing"
+    on.pointerdown={if event.button == 0 { drawing.press(event.id, on_board(event)) }}
+    on.pointermove={drawing.drag(event.id, on_board(event))}
+    on.pointerup={drawing.release(event.id)}
+    on.pointercancel={drawing.release(event.id)}
+  >
+    <pattern id="squares" width="30" height="30" patternUnits="userSpaceOnUse">
+      <path class="squares" d="M 30 0 H 0 V 30"/>
+    </pattern>
+    <rect width={board_width} height={board_height} fill="url(#squares)"/>
+    if drawing.plan is some(plan) {
+      <Blueprint hand={plan.hand}/>
+    } else {
+      <Example/>
+    }
+    if drawing.gesture is some(gesture) {
+      <path class="trail" d={svg.path(gesture.trail.points())}/>
+    }
+  </svg>
+}
+
+// A blank board has a faint hand to trace.
+view Example() {
+  <g class="example">
+    <path d="M 280 170 C 275 95 430 85 442 160 C 452 240 290 250 280 170"/>
+    <path d="M 286 195 L 205 225 L 190 350 M 335 224 L 295 290 L 310 370"/>
+    <path d="M 392 219 L 435 285 L 425 370 M 438 185 L 525 215 L 545 345"/>
+    <text x="360" y="68">"1. Draw a blob"</text>
+    <text x="360" y="418">"2. Add lines that stick out of it"</text>
+  </g>
+}
+
+view Blueprint(hand: Hand) {
+  <path class="palm-fill" d={svg.path(hand.palm.outline)}/>
+  <path class="palm" d={svg.path(hand.palm.ink)}/>
+  for i, decoration in hand.decorations key i {
+    if decoration.mount == :towed {
+      <path class="string" d={svg.path([hand.palm.center, decoration.ink[0]])}/>
+    }
+    <path class="decoration" d={svg.path(decoration.ink)}/>
+  }
+  for i, finger in hand.fingers key i { <FingerPlan finger={finger} position={i}/> }
+}
+
+view FingerPlan(finger: Finger, position: Int) {
+  <g class="finger tint-{svg.tint(position)}">
+    // This differs from the bones only if the finger was drawn as an outline.
+    if drawing.strokes.get(finger.stroke) is some(stroke) {
+      <path class="as-drawn" d={svg.path(stroke.points())}/>
+    }
+    for i, bone in finger.bones key i { <path class="bone" d={svg.path(bone.ink)}/> }
+    <circle class="root" cx={finger.root().x} cy={finger.root().y} r="6"/>
+    for i, knuckle in finger.knuckles() key i {
+      <circle class="knuckle" cx={knuckle.x} cy={knuckle.y} r="7"/>
+    }
+    <circle class="tip" cx={finger.tip().x} cy={finger.tip().y} r="11"/>
+    <text x={finger.tip().x} y={finger.tip().y + 5.0}>"{position + 1}"</text>
+  </g>
+}

@@ -1,0 +1,82 @@
+// The state of the drawing board.
+import storage
+import extra/undo
+import ./crawler { Crawler }
+import ./geometry { Point }
+import ./lines
+import ./sketch { Stroke }
+
+const eraser_radius = 14.0
+
+pub type Tool = pen | eraser
+
+// One pointer's press. Nothing changes until it's let go, so the whole of it is one step to undo.
+pub data Gesture { pointer: Int, tool: Tool, trail: Stroke }
+
+// Each tab has a board of its own, which outlasts a reload.
+live saved = storage.slot("board", List<Stroke>(), area: :tab)
+var history = undo.History<List<Stroke>>.new(max_steps: 200)
+
+pub var tool = Tool.pen
+pub var gesture: Gesture? = none
+
+pub live strokes = @saved.value
+pub live plan = Crawler.of(@strokes)
+pub live can_undo = @history.can_undo()
+pub live can_redo = @history.can_redo()
+
+pub fn pick_up(chosen: Tool) { @tool = chosen }
+
+// A second pointer is ignored, since it's most likely the side of a hand on the screen.
+pub fn press(pointer: Int, point: Point) {
+  if @gesture is some(held) and held.pointer != pointer { return }
+  @gesture = Gesture { pointer, tool: @tool, trail: Stroke.start(point) }
+}
+
+pub fn drag(pointer: Int, point: Point) {
+  if edit @gesture is some(held) and held.pointer == pointer { held.trail.extend_to(point) }
+}
+
+pub fn release(pointer: Int) {
+  held = @gesture else return
+  if held.pointer != pointer { return }
+  match held.tool {
+    :pen => change_to(@strokes + [held.trail])
+    :eraser => change_to(after_erasing(@strokes, held.trail))
+  }
+}
+
+fn after_erasing(before: [Stroke], trail: Stroke) -> List<Stroke> {
+  gaps = (lines.length(trail.points()) / eraser_radius).ceil().to_int_clamped(low: 1)
+  rubbed = lines.spaced_evenly(trail.points(), gaps)
+  before.filter(stroke => lines.gap(rubbed, stroke.points()) > eraser_radius)
+}
+
+// Puts a whole drawing on the board. Undo brings back the one that was there.
+pub fn start_from(take drawn: List<Stroke>) {
+  change_to(drawn)
+  @tool = :pen
+}
+
+fn change_to(take next: List<Stroke>) {
+  if next != @strokes { @history.record(@strokes) }
+  show(next)
+}
+
+pub fn step_back() {
+  var shown = @strokes
+  @history.undo(edit shown)
+  show(shown)
+}
+
+pub fn step_forward() {
+  var shown = @strokes
+  @history.redo(edit shown)
+  show(shown)
+}
+
+fn show(take next: List<Stroke>) {
+  @gesture = none
+  if next.is_empty() { @tool = :pen }
+  @saved.set(next)
+}

@@ -1,0 +1,81 @@
+import test_tabs { css, open_blank_tab, open_tab }
+import ./scribbles { blob, leg, line, ring }
+import ./visitor { center_of, draw, sheet, tally }
+
+with test_tabs
+
+test "each stroke is shown as one part, with a knuckle at its corner" {
+  tab = open_tab("/")
+  expect tab.is_visible("1. Draw a blob")
+  draw(tab, [
+    line([(420.0, 200.0), (510.0, 200.0), (510.0, 320.0)]),
+    blob(),
+    ring(100.0, 100.0, 20.0),
+  ])
+  expect not tab.is_visible("1. Draw a blob")
+  expect tally(tab) == "3 strokes: 1 palm, 1 finger, 1 decoration"
+  for part in ["palm", "finger", "decoration", "string"] {
+    expect tab.count(css(".sheet .{part}")) == 1
+  }
+
+  expect center_of(tab, ".sheet .knuckle") == Point(510.0, 200.0)
+}
+
+test "undo and redo go a stroke at a time, and can bring back a cleared board" {
+  tab = open_tab("/")
+  expect tab.is_disabled("Undo") and tab.is_disabled("Clear")
+  draw(tab, [blob(), leg(330.0, 150.0)])
+  tab.click("Clear")
+  expect tally(tab) == "Nothing drawn yet."
+  tab.click("Undo")
+  tab.press("ctrl+z")
+  expect tally(tab) == "1 stroke: 1 palm, 0 fingers, 0 decorations"
+  tab.click("Redo")
+  tab.reload()
+  expect tally(tab) == "2 strokes: 1 palm, 1 finger, 0 decorations"
+}
+
+test "one quick swipe erases all that it crosses, and an empty board hands back the pen" {
+  tab = open_tab("/")
+  draw(tab, [blob(), leg(320.0, 150.0), leg(350.0, 150.0), leg(400.0, 150.0)])
+  tab.click("Eraser")
+  draw(tab, [line([(250.0, 350.0), (375.0, 350.0)])])
+  expect tally(tab) == "2 strokes: 1 palm, 1 finger, 0 decorations"
+  expect center_of(tab, ".sheet .tip") == Point(400.0, 400.0)
+  draw(tab, [line([(400.0, 400.0), (400.0, 100.0)]), blob()])
+  expect tally(tab) == "1 stroke: 1 palm, 0 fingers, 0 decorations"
+}
+
+test "a second touch doesn't spoil a stroke, and one that's interrupted is kept" {
+  tab = open_blank_tab()
+  tab.add_touch_screen()
+  tab.visit("/")
+  draw(tab, [blob()])
+  tab.finger_down(sheet(), 420.0, 200.0)
+  tab.finger_down(sheet(), 50.0, 50.0, finger: 2)
+  tab.finger_move(sheet(), 90.0, 90.0, finger: 2)
+  tab.finger_up(finger: 2)
+  tab.finger_move(sheet(), 600.0, 200.0)
+  tab.cancel_touch()
+  expect tally(tab) == "2 strokes: 1 palm, 1 finger, 0 decorations"
+  expect center_of(tab, ".sheet .knuckle") == Point(510.0, 200.0)
+}
+
+test "a stroke that leaves the board stops at its edge" {
+  tab = open_tab("/")
+  draw(tab, [blob()])
+  tab.point_at(sheet(), 420.0, 200.0)
+  tab.pointer_down()
+  tab.point_at(sheet(), 800.0, 200.0)
+  tab.pointer_up()
+  expect center_of(tab, ".sheet .tip") == Point(720.0, 200.0)
+}
+
+test "a stroke lands under the finger on a phone, where the board is drawn smaller" {
+  tab = open_tab("/")
+  tab.resize(390, 800)
+  expect tab.bounding_box(sheet()).width < 390.0
+  draw(tab, [blob(), leg(390.0, 150.0)])
+  expect center_of(tab, ".sheet .tip") == Point(390.0, 400.0)
+  expect not tab.overflows_horizontally(css("html"))
+}
