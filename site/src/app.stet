@@ -2,6 +2,7 @@
 import widgets/shortcuts { Command, Listener }
 import ./board { Board }
 import ./drawing
+import ./track { Track }
 
 type Shortcut = undo | redo
 
@@ -26,6 +27,7 @@ view Page() {
   >
     <div class="desk">
       <Board/>
+      <Track/>
     </div>
   </main>
 }

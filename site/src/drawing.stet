@@ -21,7 +21,7 @@ pub var tool = Tool.pen
 pub var gesture: Gesture? = none
 
 pub live strokes = @saved.value
-pub live plan = Crawler.of(@strokes)
+pub live plan = Crawler.of(@strokes).map(it => Frozen.of(it))
 pub live can_undo = @history.can_undo()
 pub live can_redo = @history.can_redo()
 

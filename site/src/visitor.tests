@@ -27,3 +27,10 @@ pub fn numbers(tab: BrowserTab, selector: Str, attribute: Str) -> List<F64> {
 pub fn center_of(tab: BrowserTab, circle: Str) -> Point {
   Point(numbers(tab, circle, "cx")[0], numbers(tab, circle, "cy")[0])
 }
+
+// Where a circle of a robot is, once the transform of the part that it's in has been applied.
+pub fn placed(tab: BrowserTab, part: Str, circle: Str) -> Point {
+  [a, b, c, d, x, y] = numbers(tab, part, "transform") else panic("the transform isn't a matrix")
+  drawn = center_of(tab, "{part} {circle}")
+  Point(a * drawn.x + c * drawn.y + x, b * drawn.x + d * drawn.y + y)
+}

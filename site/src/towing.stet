@@ -1,0 +1,59 @@
+// Loose decorations are dragged behind a hand on a string, like cans behind a wedding car.
+import ./crawler { Crawler }
+import ./geometry { Placement, Point, Turn }
+import ./lines { Bounds }
+import ./pose { Pose }
+import ./rhythm { cycle }
+
+const string_length = 26.0
+
+// Where one towed decoration is, and where the string is tied to it.
+pub data Trailer { placement: Placement, knot: Point }
+
+// There's one trailer for each towed decoration, in the order that they were drawn.
+pub fn trailers(crawler: Crawler, tick: Int) -> List<Trailer> {
+  var found = List<Trailer>(), edge = crawler.travel(tick) + heel(crawler)
+  for decoration in crawler.hand.decorations {
+    if decoration.mount != :towed { continue }
+    box = lines.bounds(decoration.ink)
+    x = edge - string_length - box.width() / 2.0
+
+    // The rattle comes from the floor, so it stops whenever the hand does.
+    rattle = (x / 17.0).sin()
+    turn = Turn.by(rattle * 4.0 / max(box.longer_side(), 30.0))
+    placement =
+      Placement.pinning(Point(box.center().x, box.bottom), Point(x, -4.0 * rattle.abs()), turn)
+    front = decoration.ink.max_by(point => point.x) else box.center()
+    found.push(Trailer { placement, knot: placement.apply(front) })
+    edge -= string_length + box.width()
+  }
+
+  found
+}
+
+// How far back the palm or a footprint goes.
+fn heel(crawler: Crawler) -> F64 {
+  footings = crawler.legs.filter_map(leg => leg.step?.footing)
+  min(footings.map(it => it.middle - it.width / 2.0).min() else 0.0, -crawler.hand.palm.radius)
+}
+
+// The room that a hand and all that it tows take up, measured from the floor below its palm.
+pub fn room_for(crawler: Crawler) -> Bounds {
+  shell = crawler.hand.shell()
+  towed = crawler.hand.decorations_at(:towed)
+
+  // Even a dot needs room for a skateboard.
+  var seen: List<Point> = [Point(-60.0, 0.0), Point(60.0, -60.0)]
+  for tick in 0..cycle by cycle / 8 {
+    posed = Pose.of(crawler, tick)
+    var points =
+      shell.map(point => posed.body.apply(point)) + posed.fingers.flat_map(it => it.joints)
+    for i, trailer in trailers(crawler, tick) {
+      points += towed[i].ink.map(point => trailer.placement.apply(point))
+    }
+
+    seen += lines.relative_to(points, Point(crawler.travel(tick), 0.0))
+  }
+
+  lines.bounds(seen)
+}

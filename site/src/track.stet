@@ -1,0 +1,31 @@
+// The test track, where the hand on the board tries out its crawl as it's being drawn.
+import ./clock
+import ./drawing
+import ./rhythm { cycle }
+import ./treadmill { EmptyTreadmill, Treadmill }
+
+// The treadmill starts over after this long, so that a hand never gets far from the origin.
+const longest_run = 1000 * cycle
+
+var tick: Size = 0
+
+task run_treadmill {
+  run while not clock.is_paused
+
+  await clock.each_frame(seconds => {
+    if drawing.plan is some(plan) { @tick = (@tick + plan.ticks_in(seconds)) % longest_run }
+  })
+}
+
+pub view Track() {
+  <section class="panel" aria-labelledby="track-title">
+    <header class="bar">
+      <h2 id="track-title">"Test track"</h2>
+    </header>
+    if drawing.plan is some(plan) {
+      <Treadmill crawler={plan} tick={@tick}/>
+    } else {
+      <EmptyTreadmill/>
+    }
+  </section>
+}

@@ -1,0 +1,65 @@
+import test_tabs { css, open_tab, wait }
+import ./geometry { Point }
+import ./scribbles { blob, leg, line, ring }
+import ./visitor { draw, placed }
+
+with test_tabs
+
+test "on the screen, bones keep their lengths and a planted tip stays put" {
+  tab = open_tab("/")
+  draw(tab, [blob(), line([(420.0, 200.0), (510.0, 200.0), (510.0, 320.0)]), leg(330.0, 150.0)])
+  (upper, lower) = (".treadmill .tint-0 > g:first-child", ".treadmill .tint-0 > g:last-child")
+  var held: Point? = none, footprints = List<F64>()
+  for _ in 0..40 {
+    wait(100ms)
+    (root, knuckle, tip) =
+      (placed(tab, upper, ".rivet"), placed(tab, lower, ".rivet"), placed(tab, lower, ".pad"))
+    expect root.distance_to(knuckle).is_near(90.0, 0.03)
+    expect knuckle.distance_to(tip).is_near(120.0, 0.03)
+    if tab.count(css(".treadmill .tint-0.planted")) == 0 {
+      held = none
+    } else if held is some(spot) {
+      expect tip.distance_to(spot) < 0.03
+    } else {
+      held = Point(tip.x, 0.0)
+      footprints.push(tip.x)
+    }
+  }
+
+  expect footprints.size >= 3
+  for i in 1..footprints.size { expect footprints[i] > footprints[i - 1] + 50.0 }
+}
+
+test "a stub is never planted, and loose parts are towed" {
+  tab = open_tab("/")
+  draw(tab, [
+    blob(), leg(360.0, 35.0), leg(330.0, 150.0), leg(390.0, 150.0), ring(80.0, 80.0, 20.0),
+  ])
+  expect tab.count(css(".treadmill .trailer")) == 1
+    and tab.count(css(".treadmill .tint-0.idle")) == 1
+  for _ in 0..15 {
+    wait(100ms)
+    expect tab.count(css(".treadmill .planted")) > 0
+      and tab.count(css(".treadmill .tint-0.planted")) == 0
+  }
+}
+
+test "a bare palm skates until it's given a finger" {
+  tab = open_tab("/")
+  draw(tab, [blob()])
+  expect tab.count(css(".treadmill .skateboard")) == 1
+  draw(tab, [leg(360.0, 120.0)])
+  expect tab.count(css(".treadmill .skateboard")) == 0
+}
+
+test "drawn eyes take the place of the lens" {
+  tab = open_tab("/")
+  draw(tab, [blob()])
+  expect tab.count(css(".treadmill .lens")) == 1
+  draw(tab, [
+    ring(345.0, 190.0, 12.0),
+    ring(385.0, 190.0, 12.0),
+    line([(340.0, 225.0), (390.0, 225.0)]),
+  ])
+  expect tab.count(css(".treadmill .lens")) == 0 and tab.count(css(".treadmill .pupil")) == 2
+}
