@@ -18,6 +18,7 @@ pub view Board() {
       <p class="tally" role="status">
         if drawing.plan is some(plan) { {tally(plan.hand)} } else { "Nothing drawn yet." }
       </p>
+      <button on.click={drawing.scribble()}><Icon name={icons.dices}/>"Scribble one for me"</button>
     </footer>
   </section>
 }

@@ -2,6 +2,7 @@
 import storage
 import extra/undo
 import ./crawler { Crawler }
+import ./doodle { Breed }
 import ./geometry { Point }
 import ./lines
 import ./sketch { Stroke }
@@ -16,6 +17,7 @@ pub data Gesture { pointer: Int, tool: Tool, trail: Stroke }
 // Each tab has a board of its own, which outlasts a reload.
 live saved = storage.slot("board", List<Stroke>(), area: :tab)
 var history = undo.History<List<Stroke>>.new(max_steps: 200)
+var scribbles_made = 0
 
 pub var tool = Tool.pen
 pub var gesture: Gesture? = none
@@ -56,6 +58,12 @@ fn after_erasing(before: [Stroke], trail: Stroke) -> List<Stroke> {
 pub fn start_from(take drawn: List<Stroke>) {
   change_to(drawn)
   @tool = :pen
+}
+
+// The breeds take turns, so that each press shows another crawl.
+pub fn scribble() {
+  start_from(Breed.all[@scribbles_made % Breed.all.size].scribble(Random.below(1_000_000)))
+  @scribbles_made += 1
 }
 
 fn change_to(take next: List<Stroke>) {

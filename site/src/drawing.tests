@@ -79,3 +79,16 @@ test "a stroke lands under the finger on a phone, where the board is drawn small
   expect center_of(tab, ".sheet .tip") == Point(390.0, 400.0)
   expect not tab.overflows_horizontally(css("html"))
 }
+
+test "the page scribbles a different hand each time, and undo brings back one's own" {
+  tab = open_tab("/")
+  draw(tab, [blob()])
+  tab.click("Scribble one for me")
+  first = tab.attribute(css(".sheet .palm"), "d")
+  expect tab.count(css(".sheet .finger")) > 0
+  tab.click("Scribble one for me")
+  expect tab.attribute(css(".sheet .palm"), "d") != first
+  tab.click("Undo")
+  tab.click("Undo")
+  expect tally(tab) == "1 stroke: 1 palm, 0 fingers, 0 decorations"
+}
