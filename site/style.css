@@ -15,7 +15,7 @@
   --brass: #f5bd3f;
 }
 
-body { background: #f3e7d0; color: var(--ink) }
+main { min-height: 100dvh; background: #f3e7d0; color: var(--ink) }
 
 /* A finger has the same color on the board, on its fingertip and in the step chart. */
 .tint-0 { --tint: #ffd45e }

@@ -20,7 +20,7 @@ pub table Style | title: Str | hold: Int | surge: F64 | slowness: F64 {
 pub data Walker { length: F64, is_crooked: Bool, place: F64 }
 
 // Fingers that are shorter than this on average scuttle.
-const short_finger = 125.0
+pub const short_finger = 125.0
 
 // A hand limps if one finger is this many times as long as another.
 const uneven_ratio = 1.5

@@ -36,5 +36,11 @@ pub fn Rhythm.plantings(self) -> List<Int> {
   List.filled_by(cycle / @period, i => @start + i * @period)
 }
 
+// The stretches of the first cycle for which the finger is down, each as its start and its end.
+pub fn Rhythm.holds(self) -> List<(Int, Int)> {
+  starts = [@start - @period].list() + @plantings()
+  starts.map(tick => (max(tick, 0), min(tick + @hold, cycle))).filter(((from, to)) => from < to)
+}
+
 // How far a tick is through its cycle, from 0 to 1.
 pub fn phase(tick: Int) -> F64 { F64(tick.floor_mod(cycle)) / F64(cycle) }

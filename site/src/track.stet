@@ -2,6 +2,7 @@
 import ./clock
 import ./drawing
 import ./rhythm { cycle }
+import ./step_chart { StepChart }
 import ./treadmill { EmptyTreadmill, Treadmill }
 
 // The treadmill starts over after this long, so that a hand never gets far from the origin.
@@ -24,8 +25,20 @@ pub view Track() {
     </header>
     if drawing.plan is some(plan) {
       <Treadmill crawler={plan} tick={@tick}/>
+      <div class="readout"><StepChart crawler={plan} tick={@tick}/></div>
     } else {
       <EmptyTreadmill/>
+      <div class="readout"><Tips/></div>
     }
   </section>
+}
+
+view Tips() {
+  <ul class="tips">
+    <li><strong>"Long"</strong>" fingers stride, and "<strong>"short"</strong>" ones scuttle."</li>
+    <li>"Mix the two, and it "<strong>"limps."</strong></li>
+    <li>"Corners become knuckles, and "<strong>"zigzags"</strong>" bounce."</li>
+    <li>"Circles on the palm become "<strong>"eyes."</strong></li>
+    <li>"Anything left lying around gets "<strong>"dragged along."</strong></li>
+  </ul>
 }

@@ -1,0 +1,37 @@
+import test_tabs { BrowserTab, css, open_tab, wait }
+import ./scribbles { blob, leg }
+import ./visitor { draw, numbers }
+
+with test_tabs
+
+// Where each bar in a finger's row starts and ends, in ticks.
+fn bars(tab: BrowserTab, finger: Int) -> List<(F64, F64)> {
+  all = ".chart .tint-{finger} rect"
+  List.filled_by(tab.count(css(all)), i => {
+    x = numbers(tab, "{all}:nth-child({i + 1})", "x")[0]
+    (x, x + numbers(tab, "{all}:nth-child({i + 1})", "width")[0])
+  })
+}
+
+test "the chart of a limp has two steps for the short finger, and none for the stub" {
+  tab = open_tab("/")
+  draw(tab, [blob(), leg(330.0, 180.0), leg(360.0, 35.0), leg(390.0, 90.0)])
+  expect tab.has_text(css(".verdict"), "Limp.")
+  expect tab.texts(css(".chart .build, .chart .excuse"))
+    == ["long", "too short to reach the floor", "short"]
+  expect tab.texts(css(".order")) == ["Step order: 1 → 3 → 3"]
+  expect bars(tab, 0) == [(0.0, 9000.0)]
+  expect bars(tab, 1).is_empty()
+  expect bars(tab, 2) == [(0.0, 1500.0), (3000.0, 7500.0), (9000.0, 12000.0)]
+}
+
+test "the marker is over a finger's bar just when that finger is planted" {
+  tab = open_tab("/")
+  draw(tab, [blob(), leg(330.0, 180.0), leg(390.0, 180.0)])
+  for _ in 0..10 {
+    wait(170ms)
+    (bar, marker) = (tab.bounding_box(css(".chart .tint-0 rect")), tab.bounding_box(css(".now")))
+    expect (marker.x + 1.0 < bar.x + bar.width)
+      == (tab.count(css(".treadmill .tint-0.planted")) == 1)
+  }
+}
