@@ -8,6 +8,11 @@ pub fn Bounds.height(self) -> F64 { @bottom - @top }
 pub fn Bounds.longer_side(self) -> F64 { max(@width(), @height()) }
 pub fn Bounds.center(self) -> Point { Point(@left + @right, @top + @bottom) / 2.0 }
 
+// The scale at which this fits a space, or `largest` if it has room to spare.
+pub fn Bounds.scale_to_fit(self, width: F64, height: F64, largest: F64) -> F64 {
+  min(min(width / @width(), height / @height()), largest)
+}
+
 pub fn bounds(line: [Point]) -> Bounds {
   var box = Bounds { left: line[0].x, top: line[0].y, right: line[0].x, bottom: line[0].y }
   for point in line {

@@ -1,6 +1,5 @@
 // Writes geometry as the text of SVG attributes.
 import ./geometry { Placement, Point }
-import ./lines { Bounds }
 
 pub fn pair(point: Point) -> Text { "{point.x.round_to(1)} {point.y.round_to(1)}" }
 
@@ -14,9 +13,4 @@ pub fn tint(finger: Int) -> Int { finger % 6 }
 pub fn transform(placement: Placement) -> Text {
   (cos, sin) = (placement.turn.cos.round_to(5), placement.turn.sin.round_to(5))
   "matrix({cos} {sin} {-sin} {cos} {placement.at.x.round_to(2)} {placement.at.y.round_to(2)})"
-}
-
-// The scale at which something fits a space, or `largest` if it has room to spare.
-pub fn fitting_scale(room: Bounds, width: F64, height: F64, largest: F64) -> F64 {
-  min(min(width / room.width(), height / -room.top), largest)
 }

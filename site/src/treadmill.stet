@@ -2,7 +2,6 @@
 import ./crawler { Crawler }
 import ./rhythm { cycle }
 import ./robot { Robot }
-import ./svg
 import ./towing
 
 const belt_top = 200.0
@@ -10,7 +9,7 @@ const tread_spacing = 28.0
 
 pub view Treadmill(crawler: Frozen<Crawler>, tick: Size) {
   live room = towing.room_for(crawler.value)
-  live scale = svg.fitting_scale(@room, 410.0, 175.0, 0.75)
+  live scale = @room.scale_to_fit(410.0, 175.0, 0.75)
 
   // The belt runs evenly, so a hand that lurches is seen to.
   live rolled = crawler.stride * F64(tick) / F64(cycle) * @scale

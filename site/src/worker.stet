@@ -1,0 +1,51 @@
+// A finished hand, with its name and its coat of paint.
+import json { Json }
+import ./crawler { Crawler }
+import ./doodle { Breed }
+import ./lines { Bounds }
+import ./sketch { Stroke }
+import ./towing
+
+pub table Paint | label: Str | color: Literal {
+  red           | "Red"      | "#ef6f4b"
+  yellow        | "Yellow"   | "#f7c948"
+  green         | "Green"    | "#6cc070"
+  blue          | "Blue"     | "#55a9e8"
+  purple        | "Purple"   | "#a98bea"
+  pink          | "Pink"     | "#f58fbd"
+}
+
+pub Paint is Json
+
+pub fn Paint.next(self) -> Paint { Paint.all[(Int(self) + 1) % Paint.all.size] }
+
+// What's saved of a hand. Its joints and its crawl are worked out afresh from the strokes.
+pub data Design { id: Text, name: Text, paint: Paint, strokes: List<Stroke> }
+  where strokes.size >= 1
+
+pub Design is Json
+
+// A design that's ready to crawl.
+pub data Worker { key id: Text, name: Text, paint: Paint, crawler: Frozen<Crawler>, room: Bounds }
+
+pub fn Worker.new(design: Design) -> Worker {
+  plan = Crawler.of(design.strokes) else panic("a design has at least one stroke")
+  room = towing.room_for(plan)
+  Worker { id: design.id, name: design.name, paint: design.paint, crawler: Frozen.of(plan), room }
+}
+
+// The hands that are already at work on a first visit.
+pub fn regulars() -> List<Design> {
+  [
+    regular("Ratchet", :blue, :spider, 1),
+    regular("Boing", :pink, :spring, 2),
+    regular("Old Clank", :green, :hobbler, 3),
+    regular("Skitter", :yellow, :beetle, 4),
+    regular("Grabs", :purple, :grabber, 5),
+    regular("Stilton", :red, :stilts, 6),
+  ]
+}
+
+fn regular(name: Str, paint: Paint, breed: Breed, seed: Int) -> Design {
+  Design { id: name, name, paint, strokes: breed.scribble(seed) }
+}
