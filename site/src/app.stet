@@ -3,6 +3,7 @@ import widgets/shortcuts { Command, Listener }
 import ./board { Board }
 import ./drawing
 import ./track { Track }
+import ./workshop { Workshop }
 
 type Shortcut = undo | redo
 
@@ -25,6 +26,7 @@ view Page() {
     class="light"
     on.keydown={if @listener.press(event, commands) is some(shortcut) { run(shortcut) }}
   >
+    <Workshop/>
     <div class="desk">
       <Board/>
       <Track/>
