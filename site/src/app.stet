@@ -1,7 +1,9 @@
 // Scribble a palm and some fingers, and the page turns them into a robot hand that crawls to work.
 import widgets/shortcuts { Command, Listener }
+import widgets/toasts
 import ./board { Board }
 import ./drawing
+import ./roster { Roster }
 import ./track { Track }
 import ./workshop { Workshop }
 
@@ -30,6 +32,8 @@ view Page() {
     <div class="desk">
       <Board/>
       <Track/>
+      <Roster/>
     </div>
+    <toasts.ToastList/>
   </main>
 }

@@ -1,6 +1,6 @@
 path { fill: none; stroke: var(--ink) }
 
-.plate { fill: var(--paint, #ef6f4b); stroke-width: 5 }
+.plate { fill: var(--paint); stroke-width: 5 }
 .ink { stroke-width: 5 }
 .bracket { stroke-width: 12 }
 

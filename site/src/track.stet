@@ -1,6 +1,7 @@
 // The test track, where the hand on the board tries out its crawl as it's being drawn.
 import ./clock
 import ./drawing
+import ./finishing
 import ./rhythm { cycle }
 import ./step_chart { StepChart }
 import ./treadmill { EmptyTreadmill, Treadmill }
@@ -19,9 +20,10 @@ task run_treadmill {
 }
 
 pub view Track() {
-  <section class="panel" aria-labelledby="track-title">
+  <section class="panel" aria-labelledby="track-title" style.--paint={finishing.paint.color}>
     <header class="bar">
       <h2 id="track-title">"Test track"</h2>
+      <finishing.PaintPots/>
     </header>
     if drawing.plan is some(plan) {
       <Treadmill crawler={plan} tick={@tick}/>
@@ -30,6 +32,7 @@ pub view Track() {
       <EmptyTreadmill/>
       <div class="readout"><Tips/></div>
     }
+    <finishing.SendForm/>
   </section>
 }
 

@@ -19,6 +19,8 @@ pub Paint is Json
 
 pub fn Paint.next(self) -> Paint { Paint.all[(Int(self) + 1) % Paint.all.size] }
 
+pub const longest_name = 20
+
 // What's saved of a hand. Its joints and its crawl are worked out afresh from the strokes.
 pub data Design { id: Text, name: Text, paint: Paint, strokes: List<Stroke> }
   where strokes.size >= 1
@@ -49,3 +51,23 @@ pub fn regulars() -> List<Design> {
 fn regular(name: Str, paint: Paint, breed: Breed, seed: Int) -> Design {
   Design { id: name, name, paint, strokes: breed.scribble(seed) }
 }
+
+const spare_names: List<Text> = [
+  "Sprocket", "Wiggles", "Knuckles", "Tappy", "Rivet", "Pinky", "Gizmo", "Thumbs", "Noodle", "Bolt",
+]
+
+// A name that nobody on the crew has. Once they're all taken, they start again with numbers.
+pub fn unused_name(taken: [Text]) -> Text {
+  var round = 1
+  loop {
+    for spare in spare_names {
+      name: Text = if round == 1 { spare } else { "{spare} {round}" }
+      if not taken.has(name) { return name }
+    }
+
+    round += 1
+  }
+}
+
+expect unused_name(["Sprocket"]) == "Wiggles"
+expect unused_name(spare_names + ["Sprocket 2"]) == "Wiggles 2"

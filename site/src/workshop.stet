@@ -33,7 +33,7 @@ task march {
 }
 
 pub view Workshop() {
-  <header class="workshop">
+  <header id="workshop" class="workshop">
     <hgroup>
       <h1>"Scribbles That Crawl to Work"</h1>
       <p>"Draw a blob with some lines sticking out. It becomes a runaway robot hand."</p>

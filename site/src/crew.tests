@@ -1,0 +1,89 @@
+import test_tabs { BrowserTab, css, open_tab, wait }
+import ./scribbles { blob, leg }
+import ./visitor { draw, tally }
+
+with test_tabs
+
+const regular_names: List<Text> = ["Ratchet", "Boing", "Old Clank", "Skitter", "Grabs", "Stilton"]
+
+fn names(tab: BrowserTab) -> List<Text> { tab.texts(css(".member h3")) }
+
+fn send_a_scribble(tab: BrowserTab, name: Str) {
+  tab.click("Scribble one for me")
+  tab.type("Name", name)
+  tab.click("Send to work")
+}
+
+test "a finished hand joins the parade in its paint, and is still there after a reload" {
+  tab = open_tab("/")
+  expect tab.is_disabled("Send to work")
+  draw(tab, [blob(), leg(330.0, 150.0), leg(360.0, 35.0), leg(390.0, 150.0)])
+  tab.click("Green")
+  tab.type("Name", "  Thing ")
+  tab.click("Send to work")
+  expect tally(tab) == "Nothing drawn yet." and tab.value("Name") == ""
+  wait(1s)
+  expect tab.attribute(css(".marcher", text: "Thing"), "style")?.contains("#6cc070") == true
+  tab.reload()
+  expect names(tab) == ["Thing"] + regular_names
+  expect tab.texts(css(".member p"))[0] == "Strut · 3 fingers"
+}
+
+test "a double click sends one hand, and unnamed hands get different names" {
+  tab = open_tab("/")
+  tab.click("Scribble one for me")
+  tab.double_click("Send to work")
+  send_a_scribble(tab, " ")
+  expect names(tab) == ["Wiggles", "Sprocket"] + regular_names
+  expect tab.is_visible("The crew (8)")
+}
+
+test "Enter in the name field sends nothing from a blank board" {
+  tab = open_tab("/")
+  tab.type("Name", "Nobody")
+  tab.press_in("Name", "enter")
+  expect names(tab) == regular_names and tab.value("Name") == "Nobody"
+}
+
+test "a retired hand leaves the parade, and can be brought back to its place" {
+  tab = open_tab("/")
+  expect tab.texts(css(".marcher .name")).has("Boing")
+  tab.click("Retire Boing")
+  expect not names(tab).has("Boing") and not tab.texts(css(".marcher .name")).has("Boing")
+  tab.click("Bring back")
+  expect names(tab) == regular_names
+}
+
+test "an empty crew says so, and stays empty" {
+  tab = open_tab("/")
+  for name in regular_names { tab.click("Retire {name}") }
+  tab.reload()
+  expect tab.is_visible("Nobody has come to work. Scribble a hand, and send it in.")
+  expect tab.count(css(".marcher")) == 0
+}
+
+test "two tabs share a crew, but each has its own board" {
+  (first, second) = (open_tab("/"), open_tab("/"))
+  second.click("Scribble one for me")
+  first.click("Retire Ratchet")
+  send_a_scribble(first, "Lefty")
+  second.click("Send to work")
+  first.click("Bring back")
+  expect names(first).sorted() == (regular_names + ["Lefty", "Sprocket"]).sorted()
+  expect names(second) == names(first)
+}
+
+test "a browser that can't save still lets a hand be drawn and sent" {
+  tab = open_tab("/")
+  tab.set_storage_full(true)
+  send_a_scribble(tab, "One")
+  send_a_scribble(tab, "Two")
+  expect names(tab) == ["Two", "One"] + regular_names
+}
+
+test "a saved crew that's been damaged gives way to the regulars" {
+  tab = open_tab("/")
+  tab.store(:local, "crew", `[{"id":"a","name":"Ghost","paint":"red","strokes":[]}]`)
+  tab.reload()
+  expect names(tab) == regular_names
+}
