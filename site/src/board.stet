@@ -8,7 +8,7 @@ import ./sketch { board_height, board_width }
 import ./svg
 
 pub view Board() {
-  <section class="panel" aria-labelledby="board-title">
+  <section id="board" class="panel" aria-labelledby="board-title">
     <header class="bar">
       <h2 id="board-title">"Drawing board"</h2>
       <Tools/>

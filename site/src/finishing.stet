@@ -4,12 +4,20 @@ import page
 import widgets/toasts
 import ./crew
 import ./drawing
+import ./link { Gift }
 import ./worker { Design, Paint, longest_name, unused_name }
 
 pub var paint = Paint.red
 var name = ""
 
 live spare_name = unused_name(crew.workers.map(hand => hand.name))
+
+pub fn put_on_board(gift: Gift) {
+  drawing.start_from(gift.strokes)
+  @name = gift.name
+  @paint = gift.paint
+  Window.scroll_into_view("board")
+}
 
 fn send_to_work() {
   if drawing.strokes.is_empty() { return }

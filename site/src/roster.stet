@@ -2,6 +2,7 @@
 import icons { Icon }
 import ./crew
 import ./robot { Robot }
+import ./sharing
 import ./worker { Worker }
 
 pub view Roster() {
@@ -29,6 +30,16 @@ view Card(hand: Worker) {
     <h3>{hand.name}</h3>
     <p>"{hand.crawler.style.title} · {hand.crawler.legs.size.with_noun("finger")}"</p>
     <div>
+      <button class="ghost small" aria-label="Remix {hand.name}" on.click={sharing.remix(hand.id)}>
+        <Icon name={icons.pencil}/>"Remix"
+      </button>
+      <button
+        class="ghost icon small"
+        aria-label="Copy a link to {hand.name}"
+        on.click={sharing.copy_link(hand.id)}
+      >
+        <Icon name={icons.link}/>
+      </button>
       <button
         class="ghost icon small"
         aria-label="Retire {hand.name}"

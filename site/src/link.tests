@@ -1,0 +1,37 @@
+import ./scribbles { line }
+
+test "a hand comes out of its link as it went in" (
+  paint: Paint,
+  first: Stroke,
+  others: List<Stroke>,
+) {
+  strokes =
+    (others.first_items(5).list() + [first]).map(it => Stroke.through(it.points().first_items(10)))
+  gift = Gift { name: each("", "Dr. Zoë 🖐"), paint, strokes }
+  expect unpack(pack(gift) else "") == gift
+}
+
+expect unpack("blue.416c.000ak0ci")
+  == Gift { name: "Al", paint: :blue, strokes: [line([(0.0, 10.0), (720.0, 450.0)])] }
+
+test "a link that's cut short, off the board or garbled is refused" {
+  code = each(
+    "",
+    "blue.416c",
+    "blue.416c.",
+    "blue.416c.000ak0c",
+    "blue.416c.k100",
+    "tan.41.0000",
+    "red.4.0000",
+    "red.41.éé",
+  )
+  expect unpack(code) is none
+}
+
+test "a hand with too many strokes or too much ink gets no link" {
+  (dot, diagonal) = (line([(1.0, 1.0)]), line([(0.0, 0.0), (600.0, 450.0)]))
+  expect pack(Gift { name: "", paint: :red, strokes: [dot].repeat(200) }) is not none
+  expect pack(Gift { name: "", paint: :red, strokes: [dot].repeat(201) }) is none
+  expect pack(Gift { name: "", paint: :red, strokes: [diagonal].repeat(80) }) is not none
+  expect pack(Gift { name: "", paint: :red, strokes: [diagonal].repeat(81) }) is none
+}

@@ -1,0 +1,40 @@
+import test_tabs { css, open_tab }
+import ./visitor { tally }
+
+with test_tabs
+
+test "a friend who opens a link gets the same hand, and a reload doesn't undo their changes" {
+  mine = open_tab("/")
+  mine.click("Scribble one for me")
+  (parts, palm) = (tally(mine), mine.attribute(css(".sheet .palm"), "d"))
+  mine.click("Purple")
+  mine.type("Name", "Zoë #1")
+  mine.click("Send to work")
+  mine.click("Copy a link to Zoë #1")
+
+  address = mine.copied() else ""
+  expect address.starts_with("http")
+  theirs = open_tab("/#{address.cut('#').1 else ""}", browser: "friend")
+  expect tally(theirs) == parts and theirs.attribute(css(".sheet .palm"), "d") == palm
+  expect theirs.value("Name") == "Zoë #1" and theirs.is_checked("Purple")
+  theirs.click("Clear")
+  theirs.reload()
+  expect tally(theirs) == "Nothing drawn yet."
+}
+
+test "a broken link says so, and leaves the board alone" {
+  tab = open_tab("/")
+  tab.click("Scribble one for me")
+  parts = tally(tab)
+  tab.visit("/#red.41.00")
+  expect tab.is_visible("That link doesn't hold a whole hand.") and tally(tab) == parts
+}
+
+test "remixing copies a hand to the board, and leaves it on the crew" {
+  tab = open_tab("/")
+  tab.click("Remix Skitter")
+  expect tab.has_text(css(".verdict"), "Scuttle.") and tab.is_checked("Yellow")
+  expect tab.texts(css(".order")) == ["Step order: 2 + 4 + 6 → 1 + 3 + 5"]
+  tab.click("Send to work")
+  expect tab.is_visible("The crew (7)") and tab.is_visible("Remix Skitter")
+}
