@@ -67,10 +67,11 @@ fn give_steps(limbs: [Limb], held: Stance, style: Style, walkers: [Walker]) -> L
   var legs = List<Leg>(), walkers_done = 0
   for limb in limbs {
     if held.footing(limb) is some(footing) {
-      step = Step { rhythm: style.rhythm(walkers, walkers_done), footing }
+      bent = if should_flip(limb, held, footing) { limb.flipped() } else { limb }
+      beat = style.rhythm(walkers, walkers_done)
       legs.push(Leg {
-        limb: if should_flip(limb, held, footing) { limb.flipped() } else { limb },
-        step,
+        step: Step { rhythm: beat, footing: trimmed(footing, bent, held) },
+        limb: bent,
       })
 
       walkers_done += 1
@@ -88,6 +89,17 @@ fn should_flip(limb: Limb, held: Stance, footing: Footing) -> Bool {
   lowest = lowest_knuckle(limb, held, footing)
   is_free = lowest > 0.0 or limb.finger.bends().all(bend => bend.abs() < 0.3)
   is_free and lowest_knuckle(limb.flipped(), held, footing) < lowest
+}
+
+// If a knuckle would still dig in, the finger keeps to the better end of its footing.
+fn trimmed(footing: Footing, limb: Limb, held: Stance) -> Footing {
+  if lowest_knuckle(limb, held, footing) <= 0.0 { return footing }
+  ends = [-0.2, 0.2].map(shift => Footing {
+    middle: footing.middle + footing.width * shift,
+    width: footing.width * 0.6,
+  })
+
+  ends.min_by(end => lowest_knuckle(limb, held, end)) else footing
 }
 
 fn lowest_knuckle(limb: Limb, held: Stance, footing: Footing) -> F64 {

@@ -20,7 +20,7 @@ pub type Limb {
 pub fn Limb.new(finger: Finger) -> Limb {
   claim identical(result.finger, finger)
 
-  bends = working_bends(finger.bends())
+  bends = working_bends(finger)
   fullest_curl = find_fullest_curl(finger, bends)
   shortest = chord(finger.bones, bends, fullest_curl).length()
   Limb { finger, shortest, longest: finger.length(), bends, fullest_curl }
@@ -33,11 +33,15 @@ pub fn Limb.flipped(self) -> Limb {
   Limb { ..self, bends: @bends.map(bend => -bend) }
 }
 
-// How far each knuckle bends at a curl of 1. One that was drawn straight follows the others.
-fn working_bends(drawn: [F64]) -> List<F64> {
-  drawn.map(
-    bend => bend.abs().clamp(0.9, 1.5).copysign(if bend.abs() < 0.15 { drawn.sum() } else { bend })
-  )
+// How far each knuckle bends at a curl of 1. One that was drawn straight follows the others. One
+// near the tip bends less, or it would tuck under and dig into the floor.
+fn working_bends(finger: Finger) -> List<F64> {
+  drawn = finger.bends()
+  List.filled_by(drawn.size, i => {
+    side = if drawn[i].abs() < 0.15 { drawn.sum() } else { drawn[i] }
+    beyond = finger.bones[i + 1..].sum(bone => bone.length()) / max(finger.length(), 1.0)
+    drawn[i].abs().clamp(0.9, 1.5).copysign(side) * (beyond * 2.2).clamp(0.2, 1.0)
+  })
 }
 
 // Curling stops when a knuckle is shut, the tip nears the root, or the tip starts to go past it.

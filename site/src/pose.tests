@@ -1,6 +1,6 @@
 import random
 import ./rhythm { cycle }
-import ./scribbles { crawler_with, hand_of, leg, ring }
+import ./scribbles { crawler_with, hand_of, leg, line, ring }
 import ./sketch { Stroke }
 
 // Watches two cycles, going by where each bone is drawn and not by the joints that are proved.
@@ -66,4 +66,13 @@ test "a lifted finger leaves the floor, and comes down a stride further on" {
   (planted, lifted, replanted) = (tips[0], tips[1], tips[2])
   expect lifted.y.is_near(-30.0, 1e-6)
   expect (replanted.x - planted.x).is_near(crawler.stride, 1e-6) and crawler.stride > 100.0
+}
+
+test "hooked fingers keep their knuckles out of the floor" {
+  hook = each(-20.0, 20.0)
+  crawler =
+    crawler_with([330.0, 360.0, 390.0].map(x => line([(x, 250.0), (x, 370.0), (x + hook, 390.0)])))
+  for tick in 0..cycle by 200 {
+    expect Pose.of(crawler, tick).fingers.all(chain => chain.joints.all(joint => joint.y < 1.0))
+  }
 }
