@@ -63,3 +63,9 @@ test "any strokes at all make a hand, with each used once" (first: Stroke, other
     hand.fingers.map(it => it.stroke) + hand.decorations.map(it => it.stroke) + [hand.palm.stroke]
   expect used.sorted() == List.filled_by(strokes.size, i => i)
 }
+
+test "a loop with a square end makes a straight finger" {
+  hand = hand_of([blob(), line([(418.0, 182.0), (560.0, 182.0), (560.0, 218.0), (418.0, 218.0)])])
+  expect hand.fingers[0].knuckles().size == 1
+  expect hand.fingers[0].tip().distance_to(Point(560.0, 200.0)) < 1e-6
+}

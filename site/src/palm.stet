@@ -67,20 +67,24 @@ pub fn Palm.finger_line(self, ink: [Point]) -> List<Point>? {
   line = if is_backward { ink.reversed() } else { ink.list() }
   if not @is_near(line[0]) { return none }
 
-  furthest = try line.find_max_by(point => @distance_to(point))
-  reach = @distance_to(line[furthest])
+  reach = try line.map(point => @distance_to(point)).max()
   if reach < @distance_to(line[0]) + shortest_stub { return none }
 
   comes_back = @is_near(lines.end(line)) and reach >= @distance_to(lines.end(line)) + shortest_stub
-  if comes_back { middle_of_sausage(line, furthest) } else { line }
+  if comes_back { @middle_of_sausage(line, reach) } else { line }
 }
 
 // Children often draw round a finger. That gives the line up its middle, unless the loop is so fat
 // that it's more likely an ear or a hat.
-fn middle_of_sausage(line: [Point], tip: Int) -> List<Point>? {
+fn Palm.middle_of_sausage(self, line: [Point], reach: F64) -> List<Point>? {
+  // The tip is halfway round the far end, since a blunt finger's furthest point is a corner.
+  samples = lines.spaced_evenly(line, 200)
+  is_far = samples.map(point => @distance_to(point) > reach - shortest_stub)
+  tip = ((try is_far.find(true)) + (try is_far.find_last(true))) / 2
+
   gaps = 40
-  out = lines.spaced_evenly(line[..=tip], gaps)
-  back = lines.spaced_evenly(line[tip..].reversed(), gaps)
+  out = lines.spaced_evenly(samples[..=tip], gaps)
+  back = lines.spaced_evenly(samples[tip..].reversed(), gaps)
   middle = List.filled_by(gaps + 1, i => out[i].toward(back[i], 0.5))
   width = lines.area(lines.closed(line)) / lines.length(middle)
   if width < 0.45 * lines.length(middle) { middle } else { none }
