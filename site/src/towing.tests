@@ -1,4 +1,4 @@
-import ./scribbles { crawler_with, leg, ring }
+import ./scribbles { crawler_with, leg, line, ring }
 
 test "loose parts bump along the floor in a line behind the fingertips" (tick: u16) {
   crawler = crawler_with([
@@ -14,4 +14,10 @@ test "loose parts bump along the floor in a line behind the fingertips" (tick: u
   }
 
   expect (edge - crawler.travel(tick)).is_near(room_for(crawler).left, 5.0)
+}
+
+test "a tall stick is dragged lying down" {
+  crawler = crawler_with([line([(600.0, 50.0), (650.0, 400.0)])])
+  placement = trailers(crawler, 0)[0].placement
+  expect crawler.hand.decorations[0].ink.all(point => placement.apply(point).y.abs() < 7.0)
 }
