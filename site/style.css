@@ -32,9 +32,11 @@ main { min-height: 100dvh; background: #f3e7d0; color: var(--ink) }
   grid-template-columns: minmax(0, 3fr) minmax(0, 2fr);
   gap: 1.25rem;
   align-items: start;
-  max-width: 76rem;
+
+  /* In a short window the desk is narrower, so that the whole board shows below the parade. */
+  max-width: clamp(62rem, (100dvh - 395px) * 2.67 + 60px, 88rem);
   margin: 0 auto;
-  padding: 1.1rem 1.25rem 3rem;
+  padding: 0.9rem 1.25rem 3rem;
 }
 
 .panel {
@@ -47,6 +49,9 @@ main { min-height: 100dvh; background: #f3e7d0; color: var(--ink) }
 
 .bar { display: flex; flex-wrap: wrap; align-items: center; gap: 0.4rem; min-height: 3.25rem; padding: 0.45rem 0.9rem }
 .bar > :first-child { margin: 0 auto 0 0 }
+
+/* In their usual corner, toasts would cover the Send button. */
+.toasts { --toasts-inset: auto auto 1rem 1rem }
 
 h2 { font-size: 1.1rem; font-weight: 800 }
 

@@ -1,11 +1,16 @@
 // Scribble a palm and some fingers, and the page turns them into a robot hand that crawls to work.
+import site
 import widgets/shortcuts { Command, Listener }
 import widgets/toasts
+import widgets/tooltips
 import ./board { Board }
 import ./drawing
 import ./roster { Roster }
 import ./track { Track }
 import ./workshop { Workshop }
+
+// The site works from any folder.
+const config = site.Config { base: "./" }
 
 type Shortcut = undo | redo
 
@@ -35,5 +40,6 @@ view Page() {
       <Roster/>
     </div>
     <toasts.ToastList/>
+    <tooltips.Tooltips/>
   </main>
 }

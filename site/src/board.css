@@ -40,3 +40,9 @@
 @keyframes punch {
   from { scale: 3; opacity: 0 }
 }
+
+/* A phone has room for the tools in one row, if the heading is left to screen readers. */
+@media (max-width: 34rem) {
+  h2 { position: absolute; clip-path: inset(50%) }
+  header { justify-content: space-between }
+}

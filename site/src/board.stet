@@ -44,6 +44,7 @@ view Tools() {
   <button
     class="ghost icon"
     aria-label="Undo"
+    data-tip="Undo"
     disabled={not drawing.can_undo}
     on.click={drawing.step_back()}
   >
@@ -52,6 +53,7 @@ view Tools() {
   <button
     class="ghost icon"
     aria-label="Redo"
+    data-tip="Redo"
     disabled={not drawing.can_redo}
     on.click={drawing.step_forward()}
   >

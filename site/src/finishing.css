@@ -16,4 +16,4 @@
 .pots input:focus-visible { outline-offset: 5px }
 
 form { display: grid; grid-template-columns: minmax(0, 1fr) auto; gap: 0.5rem; align-items: center; min-height: 3.25rem; padding: 0.45rem 0.9rem }
-form button { font-weight: 800 }
+form button { margin: 0; align-self: center; font-weight: 800 }

@@ -36,6 +36,7 @@ view Card(hand: Worker) {
       <button
         class="ghost icon small"
         aria-label="Copy a link to {hand.name}"
+        data-tip="Copy a link"
         on.click={sharing.copy_link(hand.id)}
       >
         <Icon name={icons.link}/>
@@ -43,6 +44,7 @@ view Card(hand: Worker) {
       <button
         class="ghost icon small"
         aria-label="Retire {hand.name}"
+        data-tip="Retire"
         on.click={crew.retire(hand.id)}
       >
         <Icon name={icons.trash_2}/>

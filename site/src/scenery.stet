@@ -17,7 +17,7 @@ pub view Room() {
   <rect class="floor" x={-widest} y="186" width={widest} height="114"/>
   <rect fill="url(#planks)" x={-widest} y="186" width={widest} height="114"/>
   <g transform="translate(-540 24)"><Pegboard/></g>
-  <g transform="translate(-730 20)"><Casement/></g>
+  <g transform="translate(-730 20)"><Casement has_sun={true}/></g>
   <g class="far" transform="translate(-990 84)"><Shelf/></g>
   <g class="far" transform="translate(-1190 20)"><Casement/></g>
   <g transform="translate(-420 140)">
@@ -50,9 +50,9 @@ view Pegboard() {
   />
 }
 
-view Casement() {
+view Casement(has_sun: Bool = false) {
   <rect class="sky" width="140" height="92"/>
-  <circle class="brass" cx="106" cy="25" r="13"/>
+  if has_sun { <circle class="brass" cx="106" cy="25" r="13"/> }
   <path class="cloud" d="M 14 36 a 9 9 0 0 1 8 -13 a 13 13 0 0 1 24 -2 a 8 8 0 0 1 7 15 Z"/>
   <path class="green" d="M 0 74 Q 35 50 72 72 T 140 64 V 92 H 0 Z"/>
   <path class="frame" d="M 0 0 H 140 V 92 H 0 Z M 70 0 V 92 M 0 46 H 140 M -8 94 H 148"/>
@@ -85,8 +85,8 @@ pub view Bench(arrivals: Int) {
     <rect class="doorway edged" x="26" y="162" width="148" height="66" rx="8"/>
     <text class="lit" x="100" y="183">"CLOCKED IN"</text>
     <text class="lit arrivals" x="100" y="217">"{arrivals}"</text>
-    <rect class="pine edged" x="26" y="240" width="148" height="38" rx="4"/>
-    <path class="edged" d="M 82 259 h 36"/>
+    <rect class="pine edged" x="26" y="240" width="110" height="38" rx="4"/>
+    <path class="edged" d="M 63 259 h 36"/>
 
     // The lamp.
     <path class="beam" d="M 106 28 L -50 104 L -8 130 H 118 L 132 52 Z"/>

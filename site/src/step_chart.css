@@ -1,9 +1,11 @@
 p { margin: 0 }
 .verdict { line-height: 1.35 }
-.order, .excuse { color: #5d6770 }
-.order, li { font-size: 0.85rem }
+footer, .excuse { color: #5d6770 }
+footer, li { font-size: 0.85rem }
+footer { display: flex; flex-wrap: wrap; justify-content: space-between; gap: 0 1rem }
+.order { max-height: 2lh; overflow-y: auto }
 
-.scroller { max-height: 8.6rem; overflow-y: auto }
+.scroller { min-height: 1.2rem; overflow-y: auto }
 .chart { --labels: 5.8rem; position: relative }
 
 ol { display: grid; gap: 0.2rem; margin: 0; padding: 0; list-style: none }
@@ -17,7 +19,7 @@ li {
 }
 
 .numeral { width: 1.2rem; border-radius: 50%; background: var(--tint); font-size: 0.72rem; font-weight: 800; text-align: center }
-.excuse { grid-column: span 2; font-style: italic }
+.excuse { z-index: 1; grid-column: span 2; background: var(--paper); font-style: italic }
 
 svg { width: 100%; height: 0.8rem; border-radius: 4px; background: #3a4a58; fill: var(--tint) }
 

@@ -30,7 +30,10 @@ pub view StepChart(crawler: Frozen<Crawler>, tick: Size) {
     </div>
   }
   if crawler.style != :skate {
-    <p class="order">"Step order: {order_text(crawler.value)}"</p>
+    <footer>
+      <p class="order">"Step order: {order_text(crawler.value)}"</p>
+      <p>"Color means planted."</p>
+    </footer>
   }
 }
 

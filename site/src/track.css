@@ -1,5 +1,10 @@
 section { display: flex; flex-direction: column; align-self: stretch }
 
-.readout { display: grid; flex: 1; gap: 0.45rem; align-content: start; padding: 0.7rem 0.9rem 0.2rem }
-.tips { display: grid; gap: 0.35rem; margin: 0; padding-left: 1.2rem }
+.readout { display: flex; flex: 1; flex-direction: column; gap: 0.35rem; min-height: 0; padding: 0.55rem 0.9rem 0 }
+.tips { display: grid; gap: 0.3rem; margin: 0; padding-left: 1.2rem }
 .tips li { margin: 0 }
+
+/* Beside the board, the track is just as tall as it, and a long chart scrolls. */
+@media (width > 56rem) {
+  section { contain: size; min-height: 28.5rem }
+}

@@ -1,4 +1,4 @@
-.treadmill { background: linear-gradient(#cfe6e0, #e9f3ec) }
+.treadmill { flex: none; background: linear-gradient(#cfe6e0, #e9f3ec) }
 .treadmill text { fill: #4a6a68; font-size: 19px; font-weight: 700; text-anchor: middle }
 
 .belt { fill: var(--ink) }

@@ -4,7 +4,7 @@ hgroup { position: absolute; top: 1.3vw; left: 2.5vw }
 h1 { margin: 0; font-size: min(2.5vw, 2.3rem); font-weight: 900; line-height: 1.15 }
 hgroup p { max-width: 28rem; margin: 0.2rem 0 0; color: #2f4f52; line-height: 1.35 }
 
-.pause { position: absolute; bottom: 0.6rem; left: 0.6rem; border: 2px solid var(--ink); background: var(--paper) }
+.pause { position: absolute; right: 0.5rem; bottom: 0.5rem; border: 2px solid var(--ink); background: var(--paper) }
 
 .shadow { fill: rgb(80 45 10 / 0.2) }
 
