@@ -27,6 +27,9 @@ main { min-height: 100dvh; background: #f3e7d0; color: var(--ink) }
 
 .picture { display: block; width: 100%; stroke-linecap: round; stroke-linejoin: round; user-select: none }
 
+/* What moves gets a layer of its own, so that the rest of the page isn't painted again with it. */
+.parade, .treadmill, .sweep { will-change: transform }
+
 .desk {
   display: grid;
   grid-template-columns: minmax(0, 3fr) minmax(0, 2fr);

@@ -10,6 +10,9 @@ ul {
   list-style: none;
 }
 
+/* Cards that are out of sight aren't painted, so a large crew doesn't slow the parade. */
+li:nth-child(n + 13) { content-visibility: auto; contain-intrinsic-height: auto 13rem }
+
 li { display: flex; flex-direction: column; margin: 0 }
 svg { background: #d7ebe4 }
 rect { fill: #dfb078 }
