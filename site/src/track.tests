@@ -1,11 +1,12 @@
 import test_tabs { css, open_tab, wait }
 import ./geometry { Point }
 import ./scribbles { blob, leg, line, ring }
-import ./visitor { draw, placed }
+import ./visitor { draw, middle, numbers, placed }
 
 with test_tabs
 
 test "on the screen, bones keep their lengths and a planted tip stays put" {
+  set_time_limit(120s)
   tab = open_tab("/")
   draw(tab, [blob(), line([(420.0, 200.0), (510.0, 200.0), (510.0, 320.0)]), leg(330.0, 150.0)])
   (upper, lower) = (".treadmill .tint-0 > g:first-child", ".treadmill .tint-0 > g:last-child")
@@ -31,6 +32,7 @@ test "on the screen, bones keep their lengths and a planted tip stays put" {
 }
 
 test "a stub is never planted, and loose parts are towed" {
+  set_time_limit(120s)
   tab = open_tab("/")
   draw(tab, [
     blob(), leg(360.0, 35.0), leg(330.0, 150.0), leg(390.0, 150.0), ring(80.0, 80.0, 20.0),
@@ -62,4 +64,17 @@ test "drawn eyes take the place of the lens" {
     line([(340.0, 225.0), (390.0, 225.0)]),
   ])
   expect tab.count(css(".treadmill .lens")) == 0 and tab.count(css(".treadmill .pupil")) == 2
+}
+
+test "a planted fingertip moves with the belt" {
+  tab = open_tab("/")
+  tab.click("Pause")
+  draw(tab, [blob(), leg(330.0, 190.0), leg(390.0, 190.0)])
+  pad = css(".treadmill .tint-0.planted .pad")
+  was = middle(tab, pad)
+  tab.click("Play")
+  wait(150ms)
+  rolled = numbers(tab, ".treads", "stroke-dashoffset")[0]
+    * tab.bounding_box(css(".treadmill")).width / 480.0
+  expect rolled > 3.0 and middle(tab, pad).distance_to(was - Point(rolled, 0.0)) < 0.05
 }

@@ -34,3 +34,9 @@ pub fn placed(tab: BrowserTab, part: Str, circle: Str) -> Point {
   drawn = center_of(tab, "{part} {circle}")
   Point(a * drawn.x + c * drawn.y + x, b * drawn.x + d * drawn.y + y)
 }
+
+// Where the middle of an element is in the window, after every transform.
+pub fn middle(tab: BrowserTab, target: Str) -> Point {
+  box = tab.bounding_box(target)
+  Point(box.x + box.width / 2.0, box.y + box.height / 2.0)
+}

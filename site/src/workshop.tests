@@ -1,7 +1,7 @@
 import json
 import test_tabs { BrowserTab, css, open_blank_tab, open_tab, wait }
-import ./scribbles { ring }
-import ./visitor { numbers }
+import ./scribbles { blob, leg, ring }
+import ./visitor { middle, numbers }
 import ./worker { Design }
 
 with test_tabs
@@ -52,4 +52,24 @@ test "someone who asks for less motion finds the page paused" {
   tab.visit("/")
   wait(60s)
   expect tab.is_visible("Play") and tab.texts(css(".arrivals")) == ["0"]
+}
+
+test "in the parade, a planted fingertip stays on its pixel while the palm moves on" {
+  tab = open_tab("/")
+  walker = Design {
+    id: "a",
+    name: "Two",
+    paint: :red,
+    strokes: [blob(), leg(330.0, 190.0), leg(390.0, 190.0)],
+  }
+
+  tab.store(:local, "crew", json.encode([walker].list()))
+
+  // Its first finger is down for the first 0.9 seconds.
+  wait(200ms)
+  (pad, palm) = (css(".marcher .tint-0.planted .pad"), css(".marcher .lens"))
+  (pad_was, palm_was) = (middle(tab, pad), middle(tab, palm))
+  wait(500ms)
+  expect middle(tab, pad).distance_to(pad_was) < 0.05
+  expect middle(tab, palm).x > palm_was.x + 10.0
 }
