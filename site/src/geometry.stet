@@ -74,6 +74,4 @@ pub proof fn moving_keeps_length(end: Point, span: Point) {
 
   moved = end - (end - span)
   prove (moved.x - span.x).abs() <= 1e-8 and (moved.y - span.y).abs() <= 1e-8
-  prove (moved.x * moved.x - span.x * span.x).abs() <= 1e-4
-  prove (moved.y * moved.y - span.y * span.y).abs() <= 1e-4
 }

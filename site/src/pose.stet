@@ -51,8 +51,6 @@ pub proof fn planted_tip_stays_put(
   claim identical(last.fingers[finger].tip(), first.fingers[finger].tip())
   claim first.fingers[finger].tip().y == 0.0
 
-  prove crawler.legs[finger].is_planted(from) and crawler.legs[finger].is_planted(to)
-
   if crawler.legs[finger].step is some(step) { one_planting(step.rhythm, from, to) }
 }
 

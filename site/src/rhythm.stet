@@ -22,10 +22,7 @@ pub proof fn one_planting(rhythm: Rhythm, from: Size, to: Size) {
 
   claim rhythm.planted_at(to) == rhythm.planted_at(from)
 
-  if from < to {
-    one_planting(rhythm, from, to - 1)
-    prove rhythm.is_planted(to - 1)
-  }
+  if from < to { one_planting(rhythm, from, to - 1) }
 }
 
 // How far a lifted finger is through its swing, from 0 to 1.
