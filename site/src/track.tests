@@ -78,3 +78,14 @@ test "a planted fingertip moves with the belt" {
     * tab.bounding_box(css(".treadmill")).width / 480.0
   expect rolled > 3.0 and middle(tab, pad).distance_to(was - Point(rolled, 0.0)) < 0.05
 }
+
+test "a finger stays where it was drawn on the palm, and its shoe stays on its last bone" {
+  tab = open_tab("/")
+  draw(tab, [blob(), leg(330.0, 150.0), leg(390.0, 150.0), ring(330.0, 400.0, 12.0)])
+  wait(500ms)
+  root = placed(tab, ".treadmill .tint-0 > g:first-child", ".rivet")
+  expect root.distance_to(placed(tab, ".treadmill .body", ".lens"))
+    .is_near(F64(30).hypot(50.0), 0.03)
+  expect tab.count(css(".treadmill .ornament")) == 1
+  expect tab.count(css(".treadmill .tint-0 > g:last-child .ornament")) == 1
+}
