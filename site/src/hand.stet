@@ -117,5 +117,6 @@ pub fn Hand.decorations_at(self, mount: Mount) -> List<Decoration> {
 
 // The band round the palm and all that's stuck to it, which has to stay above the floor.
 pub fn Hand.shell(self) -> List<Point> {
-  lines.hull(@palm.ink + @decorations_at(:on_palm).flat_map(decoration => decoration.ink))
+  ornaments = @decorations_at(:on_palm).flat_map(decoration => decoration.ink)
+  lines.hull(@palm.ink + ornaments + @fingers.map(finger => finger.root()))
 }

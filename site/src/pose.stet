@@ -5,6 +5,7 @@ import ./gait { ease }
 import ./geometry { Placement, Point, Turn }
 import ./limb { Chain, Limb, keeps_lengths }
 import ./rhythm { one_planting, phase }
+import ./stance { along_floor }
 
 pub data Pose { body: Placement, fingers: List<Chain> }
 
@@ -54,11 +55,12 @@ pub proof fn planted_tip_stays_put(
   if crawler.legs[finger].step is some(step) { one_planting(step.rhythm, from, to) }
 }
 
-// The palm spends half of its sway on bobbing and half on rocking.
+// The palm spends half of its sway on rocking and half on bobbing. It rises as far as it leans, so
+// that it never rocks into the floor.
 fn place_body(crawler: Crawler, tick: Int) -> Placement {
   stance = crawler.stance
   beat = tau * phase(tick)
-  bob = stance.sway / 2.0 * beat.sin().powi(2)
+  bob = stance.sway / 2.0 * beat.cos().abs()
   furthest_root =
     crawler.hand.fingers.map(finger => finger.root().distance_to(stance.center)).max() else 0.0
   rock = stance.sway / 2.0 / max(furthest_root, max(crawler.hand.palm.radius, 20.0)) * beat.cos()
@@ -69,9 +71,17 @@ fn place_body(crawler: Crawler, tick: Int) -> Placement {
 
 fn place_tip(crawler: Crawler, leg: Leg, body: Placement, tick: Int) -> Point {
   root = body.apply(leg.limb.finger.root())
-  step = leg.step else return leg.limb.nearest_tip(root, trailing_tip(leg.limb, body, tick))
+  step = leg.step else return free_tip(leg.limb, root, trailing_tip(leg.limb, body, tick))
   if step.rhythm.is_planted(tick) { return foothold(crawler, step, step.rhythm.planted_at(tick)) }
-  leg.limb.nearest_tip(root, swinging_tip(crawler, leg.limb, step, tick))
+  free_tip(leg.limb, root, swinging_tip(crawler, leg.limb, step, tick))
+}
+
+// The nearest that a tip can get to a target. A finger that can't fold enough to stay above the
+// floor splays out along it.
+fn free_tip(limb: Limb, root: Point, target: Point) -> Point {
+  tip = limb.nearest_tip(root, target)
+  if tip.y <= 0.0 { return tip }
+  Point(root.x + along_floor(root.distance_to(tip), root.y).copysign(tip.x - root.x), 0.0)
 }
 
 // The spot is chosen so that the palm passes the middle of the footing halfway through the step.

@@ -76,3 +76,17 @@ test "hooked fingers keep their knuckles out of the floor" {
     expect Pose.of(crawler, tick).fingers.all(chain => chain.joints.all(joint => joint.y < 1.0))
   }
 }
+
+test "a wild hand that once pushed a free fingertip through the floor" {
+  expect_a_sound_crawl(Crawler(hand_of(wild_strokes(88810))))
+}
+
+test "a speck of a palm, with a finger that starts well clear of it" {
+  speck = line([(1.0, 0.0), (0.0, 3.0), (0.0, 0.0)])
+  fingers = [
+    line([(178.0, 0.0), (0.0, 0.0)]),
+    line([(177.0, 18.0), (0.0, 0.0)]),
+    line([(17.0, 0.0), (1.0, 0.0)]),
+  ]
+  expect_a_sound_crawl(Crawler(hand_of([speck].list() + fingers.list())))
+}

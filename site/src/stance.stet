@@ -56,7 +56,7 @@ pub fn Stance.footing(self, limb: Limb) -> Footing? {
 }
 
 // How far to one side of its root a finger meets the floor, when it spans `distance`.
-fn along_floor(distance: F64, root_y: F64) -> F64 {
+pub fn along_floor(distance: F64, root_y: F64) -> F64 {
   if distance <= root_y.abs() { 0.0 } else { (distance * distance - root_y * root_y).sqrt() }
 }
 
