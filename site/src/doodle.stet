@@ -9,7 +9,7 @@ import ./sketch { Stroke }
 // drawn as `pieces` straight lines.
 pub table Breed | fingers: Int | length: F64 | pieces: Int | first: F64 | last: F64 {
   spider        | 4            | 190.0       | 2           | 20.0       | 160.0
-  beetle        | 6            | 85.0        | 2           | 35.0       | 145.0
+  beetle        | 6            | 85.0        | 2           | 42.0       | 138.0
   spring        | 3            | 200.0       | 4           | 45.0       | 135.0
   hobbler       | 2            | 215.0       | 2           | 40.0       | 120.0
   stilts        | 2            | 190.0       | 2           | 65.0       | 115.0
