@@ -5,7 +5,8 @@ footer, li { font-size: 0.85rem }
 footer { display: flex; flex-wrap: wrap; justify-content: space-between; gap: 0 1rem }
 .order { max-height: 2lh; overflow-y: auto }
 
-.scroller { min-height: 1.2rem; overflow-y: auto }
+/* A long chart is cut through the middle of a row, which shows that it scrolls. */
+.scroller { max-height: 11.9rem; overflow-y: auto }
 .chart { --labels: 5.8rem; position: relative }
 
 ol { display: grid; gap: 0.2rem; margin: 0; padding: 0; list-style: none }
