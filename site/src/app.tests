@@ -20,3 +20,11 @@ test "clicking about at random breaks nothing" {
   tab.run_random_steps(60)
   expect tab.count(css(".parade")) == 1 and tab.count(css(".treadmill")) == 1
 }
+
+test "the title is in front of the workshop's wall" {
+  tab = open_tab("/")
+
+  // This step fails if anything covers the title.
+  tab.point_at(css("h1"), 20.0, 15.0)
+  expect tab.bounding_box(css("h1")).overlaps(tab.bounding_box(css(".parade")))
+}

@@ -1,6 +1,6 @@
 .workshop { position: relative; border-bottom: 3px solid var(--ink); background: #bfe0d8 }
 
-hgroup { position: absolute; top: 1.3vw; left: 2.5vw }
+hgroup { position: absolute; z-index: 1; top: 1.3vw; left: 2.5vw }
 h1 { margin: 0; font-size: min(2.5vw, 2.3rem); font-weight: 900; line-height: 1.15 }
 hgroup p { max-width: 28rem; margin: 0.2rem 0 0; color: #2f4f52; line-height: 1.35 }
 
