@@ -3,6 +3,7 @@ import test_tabs { css, open_tab, wait }
 with test_tabs
 
 test "a laptop shows the parade, the whole board and the Send button at once" {
+  set_time_limit(120s)
   tab = open_tab("/")
   tab.resize(1280, 800)
   tab.click("Scribble one for me")

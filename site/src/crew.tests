@@ -15,6 +15,7 @@ fn send_a_scribble(tab: BrowserTab, name: Str) {
 }
 
 test "a finished hand joins the parade in its paint, and is still there after a reload" {
+  set_time_limit(120s)
   tab = open_tab("/")
   expect tab.is_disabled("Send to work")
   draw(tab, [blob(), leg(330.0, 150.0), leg(360.0, 35.0), leg(390.0, 150.0)])

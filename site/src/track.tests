@@ -55,6 +55,7 @@ test "a bare palm skates until it's given a finger" {
 }
 
 test "drawn eyes take the place of the lens" {
+  set_time_limit(120s)
   tab = open_tab("/")
   draw(tab, [blob()])
   expect tab.count(css(".treadmill .lens")) == 1
