@@ -1,6 +1,5 @@
-import random
 import ./rhythm { cycle }
-import ./scribbles { crawler_with, hand_of, leg, line, ring }
+import ./scribbles { crawler_with, hand_of, leg, line, wild_strokes }
 import ./sketch { Stroke }
 
 // Watches two cycles, going by where each bone is drawn and not by the joints that are proved.
@@ -21,27 +20,6 @@ pub fn expect_a_sound_crawl(crawler: Crawler) {
       expect joint.y < 0.01
     }
   }
-}
-
-// A palm of any size, with lines that wander off it in any direction.
-fn wild_strokes(seed: Int) -> List<Stroke> {
-  var dice = random.new(seed)
-  radius = 10.0 + 110.0 * dice.float()
-  var strokes: List<Stroke> = [ring(360.0, 220.0, radius)]
-  for _ in 0..dice.below(9) {
-    var heading = tau * dice.float()
-    var points: List<Point> = [
-      Point(360.0, 220.0) + Point.at_angle(heading) * radius * (0.6 + 0.5 * dice.float()),
-    ]
-    for _ in 0..=dice.below(6) {
-      points.push(points[points.size - 1] + Point.at_angle(heading) * 110.0 * dice.float())
-      heading += dice.normal()
-    }
-
-    strokes.push(Stroke.through(points))
-  }
-
-  strokes
 }
 
 test "a wild hand stays in one piece, and its fingertips stay out of the floor" (seed: u32) {

@@ -1,5 +1,6 @@
 // Strokes for the other tests to draw with.
 import math { tau }
+import random
 import ./crawler { Crawler }
 import ./geometry { Point }
 import ./hand { Hand }
@@ -20,6 +21,27 @@ pub fn blob() -> Stroke { ring(360.0, 200.0, 60.0) }
 
 // A straight finger that hangs from the blob.
 pub fn leg(x: F64, length: F64) -> Stroke { line([(x, 250.0), (x, 250.0 + length)]) }
+
+// A palm of any size, with lines that wander off it in any direction.
+pub fn wild_strokes(seed: Int) -> List<Stroke> {
+  var dice = random.new(seed)
+  radius = 10.0 + 110.0 * dice.float()
+  var strokes: List<Stroke> = [ring(360.0, 220.0, radius)]
+  for _ in 0..dice.below(9) {
+    var heading = tau * dice.float()
+    var points: List<Point> = [
+      Point(360.0, 220.0) + Point.at_angle(heading) * radius * (0.6 + 0.5 * dice.float()),
+    ]
+    for _ in 0..=dice.below(6) {
+      points.push(points[points.size - 1] + Point.at_angle(heading) * 110.0 * dice.float())
+      heading += dice.normal()
+    }
+
+    strokes.push(Stroke.through(points))
+  }
+
+  strokes
+}
 
 pub fn hand_of(strokes: [Stroke]) -> Hand { Hand.of(strokes) else panic("the drawing is blank") }
 

@@ -1,7 +1,19 @@
 // What a visitor does on the page, and ways to read its drawings back, for the page tests.
-import test_tabs { BrowserTab, css }
+import json
+import test_tabs { BrowserTab, css, open_blank_tab }
 import ./geometry { Point }
 import ./sketch { Stroke }
+import ./worker { Design }
+
+// Opens the page as an earlier visit left it.
+pub fn return_to(board: [Stroke], crew: [Design] = []) -> BrowserTab {
+  tab = open_blank_tab()
+  tab.set_frame_rate(10)
+  tab.store(:tab, "board", json.encode(board.list()))
+  tab.store(:local, "crew", json.encode(crew.list()))
+  tab.visit("/")
+  tab
+}
 
 pub fn sheet() -> Text { css(".sheet") }
 
@@ -30,9 +42,26 @@ pub fn center_of(tab: BrowserTab, circle: Str) -> Point {
 
 // Where a circle of a robot is, once the transform of the part that it's in has been applied.
 pub fn placed(tab: BrowserTab, part: Str, circle: Str) -> Point {
+  transformed(tab, part, [center_of(tab, "{part} {circle}")])[0]
+}
+
+pub fn transformed(tab: BrowserTab, part: Str, points: [Point]) -> List<Point> {
   [a, b, c, d, x, y] = numbers(tab, part, "transform") else panic("the transform isn't a matrix")
-  drawn = center_of(tab, "{part} {circle}")
-  Point(a * drawn.x + c * drawn.y + x, b * drawn.x + d * drawn.y + y)
+  points.map(drawn => Point(a * drawn.x + c * drawn.y + x, b * drawn.x + d * drawn.y + y))
+}
+
+// A selector for each of an element's children that are of this kind, in order.
+pub fn children(tab: BrowserTab, parent: Str, kind: Str) -> List<Text> {
+  List.filled_by(tab.count(css("{parent} > *")), i => "{parent} > {kind}:nth-child({i + 1})")
+    .filter(child => tab.count(css(child)) == 1)
+}
+
+// The points of each path of this kind in a part, before the part's transform.
+pub fn inks(tab: BrowserTab, part: Str, kind: Str) -> List<List<Point>> {
+  children(tab, part, kind).map(path => {
+    // A path has its first point twice.
+    numbers(tab, path, "d")[2..].chunks(2).map(pair => Point(pair[0], pair[1]))
+  })
 }
 
 // Where the middle of an element is in the window, after every transform.
