@@ -6,7 +6,7 @@ pub const cycle = 12_000
 
 // The finger is planted at `start` and stays down for `hold` ticks, once in every `period`.
 pub data Rhythm { start: Int, hold: Int, period: Int }
-  where 0 <= start < period and 0 < hold < period <= cycle
+  where 0 <= start < period and 0 < hold < period <= cycle and cycle % period == 0
 
 // Ticks since the finger was last put down.
 pub fn Rhythm.age(self, tick: Int) -> Int { (tick - @start).floor_mod(@period) }

@@ -2,20 +2,17 @@
 import ./clock
 import ./drawing
 import ./finishing
-import ./rhythm { cycle }
 import ./step_chart { StepChart }
 import ./treadmill { EmptyTreadmill, Treadmill }
 
-// The treadmill starts over after this long, so that a hand never gets far from the origin.
-const longest_run = 1000 * cycle
-
-var tick: Size = 0
+// How many ticks the belt has been running for.
+var elapsed: Size = 0
 
 task run_treadmill {
   run while not clock.is_paused
 
   await clock.each_frame(seconds => {
-    if drawing.plan is some(plan) { @tick = (@tick + plan.ticks_in(seconds)) % longest_run }
+    if drawing.plan is some(plan) { @elapsed += plan.ticks_in(seconds) }
   })
 }
 
@@ -26,8 +23,8 @@ pub view Track() {
       <finishing.PaintPots/>
     </header>
     if drawing.plan is some(plan) {
-      <Treadmill crawler={plan} tick={@tick}/>
-      <div class="readout"><StepChart crawler={plan} tick={@tick}/></div>
+      <Treadmill crawler={plan} elapsed={@elapsed}/>
+      <div class="readout"><StepChart crawler={plan} tick={@elapsed}/></div>
     } else {
       <EmptyTreadmill/>
       <div class="readout"><Tips/></div>

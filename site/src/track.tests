@@ -1,7 +1,9 @@
-import test_tabs { css, open_tab, wait }
+import test_tabs { BrowserTab, css, open_tab, wait }
 import ./geometry { Point }
-import ./scribbles { blob, leg, line, ring }
-import ./visitor { draw, middle, numbers, placed }
+import ./laps { longest_run }
+import ./rhythm { cycle }
+import ./scribbles { blob, crawler_with, leg, line, ring }
+import ./visitor { draw, middle, numbers, placed, return_to }
 
 with test_tabs
 
@@ -89,4 +91,53 @@ test "a finger stays where it was drawn on the palm, and its shoe stays on its l
     .is_near(F64(30).hypot(50.0), 0.03)
   expect tab.count(css(".treadmill .ornament")) == 1
   expect tab.count(css(".treadmill .tint-0 > g:last-child .ornament")) == 1
+}
+
+// One frame of the treadmill: where its treads are, where each planted tip is in the picture, and
+// how far the hand is into its run.
+data Frame { treads: F64, tips: List<Point?>, travel: F64 }
+
+fn read_frame(tab: BrowserTab) -> Frame {
+  [x, y, scale] = numbers(tab, ".camera", "transform") else panic("the camera moves and scales")
+  var tips = List<Point?>()
+  for finger in [".treadmill .tint-0.planted", ".treadmill .tint-1.planted"] {
+    tips.push(
+      if tab.count(css(finger)) == 0 {
+        none
+      } else {
+        Point(x, y) + placed(tab, "{finger} > g:last-child", ".pad") * scale
+      }
+    )
+  }
+
+  Frame {
+    treads: numbers(tab, ".treads", "stroke-dashoffset")[0],
+    tips,
+    travel: placed(tab, ".treadmill .body", ".lens").x,
+  }
+}
+
+test "a planted fingertip keeps its place on the belt when the treadmill starts over" {
+  set_time_limit(120s)
+  fingers = [leg(340.0, 45.0), leg(380.0, 45.0)]
+  tab = return_to([blob()].list() + fingers.list())
+  seconds = crawler_with(fingers).cycle_seconds * F64(longest_run) / F64(cycle)
+  wait(Duration.from_ms((seconds * 1000.0).to_int_clamped() - 300))
+  tab.set_frame_rate(100)
+
+  var last = read_frame(tab), held_over = 0
+  for _ in 0..70 {
+    wait(10ms)
+    now = read_frame(tab)
+    moved = Point((now.treads - last.treads).floor_mod(28.0), 0.0)
+    for i, tip in now.tips {
+      (some(from), some(to)) = (last.tips[i], tip) else continue
+      expect to.distance_to(from - moved) < 0.03
+      if now.travel < last.travel - 1000.0 { held_over += 1 }
+    }
+
+    last = now
+  }
+
+  expect held_over == 1
 }

@@ -1,5 +1,6 @@
 // Shows a hand crawling on the spot. The camera follows the hand, and the belt is the floor.
 import ./crawler { Crawler }
+import ./laps { tick_in_run }
 import ./rhythm { cycle }
 import ./robot { Robot }
 import ./towing
@@ -7,13 +8,14 @@ import ./towing
 const belt_top = 200.0
 const tread_spacing = 28.0
 
-pub view Treadmill(crawler: Frozen<Crawler>, tick: Size) {
+pub view Treadmill(crawler: Frozen<Crawler>, elapsed: Size) {
+  live tick = tick_in_run(elapsed)
   live room = towing.room_for(crawler.value)
   live scale = @room.scale_to_fit(410.0, 175.0, 0.75)
 
   // The belt runs evenly, so a hand that lurches is seen to.
-  live rolled = crawler.stride * F64(tick) / F64(cycle) * @scale
-  live origin = 240.0 - @room.center().x * @scale - @rolled
+  live roll_per_tick = crawler.stride / F64(cycle) * @scale
+  live origin = 240.0 - @room.center().x * @scale - @roll_per_tick * F64(@tick)
 
   <svg
     class="picture treadmill"
@@ -21,9 +23,9 @@ pub view Treadmill(crawler: Frozen<Crawler>, tick: Size) {
     role="img"
     aria-label="Your hand on a treadmill"
   >
-    <Belt rolled={@rolled}/>
+    <Belt rolled={@roll_per_tick * F64(elapsed)}/>
     <g class="camera" transform="translate({@origin} {belt_top - 8.0 * @scale}) scale({@scale})">
-      <Robot crawler={crawler} tick={tick}/>
+      <Robot crawler={crawler} tick={@tick}/>
     </g>
   </svg>
 }
