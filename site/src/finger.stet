@@ -74,21 +74,27 @@ fn find_joints(samples: [Point]) -> List<Int> {
   joints
 }
 
+// Bones are measured from end to end, since a tangle has a lot of ink and hardly any reach.
 fn split_stiff_bone(samples: [Point], edit joints: List<Int>) {
-  for i in 1..joints.size {
-    if F64(joints[i] - joints[i - 1]) > F64(samples.size - 1) * longest_bone_share {
-      joints.insert(i, sharpest_near_middle(samples, joints[i - 1], joints[i]))
-      return
-    }
-  }
+  lengths =
+    List.filled_by(joints.size - 1, i => samples[joints[i]].distance_to(samples[joints[i + 1]]))
+  stiff = lengths.find_where(length => length >= lengths.sum() * longest_bone_share) else return
+  joints.insert(stiff + 1, sharpest_near_middle(samples, joints[stiff], joints[stiff + 1]))
 }
 
 // The sharpest bend in the middle third of a bone, or its very middle if none stands out.
 fn sharpest_near_middle(samples: [Point], from: Int, to: Int) -> Int {
-  middle = (from + to) / 2
+  (start, end) = (samples[from], samples[to])
+  off_center = samples.map(point => (point.distance_to(start) - point.distance_to(end)).abs() / 2.0)
+  var middle = (from + to) / 2
+  for at in from + 1..to {
+    if off_center[at] < off_center[middle] - 0.5 { middle = at }
+  }
+
   var best = middle
-  for at in middle - (to - from) / 6..=middle + (to - from) / 6 {
-    if sharpness(samples, at) > sharpness(samples, best) { best = at }
+  for at in from + 1..to {
+    is_central = off_center[at] <= start.distance_to(end) / 6.0
+    if is_central and sharpness(samples, at) > sharpness(samples, best) { best = at }
   }
 
   if sharpness(samples, best) > sharpness(samples, middle) + 0.15 { best } else { middle }

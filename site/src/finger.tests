@@ -47,3 +47,28 @@ test "the bones of any line join up, lie along it, and run from its start to its
   for i in 1..finger.bones.size { expect finger.bones[i].from == finger.bones[i - 1].to }
   expect finger.knuckles().all(knuckle => lines.distance_to_line(knuckle, line) < 1e-6)
 }
+
+// Without one, a finger couldn't fold far enough to take a step.
+fn has_a_middle_knuckle(finger: Finger) -> Bool {
+  shares = List.filled_by(
+    finger.bones.size,
+    i => finger.bones[..i].sum(bone => bone.length()) / finger.length(),
+  )
+  shares.any(share => 1.0 / 6.0 <= share <= 5.0 / 6.0)
+}
+
+test "a stick with a scribble on its end still bends in the middle" {
+  scribble = List.filled_by(24, i => (F64(i % 2) * 15.0, 180.0 + F64(i) / 4.0))
+  finger = finger_through([(0.0, 0.0)].list() + scribble)
+  expect finger.knuckles()[0].distance_to(Point(0.0, 90.0)) < 4.0
+}
+
+test "any finger but a nub has a knuckle well away from both of its ends" (
+  stroke: Stroke,
+  scribble: List<(u8, u8)>,
+) {
+  line = stroke.points().first_items(each(2, 8)).list()
+  tangle = scribble.map(((x, y)) => lines.end(line) + Point(F64(x % 32), F64(y % 32)))
+  finger = Finger(0, line + tangle)
+  expect finger.length() < 30.0 or has_a_middle_knuckle(finger)
+}
