@@ -1,4 +1,5 @@
-import ./scribbles { crawler_with, leg }
+import ./pose { expect_a_sound_crawl }
+import ./scribbles { crawler_with, leg, line }
 
 test "the order of steps names fingers as they were drawn, and leaves out a stub" {
   crawler =
@@ -23,4 +24,10 @@ test "a palm with no fingers still gets to work" {
   crawler = crawler_with([])
   expect crawler.style == :skate and crawler.step_order().is_empty()
   expect crawler.travel(crawler.ticks_in(2.0)) == 260.0
+}
+
+test "a long finger with a small kink takes long steps" {
+  crawler = crawler_with([line([(360.0, 250.0), (360.0, 310.0), (381.0, 310.0), (381.0, 430.0)])])
+  expect crawler.style == :heave and crawler.stride > 100.0
+  expect_a_sound_crawl(crawler)
 }

@@ -50,7 +50,12 @@ pub fn Finger.tip(self) -> Point { @bones[@bones.size - 1].to }
 pub fn Finger.knuckles(self) -> List<Point> { @bones[1..].map(bone => bone.from) }
 
 // How far it reaches with every knuckle straight.
-pub fn Finger.length(self) -> F64 { @bones.sum(bone => bone.length()) }
+pub fn Finger.length(self) -> F64 { @length_before(@bones.size) }
+
+// The same, as far as the start of the bone at this position.
+pub fn Finger.length_before(self, position: Int) -> F64 {
+  @bones[..position].sum(bone => bone.length())
+}
 
 // The angle that was drawn at each knuckle.
 pub fn Finger.bends(self) -> List<F64> {

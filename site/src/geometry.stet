@@ -34,12 +34,20 @@ pub fn Turn.zero() -> Turn { Turn { cos: 1.0, sin: 0.0 } }
 pub fn Turn.by(angle: F64) -> Turn { Turn.facing(Point.at_angle(angle)) }
 
 // The turn that takes the x axis to this direction, or no turn if it isn't a usable direction.
-fn Turn.facing(direction: Point) -> Turn {
+pub fn Turn.facing(direction: Point) -> Turn {
   if not direction.is_within(1e6) { return Turn.zero() }
   length = direction.length()
   if length < 1e-6 { return Turn.zero() }
   Turn { cos: direction.x / length, sin: direction.y / length }
 }
+
+// The turn that makes a span point the way that `heading` does.
+pub fn Turn.aiming(span: Point, heading: Turn) -> Turn {
+  Turn.facing(Turn.facing(span).undo(heading.direction()))
+}
+
+// Where it takes the x axis.
+pub fn Turn.direction(self) -> Point { Point(@cos, @sin) }
 
 pub fn Turn.apply(self, point: Point) -> Point {
   Point(point.x * @cos - point.y * @sin, point.x * @sin + point.y * @cos)

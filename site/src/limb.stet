@@ -2,11 +2,19 @@
 //
 // All of a finger's knuckles bend together, as if one tendon pulled them. So one number, the curl,
 // gives its whole shape, and it keeps the look of its drawing: a hook coils, and a zigzag folds.
+// Curling hardly shortens some fingers, such as one with a small kink. Those use a hinge instead.
 import ./finger { Bone, Finger }
 import ./geometry { Placement, Point, Turn, moving_keeps_length, turning_keeps_length }
+import ./hinge
 
 // No knuckle bends further than this, in radians.
 const tightest_bend = 2.4
+
+// No finger folds to less than this share of its length.
+const tightest_fold = 0.3
+
+// A finger is stiff if it can't curl to this share of its length.
+const loosest_fold = 2.0 / 3.0
 
 // A finger that's ready to move. It can span any distance from `shortest` to `longest`.
 pub type Limb {
@@ -15,6 +23,8 @@ pub type Limb {
   pub readonly longest: F64,
   bends: List<F64>,
   fullest_curl: F64,
+  middle_knuckle: Int,
+  is_stiff: Bool,
 }
 
 pub fn Limb.new(finger: Finger) -> Limb {
@@ -22,8 +32,12 @@ pub fn Limb.new(finger: Finger) -> Limb {
 
   bends = working_bends(finger)
   fullest_curl = find_fullest_curl(finger, bends)
-  shortest = chord(finger.bones, bends, fullest_curl).length()
-  Limb { finger, shortest, longest: finger.length(), bends, fullest_curl }
+  curled = chord(finger.bones, bends, fullest_curl).length()
+  is_stiff = curled > finger.length() * loosest_fold
+  middle_knuckle = hinge.middle_knuckle(finger)
+  folded = max(hinge.folded_length(finger, middle_knuckle), finger.length() * tightest_fold)
+  shortest = if is_stiff { folded } else { curled }
+  Limb { finger, shortest, longest: finger.length(), bends, fullest_curl, middle_knuckle, is_stiff }
 }
 
 // The same finger with its knuckles bending the other way.
@@ -51,7 +65,7 @@ fn find_fullest_curl(finger: Finger, bends: [F64]) -> F64 {
     next_curl = curl + 0.05
     next_span = chord(finger.bones, bends, next_curl).length()
     is_shut = bends.any(bend => bend.abs() * next_curl > tightest_bend)
-    if is_shut or next_span < 0.3 * finger.length() or next_span >= span { return curl }
+    if is_shut or next_span < tightest_fold * finger.length() or next_span >= span { return curl }
     (curl, span) = (next_curl, next_span)
   }
 }
@@ -115,6 +129,10 @@ pub fn Limb.reach(self, root: Point, tip: Point) -> Chain {
 }
 
 fn Limb.turns_to_span(self, way: Point) -> List<Turn> {
+  if @is_stiff {
+    return hinge.turns(@finger, @middle_knuckle, @bends[@middle_knuckle - 1] > 0.0, way)
+  }
+
   curl = @curl_to_span(way.length())
   var heading = chord(@finger.bones, @bends, curl).angle_to(way), turns = List<Turn>()
   for i, bone in @finger.bones {

@@ -26,3 +26,13 @@ test "any finger meets its root, from any tip that's within reach" (stroke: Stro
     expect chain.placement(i, bone).apply(bone.to).distance_to(chain.joints[i + 1]) < 1e-6
   }
 }
+
+test "a finger with a small kink hinges at its middle knuckle, and holds the other straight" {
+  limb = limb_through([(0.0, 0.0), (69.0, 0.0), (69.0, 21.0), (189.0, 21.0)])
+  (root, tip) = (Point(0.0, 0.0), Point(150.0, 0.0))
+
+  // Its halves are 90 and 120 long, so they meet at a right angle.
+  expected = [root, Point(41.4, 55.2), Point(54.0, 72.0), tip]
+  for i, joint in limb.reach(root, tip).joints { expect joint.distance_to(expected[i]) < 1e-6 }
+  expect limb.flipped().reach(root, tip).joints[2].distance_to(Point(54.0, -72.0)) < 1e-6
+}
