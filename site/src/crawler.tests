@@ -1,5 +1,6 @@
+import ./lines
 import ./pose { expect_a_sound_crawl }
-import ./scribbles { crawler_with, leg, line }
+import ./scribbles { crawler_with, hand_of, leg, line, wild_strokes }
 
 test "the order of steps names fingers as they were drawn, and leaves out a stub" {
   crawler =
@@ -30,4 +31,63 @@ test "a long finger with a small kink takes long steps" {
   crawler = crawler_with([line([(360.0, 250.0), (360.0, 310.0), (381.0, 310.0), (381.0, 430.0)])])
   expect crawler.style == :heave and crawler.stride > 100.0
   expect_a_sound_crawl(crawler)
+}
+
+test "a small finger that's on the floor steps, however big the others are" {
+  arms = [190.0, 220.0].map(y => line([(415.0, y), (700.0, y)]))
+  crawler = crawler_with(arms.list() + [leg(360.0, 36.0)])
+  expect crawler.style == :claw and crawler.legs.all(leg => leg.step is not none)
+  expect_a_sound_crawl(crawler)
+}
+
+// How high a point of the drawing is at rest, worked out without `Stance.place`.
+fn height_of(crawler: Crawler, drawn: Point) -> F64 {
+  (offset, tilt) = (drawn - crawler.hand.palm.center, crawler.stance.tilt)
+  crawler.stance.height - offset.x * tilt.sin() - offset.y * tilt.cos()
+}
+
+// The numbers here are README.md's, and not the code's constants.
+fn expect_fair_steps(crawler: Crawler) {
+  for i, finger in crawler.hand.fingers {
+    (height, has_step) = (height_of(crawler, finger.root()), crawler.legs[i].step is not none)
+    if height > 0.88 * finger.length() + 1e-6 { expect not has_step }
+    if finger.length() >= 30.0 and height + crawler.stance.sway < 0.88 * finger.length() - 1e-6 {
+      expect has_step
+    }
+  }
+
+  // A hand that floated would have an excuse for every finger.
+  hand = crawler.hand
+  body = hand.palm.ink
+    + hand.fingers.map(finger => finger.root())
+    + hand.decorations_at(:on_palm).flat_map(decoration => decoration.ink)
+  clearance = body.map(point => height_of(crawler, point)).min() else panic("a palm has ink")
+  steps = crawler.legs.count(leg => leg.step is not none)
+  match crawler.stance.posture {
+    :on_wheels => expect steps == 0 and clearance.is_near(34.0, 1e-6)
+    :on_belly => expect steps >= 1 and clearance.is_near(0.0, 1e-6)
+    :standing => expect steps >= 2 and clearance > 13.0
+  }
+}
+
+test "a wild hand's fingers step if they can reach, and not otherwise" (seed: u32) {
+  expect_fair_steps(Crawler(hand_of(wild_strokes(seed))))
+}
+
+test "so do fingers of any shape" (shapes: List<List<(i8, i8)>>) {
+  var fingers = List<Stroke>()
+  for i, moves in shapes.first_items(4) {
+    var points: List<Point> = [Point(330.0 + 20.0 * F64(i), 250.0)]
+    for (x, y) in moves.first_items(12) { points.push(lines.end(points) + Point(F64(x), F64(y))) }
+    fingers.push(Stroke.through(points))
+  }
+
+  crawler = crawler_with(fingers)
+  expect_fair_steps(crawler)
+  expect_a_sound_crawl(crawler)
+}
+
+test "a long finger steps wherever its kink is, and however wide" {
+  (y, x) = (F64(each(0..15)) * 10.0 + 270.0, F64(each(-8..=8)) * 7.0 + 360.0)
+  expect crawler_with([line([(360.0, 250.0), (360.0, y), (x, y), (x, 430.0)])]).style == :heave
 }

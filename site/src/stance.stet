@@ -17,6 +17,10 @@ const comfortable_height = 0.72
 // A finger that would have to stand taller than this, on tiptoe, gets no step.
 const tiptoe_height = 0.88
 
+// A planted finger is never pulled straighter than this, as a share of its length.
+const fullest_stretch = 0.97
+
+// A nub that can't step this far gets no step, since the whole hand would have to shuffle with it.
 const shortest_step = 8.0
 
 pub type Posture = standing | on_belly | on_wheels
@@ -35,6 +39,10 @@ pub fn Stance.is_too_short(self, finger: Finger) -> Bool {
   @place(finger.root()).y + finger.length() < 0.0
 }
 
+pub fn Stance.needs_tiptoe(self, finger: Finger) -> Bool {
+  -@place(finger.root()).y + @sway > finger.length() * tiptoe_height
+}
+
 // A stretch of floor that a finger can reach all of, however the palm sways.
 pub data Footing { middle: F64, width: F64 }
 
@@ -42,13 +50,13 @@ pub fn Stance.footing(self, limb: Limb) -> Footing? {
   claim if @is_too_short(limb.finger) { result is none }
 
   if @posture == :on_wheels or @is_too_short(limb.finger) { return none }
+  if @needs_tiptoe(limb.finger) { return none }
   root = @place(limb.finger.root())
-  if -root.y + @sway > limb.longest * tiptoe_height { return none }
 
   // The finger treads on the side that it points to. It may pass under its root, if it can fold
   // that far, but the more it was drawn sideways the less it does.
   lean = (@place(limb.finger.tip()) - @place(@center)).unit().x
-  outer = along_floor(limb.longest * 0.97 - @sway, root.y)
+  outer = along_floor(limb.longest * fullest_stretch - @sway, root.y)
   folded = along_floor(limb.shortest + @sway, root.y)
   inner = if folded > 0.0 { folded } else { -outer * max(0.8 - lean.abs() * 1.2, -0.2) }
   if outer - inner < shortest_step { return none }
@@ -92,18 +100,32 @@ fn settle(hand: Hand, limbs: [Limb], tilt: F64) -> Stance {
   center = hand.palm.center
   belly = lines.bounds(hand.shell().map(point => Turn.by(tilt).apply(point - center))).bottom
   sway = min(runner_up(limbs.map(limb => limb.longest)) * 0.06, 12.0)
-  lying = Stance { posture: :on_belly, center, tilt, height: belly, sway }
+  lying = Stance { posture: :on_belly, center, tilt, height: belly, sway }.steadied(limbs)
   if lying.footings(limbs).is_empty() {
     return Stance { ..lying, posture: :on_wheels, height: belly + skateboard_height, sway: 0.0 }
   }
 
   clearance = find_clearance(lying, limbs)
-  standing = Stance { ..lying, posture: :standing, height: belly + clearance }
+  standing = Stance { ..lying, posture: :standing, height: belly + clearance, sway }.steadied(limbs)
   if clearance >= least_clearance and can_balance(standing.footings(limbs)) {
     standing
   } else {
     lying
   }
+}
+
+// Swaying uses up a finger's play at both ends of its step, so the palm sways less if that would
+// leave a small finger no room.
+fn Stance.steadied(self, limbs: [Limb]) -> Stance {
+  still = Stance { ..self, sway: 0.0 }
+  var sway = @sway
+  for limb in limbs {
+    // The half unit keeps rounding from costing the step.
+    spare = limb.longest * fullest_stretch - limb.shortest - (shortest_step + 0.5)
+    if spare >= 0.0 and not still.needs_tiptoe(limb.finger) { sway = min(sway, spare / 2.0) }
+  }
+
+  Stance { ..self, sway }
 }
 
 // It takes two fingers to stand. The hand crouches to let shorter ones join in, but only so far.

@@ -72,8 +72,10 @@ fn build_of(finger: Finger) -> Str {
 fn excuse(leg: Leg, held: Stance) -> Text {
   if held.is_too_short(leg.limb.finger) {
     "too short to reach the floor"
-  } else {
+  } else if held.needs_tiptoe(leg.limb.finger) {
     "can't stretch far enough to step"
+  } else {
+    "too stubby to take a step"
   }
 }
 

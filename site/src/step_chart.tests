@@ -1,6 +1,7 @@
 import test_tabs { BrowserTab, css, open_tab, wait }
-import ./scribbles { blob, leg }
-import ./visitor { draw, numbers }
+import ./scribbles { blob, leg, line }
+import ./sketch { Stroke }
+import ./visitor { draw, numbers, return_to }
 
 with test_tabs
 
@@ -34,4 +35,25 @@ test "the marker is over a finger's bar just when that finger is planted" {
     expect (marker.x + 1.0 < bar.x + bar.width)
       == (tab.count(css(".treadmill .tint-0.planted")) == 1)
   }
+}
+
+fn verdicts(fingers: [Stroke]) -> List<Text> {
+  return_to(fingers.list() + [blob()]).texts(css(".chart .build, .chart .excuse"))
+}
+
+test "a long finger with a small kink needs no excuse" {
+  expect verdicts([line([(360.0, 250.0), (360.0, 310.0), (381.0, 310.0), (381.0, 430.0)])])
+    == ["crooked"]
+}
+
+test "a finger that would only reach on tiptoe can't stretch far enough" {
+  // The palm lies on the floor, so these roots are 60 high.
+  arms = [line([(420.0, 200.0), (486.0, 200.0)]), line([(300.0, 200.0), (234.0, 200.0)])]
+  expect verdicts(arms.list() + [leg(360.0, 150.0)])
+    == ["can't stretch far enough to step", "can't stretch far enough to step", "long"]
+}
+
+test "a nub is too stubby, though it's on the floor" {
+  expect verdicts([line([(360.0, 260.0), (360.0, 272.0)]), leg(340.0, 150.0)])
+    == ["too stubby to take a step", "long"]
 }
