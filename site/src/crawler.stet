@@ -5,7 +5,7 @@ import ./hand { Hand }
 import ./limb { Limb }
 import ./rhythm { Rhythm, cycle }
 import ./sketch { Stroke }
-import ./stance { Footing, Stance, choose }
+import ./stance { Footing, Stance, choose, deserves_step }
 
 const skating_stride = 130.0
 
@@ -37,6 +37,10 @@ pub type Crawler {
   claim every leg in @legs {
     if @stance.is_too_short(leg.limb.finger) { leg.step is none }
   }
+  // One that's long enough always is.
+  claim every leg in @legs {
+    if deserves_step(leg.limb.finger, @stance) { leg.step is not none }
+  }
 
 pub fn Crawler.of(strokes: [Stroke]) -> Crawler? { Crawler(try Hand.of(strokes)) }
 
@@ -63,6 +67,8 @@ fn give_steps(limbs: [Limb], held: Stance, style: Style, walkers: [Walker]) -> L
   claim every leg in result {
     if held.is_too_short(leg.limb.finger) { leg.step is none }
   }
+
+  claim every i, leg in result { (leg.step is none) == (held.footing(limbs[i]) is none) }
 
   var legs = List<Leg>(), walkers_done = 0
   for limb in limbs {

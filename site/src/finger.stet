@@ -21,10 +21,16 @@ const sharp_bend = 0.55
 const longest_bone_share = 0.62
 
 // A rigid piece of a finger, where it was drawn on the board.
-pub data Bone { from: Point, to: Point, ink: List<Point> } where (to - from).is_within(1000.0)
+pub data Bone { from: Point, to: Point, ink: List<Point> }
+  where from.is_within(1000.0) and to.is_within(1000.0) and (to - from).is_within(1000.0)
 
 pub fn Bone.span(self) -> Point { @to - @from }
-pub fn Bone.length(self) -> F64 { @span().length() }
+
+pub fn Bone.length(self) -> F64 {
+  claim 0.0 <= result <= 1420.0
+
+  @span().length()
+}
 
 // The bones run from the palm to the tip. `stroke` is the position of the stroke that it came from.
 pub data Finger { stroke: Int, bones: List<Bone> } where 2 <= bones.size <= most_bends + 2
@@ -50,11 +56,26 @@ pub fn Finger.tip(self) -> Point { @bones[@bones.size - 1].to }
 pub fn Finger.knuckles(self) -> List<Point> { @bones[1..].map(bone => bone.from) }
 
 // How far it reaches with every knuckle straight.
-pub fn Finger.length(self) -> F64 { @length_before(@bones.size) }
+pub fn Finger.length(self) -> F64 {
+  claim 0.0 <= result <= 9000.0
+
+  @length_before(@bones.size)
+}
 
 // The same, as far as the start of the bone at this position.
 pub fn Finger.length_before(self, position: Int) -> F64 {
+  claim 0.0 <= result <= 9000.0
+
   @bones[..position].sum(bone => bone.length())
+}
+
+// Whether some knuckle is at least a sixth of the finger's length from each end.
+pub spec fn has_middle_knuckle(finger: Finger) -> Bool {
+  opaque
+
+  any knuckle in 1..finger.bones.size {
+    finger.length() <= 6.0 * finger.length_before(knuckle) <= 5.0 * finger.length()
+  }
 }
 
 // The angle that was drawn at each knuckle.

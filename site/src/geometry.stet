@@ -83,3 +83,13 @@ pub proof fn moving_keeps_length(end: Point, span: Point) {
   moved = end - (end - span)
   prove (moved.x - span.x).abs() <= 1e-8 and (moved.y - span.y).abs() <= 1e-8
 }
+
+// A pinned part's points keep their places round the pin, but for the turn.
+pub proof fn pinning_moves(drawn: Point, place: Point, turn: Turn, point: Point) {
+  require drawn.is_within(1000.0), point.is_within(1000.0), place.is_within(1e11)
+
+  spec placed = Placement.pinning(drawn, place, turn).apply(point)
+  claim turn.apply(point - drawn).is_within(4100.0)
+  claim placed.x.abs() <= place.x.abs() + 4200.0 and placed.y.abs() <= place.y.abs() + 4200.0
+  claim (placed - place - turn.apply(point - drawn)).is_within(1e-4)
+}

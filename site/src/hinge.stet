@@ -4,8 +4,18 @@ import ./geometry { Point, Turn }
 
 // The position of the first bone beyond the knuckle that's nearest to halfway along.
 pub fn middle_knuckle(finger: Finger) -> Int {
+  claim 1 <= result < finger.bones.size
+  claim every other in 1..finger.bones.size {
+    folded_length(finger, result) <= folded_length(finger, other)
+  }
+
   var best = 1
   for knuckle in 2..finger.bones.size {
+    invariant 1 <= best < finger.bones.size
+    invariant every other in 1..knuckle {
+      folded_length(finger, best) <= folded_length(finger, other)
+    }
+
     if folded_length(finger, knuckle) < folded_length(finger, best) { best = knuckle }
   }
 
@@ -14,6 +24,8 @@ pub fn middle_knuckle(finger: Finger) -> Int {
 
 // How far the tip is from the root when this knuckle is shut.
 pub fn folded_length(finger: Finger, knuckle: Int) -> F64 {
+  claim 0.0 <= result <= 2e4
+
   (2.0 * finger.length_before(knuckle) - finger.length()).abs()
 }
 

@@ -7,6 +7,7 @@ pub const longest_run = 1000 * cycle
 // The tick at which to pose the hand, once the belt has been running for `elapsed` ticks.
 pub fn tick_in_run(elapsed: Size) -> Size {
   claim result < longest_run
+
   // Starting over skips nothing of the palm's cycle, or of any finger's step.
   claim result % cycle == elapsed % cycle
   claim every beat: Rhythm { beat.age(result) == beat.age(elapsed) }

@@ -3,7 +3,7 @@
 // All of a finger's knuckles bend together, as if one tendon pulled them. So one number, the curl,
 // gives its whole shape, and it keeps the look of its drawing: a hook coils, and a zigzag folds.
 // Curling hardly shortens some fingers, such as one with a small kink. Those use a hinge instead.
-import ./finger { Bone, Finger }
+import ./finger { Bone, Finger, has_middle_knuckle }
 import ./geometry { Placement, Point, Turn, moving_keeps_length, turning_keeps_length }
 import ./hinge
 
@@ -26,6 +26,8 @@ pub type Limb {
   middle_knuckle: Int,
   is_stiff: Bool,
 }
+  claim identical(@longest, @finger.length()) and @longest * 0.3 <= @shortest <= 2e4
+  claim if has_middle_knuckle(@finger) { @shortest <= @longest * 0.667 + 1e-6 }
 
 pub fn Limb.new(finger: Finger) -> Limb {
   claim identical(result.finger, finger)
@@ -33,10 +35,10 @@ pub fn Limb.new(finger: Finger) -> Limb {
   bends = working_bends(finger)
   fullest_curl = find_fullest_curl(finger, bends)
   curled = chord(finger.bones, bends, fullest_curl).length()
-  is_stiff = curled > finger.length() * loosest_fold
+  is_stiff = not (curled <= finger.length() * loosest_fold)
   middle_knuckle = hinge.middle_knuckle(finger)
-  folded = max(hinge.folded_length(finger, middle_knuckle), finger.length() * tightest_fold)
-  shortest = if is_stiff { folded } else { curled }
+  folded = if is_stiff { hinge.folded_length(finger, middle_knuckle) } else { curled }
+  shortest = max(folded, finger.length() * tightest_fold)
   Limb { finger, shortest, longest: finger.length(), bends, fullest_curl, middle_knuckle, is_stiff }
 }
 

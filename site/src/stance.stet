@@ -1,10 +1,12 @@
 // Works out how a hand holds itself: which way up, how high, and where each finger can tread.
 // The floor is at y = 0, and the workbench is to the right.
-import ./finger { Finger }
-import ./geometry { Placement, Point, Turn }
+import ./finger { Finger, has_middle_knuckle }
+import ./geometry { Placement, Point, Turn, pinning_moves }
 import ./hand { Hand }
 import ./limb { Limb }
 import ./lines
+
+part proofs/stance
 
 pub const skateboard_height = 34.0
 
@@ -28,9 +30,16 @@ pub type Posture = standing | on_belly | on_wheels
 // The drawing is turned by `tilt` about the palm's `center`, which is held `height` off the floor.
 // While it crawls, no finger's root strays more than `sway` from there.
 pub data Stance { posture: Posture, center: Point, tilt: F64, height: F64, sway: F64 }
+  where center.is_within(1000.0) and height.abs() <= 1e4 and 0.0 <= sway <= 12.0
 
 // Where a point of the drawing is, when the hand is at rest above x = 0.
 pub fn Stance.place(self, drawn: Point) -> Point {
+  claim if drawn.is_within(1000.0) { result.is_within(2e4) }
+
+  proof if drawn.is_within(1000.0) {
+    pinning_moves(@center, Point(0.0, -@height), Turn.by(@tilt), drawn)
+  }
+
   Placement.pinning(@center, Point(0.0, -@height), Turn.by(@tilt)).apply(drawn)
 }
 
@@ -43,29 +52,79 @@ pub fn Stance.needs_tiptoe(self, finger: Finger) -> Bool {
   -@place(finger.root()).y + @sway > finger.length() * tiptoe_height
 }
 
+// A finger has to get a step if it reaches the floor without going on tiptoe, however the palm
+// sways, unless it's a nub or has nowhere to fold. A skateboard is no excuse, so a skater is judged
+// as if it had got off. These are README.md's numbers, and not the code's constants.
+pub spec fn deserves_step(finger: Finger, held: Stance) -> Bool {
+  root = held.place(finger.root())
+  needed = if held.posture == :on_wheels {
+    (root.y + 34.0).abs() + 12.01
+  } else {
+    root.y.abs() + held.sway
+  }
+
+  needed <= finger.length() * 0.88 and finger.length() >= 30.0 and has_middle_knuckle(finger)
+}
+
+spec fn is_fair(held: Stance, limbs: [Limb]) -> Bool {
+  every limb in limbs {
+    if deserves_step(limb.finger, held) { held.footing(limb) is not none }
+  }
+}
+
 // A stretch of floor that a finger can reach all of, however the palm sways.
 pub data Footing { middle: F64, width: F64 }
 
 pub fn Stance.footing(self, limb: Limb) -> Footing? {
   claim if @is_too_short(limb.finger) { result is none }
+  claim if @posture != :on_wheels
+      and deserves_step(limb.finger, self)
+      and @sway <= spare_play(limb) / 2.0 {
+    result is not none
+  } by {
+    has_spare_play(self, limb)
+  }
 
   if @posture == :on_wheels or @is_too_short(limb.finger) { return none }
   if @needs_tiptoe(limb.finger) { return none }
-  root = @place(limb.finger.root())
+  pointing = Turn.facing(@place(limb.finger.tip()) - @place(@center))
+  (near, far) = (limb.shortest + @sway, limb.longest * fullest_stretch - @sway)
+  Footing.between(near, far, @place(limb.finger.root()), pointing)
+}
 
-  // The finger treads on the side that it points to. It may pass under its root, if it can fold
-  // that far, but the more it was drawn sideways the less it does.
-  lean = (@place(limb.finger.tip()) - @place(@center)).unit().x
-  outer = along_floor(limb.longest * fullest_stretch - @sway, root.y)
-  folded = along_floor(limb.shortest + @sway, root.y)
+// A stretch of floor that's all from `near` to `far` away from a root. The finger treads on the
+// side that it points to. It may pass under its root, if it can fold that far, but the more it was
+// drawn sideways the less it does.
+fn Footing.between(near: F64, far: F64, root: Point, pointing: Turn) -> Footing? {
+  claim if has_room(near, far, root.y) { result is not none } by {
+    floor_spreads_reach(near, far, root.y)
+  }
+
+  (folded, outer, lean) = (along_floor(near, root.y), along_floor(far, root.y), pointing.cos)
   inner = if folded > 0.0 { folded } else { -outer * max(0.8 - lean.abs() * 1.2, -0.2) }
   if outer - inner < shortest_step { return none }
   Footing { middle: root.x + F64(1.0).copysign(lean) * (inner + outer) / 2.0, width: outer - inner }
 }
 
+// A finger 30 long has just this much room, if it's almost on tiptoe.
+spec fn has_room(near: F64, far: F64, root_y: F64) -> Bool {
+  0.0 <= near <= 3e4
+    and 0.0 <= far <= 1e4
+    and root_y.abs() <= 2e4
+    and near + 8.3 <= far
+    and root_y.abs() + 2.69 <= far
+    and near + far >= 38.0
+}
+
 // How far to one side of its root a finger meets the floor, when it spans `distance`.
 pub fn along_floor(distance: F64, root_y: F64) -> F64 {
-  if distance <= root_y.abs() { 0.0 } else { (distance * distance - root_y * root_y).sqrt() }
+  claim if distance <= root_y.abs() { result == 0.0 }
+  claim if root_y.abs() <= distance <= 2e4 {
+    0.0 <= result <= 3e4 and (result * result + root_y * root_y - distance * distance).abs() <= 1e-6
+  }
+
+  if distance <= root_y.abs() { return 0.0 }
+  max(distance * distance - root_y * root_y, 0.0).sqrt()
 }
 
 fn Stance.footings(self, limbs: [Limb]) -> List<Footing> {
@@ -75,6 +134,8 @@ fn Stance.footings(self, limbs: [Limb]) -> List<Footing> {
 // A hand stays as it was drawn, unless its fingers are in the air or rolling over puts more to
 // work.
 pub fn choose(hand: Hand, limbs: [Limb]) -> Stance {
+  claim is_fair(result, limbs)
+
   pointing = pointing_of(hand)
   wanted = if limbs.size == 1 { Point(1.0, 0.3) } else { Point(0.0, 1.0) }
   (as_drawn, rolled) = (settle(hand, limbs, 0.0), settle(hand, limbs, pointing.angle_to(wanted)))
@@ -97,12 +158,26 @@ fn pointing_of(hand: Hand) -> Point {
 
 // The best that a hand can do at this tilt: stand, or else drag its palm, or else get a ride.
 fn settle(hand: Hand, limbs: [Limb], tilt: F64) -> Stance {
+  claim is_fair(result, limbs)
+
   center = hand.palm.center
   belly = lines.bounds(hand.shell().map(point => Turn.by(tilt).apply(point - center))).bottom
   sway = min(runner_up(limbs.map(limb => limb.longest)) * 0.06, 12.0)
   lying = Stance { posture: :on_belly, center, tilt, height: belly, sway }.steadied(limbs)
   if lying.footings(limbs).is_empty() {
-    return Stance { ..lying, posture: :on_wheels, height: belly + skateboard_height, sway: 0.0 }
+    riding = Stance {
+      ..lying,
+      posture: :on_wheels,
+      height: lying.height + skateboard_height,
+      sway: 0.0,
+    }
+
+    prove every limb in limbs { not deserves_step(limb.finger, lying) }
+    prove every limb in limbs { not deserves_step(limb.finger, riding) } by {
+      skateboard_is_no_excuse(lying, riding, limb.finger)
+    }
+
+    return riding
   }
 
   clearance = find_clearance(lying, limbs)
@@ -117,15 +192,40 @@ fn settle(hand: Hand, limbs: [Limb], tilt: F64) -> Stance {
 // Swaying uses up a finger's play at both ends of its step, so the palm sways less if that would
 // leave a small finger no room.
 fn Stance.steadied(self, limbs: [Limb]) -> Stance {
+  claim result.posture == @posture
+  claim if @posture != :on_wheels { is_fair(result, limbs) }
+
   still = Stance { ..self, sway: 0.0 }
   var sway = @sway
-  for limb in limbs {
-    // The half unit keeps rounding from costing the step.
-    spare = limb.longest * fullest_stretch - limb.shortest - (shortest_step + 0.5)
-    if spare >= 0.0 and not still.needs_tiptoe(limb.finger) { sway = min(sway, spare / 2.0) }
+  for at, limb in limbs {
+    invariant 0.0 <= sway <= 12.0
+    invariant every done in limbs[..at] {
+      if still.could_step(done) { sway <= spare_play(done) / 2.0 }
+    }
+
+    if still.could_step(limb) { sway = min(sway, spare_play(limb) / 2.0) }
   }
 
-  Stance { ..self, sway }
+  steady = Stance { ..self, sway }
+  prove every limb in limbs {
+    if @posture != :on_wheels and deserves_step(limb.finger, steady) { still.could_step(limb) }
+  } by {
+    has_spare_play(steady, limb)
+    has_spare_play(still, limb)
+  }
+
+  steady
+}
+
+fn Stance.could_step(self, limb: Limb) -> Bool {
+  spare_play(limb) >= 0.0 and not @needs_tiptoe(limb.finger)
+}
+
+// How much more a finger can fold than the shortest step takes, with half a unit kept for rounding.
+fn spare_play(limb: Limb) -> F64 {
+  claim result.abs() <= 3e4
+
+  limb.longest * fullest_stretch - limb.shortest - (shortest_step + 0.5)
 }
 
 // It takes two fingers to stand. The hand crouches to let shorter ones join in, but only so far.

@@ -52,7 +52,8 @@ pub fn transformed(tab: BrowserTab, part: Str, points: [Point]) -> List<Point> {
 
 // A selector for each of an element's children that are of this kind, in order.
 pub fn children(tab: BrowserTab, parent: Str, kind: Str) -> List<Text> {
-  List.filled_by(tab.count(css("{parent} > *")), i => "{parent} > {kind}:nth-child({i + 1})")
+  List
+    .filled_by(tab.count(css("{parent} > *")), i => "{parent} > {kind}:nth-child({i + 1})")
     .filter(child => tab.count(css(child)) == 1)
 }
 
