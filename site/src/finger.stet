@@ -1,5 +1,5 @@
 // Cuts a line into bones, with a knuckle at each of its sharpest bends.
-import ./geometry { Point }
+import ./geometry { Point, Turn, turning_keeps_length }
 import ./lines
 
 // This many bends get a knuckle each, and one more knuckle may be added to a stiff bone.
@@ -67,6 +67,29 @@ pub fn Finger.length_before(self, position: Int) -> F64 {
   claim 0.0 <= result <= 9000.0
 
   @bones[..position].sum(bone => bone.length())
+}
+
+pub proof fn one_more_bone(finger: Finger, position: Int) {
+  require 0 <= position < finger.bones.size
+
+  claim identical(
+    finger.length_before(position + 1),
+    finger.length_before(position) + finger.bones[position].length(),
+  )
+  claim finger.length_before(position) <= finger.length()
+
+  if position + 1 < finger.bones.size { one_more_bone(finger, position + 1) }
+}
+
+// The way from the start of the bone at this position to the tip, once each bone has been turned.
+pub spec fn way_to_tip(finger: Finger, turns: [Turn], position: Int) -> Point {
+  require 0 <= position <= finger.bones.size, turns.size == finger.bones.size
+
+  claim result.is_within(2200.0 * F64(finger.bones.size - position)) and result.is_within(2e4)
+
+  if position == finger.bones.size { return Point(0.0, 0.0) }
+  proof turning_keeps_length(turns[position], finger.bones[position].span())
+  way_to_tip(finger, turns, position + 1) + turns[position].apply(finger.bones[position].span())
 }
 
 // Whether some knuckle is at least a sixth of the finger's length from each end.

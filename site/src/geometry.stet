@@ -1,4 +1,5 @@
 // Points, and the only two things that ever happen to a drawn part: it's turned, and it's moved.
+part proofs/geometry
 
 // A place or a direction. As in SVG, y points down, so a positive angle is clockwise.
 pub data Point { x: F64, y: F64 }
@@ -23,6 +24,8 @@ pub fn Point.unit(self) -> Point {
 }
 
 pub fn Point.is_within(self, limit: F64) -> Bool { @x.abs() <= limit and @y.abs() <= limit }
+
+pub fn Point.is_near(self, other: Point, limit: F64) -> Bool { (self - other).is_within(limit) }
 
 // A rotation. The claim leaves no way to make one that stretches or squashes.
 pub type Turn { pub readonly cos: F64, pub readonly sin: F64 }
@@ -66,30 +69,3 @@ pub fn Placement.pinning(drawn: Point, place: Point, turn: Turn) -> Placement {
 }
 
 pub fn Placement.apply(self, point: Point) -> Point { @at + @turn.apply(point) }
-
-pub proof fn turning_keeps_length(turn: Turn, span: Point) {
-  require span.is_within(1000.0)
-
-  claim turn.apply(span).is_within(2100.0)
-  claim (turn.apply(span).length_squared() - span.length_squared()).abs() <= 1e-6
-}
-
-// Stepping back from `end` by a span rounds a little, and more so far from the origin.
-pub proof fn moving_keeps_length(end: Point, span: Point) {
-  require end.is_within(2e7), span.is_within(2100.0)
-
-  claim ((end - (end - span)).length_squared() - span.length_squared()).abs() <= 5e-4
-
-  moved = end - (end - span)
-  prove (moved.x - span.x).abs() <= 1e-8 and (moved.y - span.y).abs() <= 1e-8
-}
-
-// A pinned part's points keep their places round the pin, but for the turn.
-pub proof fn pinning_moves(drawn: Point, place: Point, turn: Turn, point: Point) {
-  require drawn.is_within(1000.0), point.is_within(1000.0), place.is_within(1e11)
-
-  spec placed = Placement.pinning(drawn, place, turn).apply(point)
-  claim turn.apply(point - drawn).is_within(4100.0)
-  claim placed.x.abs() <= place.x.abs() + 4200.0 and placed.y.abs() <= place.y.abs() + 4200.0
-  claim (placed - place - turn.apply(point - drawn)).is_within(1e-4)
-}

@@ -3,9 +3,11 @@
 // All of a finger's knuckles bend together, as if one tendon pulled them. So one number, the curl,
 // gives its whole shape, and it keeps the look of its drawing: a hook coils, and a zigzag folds.
 // Curling hardly shortens some fingers, such as one with a small kink. Those use a hinge instead.
-import ./finger { Bone, Finger, has_middle_knuckle }
-import ./geometry { Placement, Point, Turn, moving_keeps_length, turning_keeps_length }
+import ./finger { Bone, Finger, has_middle_knuckle, way_to_tip }
+import ./geometry { Placement, Point, Turn, faces, moving_keeps_length, turning_keeps_length }
 import ./hinge
+
+part proofs/limb
 
 // No knuckle bends further than this, in radians.
 const tightest_bend = 2.4
@@ -27,6 +29,8 @@ pub type Limb {
   is_stiff: Bool,
 }
   claim identical(@longest, @finger.length()) and @longest * 0.3 <= @shortest <= 2e4
+  claim 0 <= @middle_knuckle < @finger.bones.size
+  claim hinge.folded_length(@finger, @middle_knuckle) <= @shortest <= @longest + 1e-6
   claim if has_middle_knuckle(@finger) { @shortest <= @longest * 0.667 + 1e-6 }
 
 pub fn Limb.new(finger: Finger) -> Limb {
@@ -37,8 +41,8 @@ pub fn Limb.new(finger: Finger) -> Limb {
   curled = chord(finger.bones, bends, fullest_curl).length()
   is_stiff = not (curled <= finger.length() * loosest_fold)
   middle_knuckle = hinge.middle_knuckle(finger)
-  folded = if is_stiff { hinge.folded_length(finger, middle_knuckle) } else { curled }
-  shortest = max(folded, finger.length() * tightest_fold)
+  folded = max(hinge.folded_length(finger, middle_knuckle), finger.length() * tightest_fold)
+  shortest = if is_stiff { folded } else { max(folded, curled) }
   Limb { finger, shortest, longest: finger.length(), bends, fullest_curl, middle_knuckle, is_stiff }
 }
 
@@ -122,19 +126,48 @@ pub spec fn keeps_lengths(chain: Chain, finger: Finger) -> Bool {
     }
 }
 
+// Whether the finger can span these two points, give or take rounding.
+pub spec fn can_span(limb: Limb, root: Point, tip: Point) -> Bool {
+  root.is_within(1e11)
+    and tip.is_within(1e11)
+    and (tip - root).is_within(1e4)
+    and limb.shortest - 0.039 <= (tip - root).length() <= limb.longest + 0.04
+}
+
+pub spec fn is_end_to_end(chain: Chain, finger: Finger) -> Bool {
+  chain.joints.size == finger.bones.size + 1
+    and chain.turns.size == finger.bones.size
+    and every i, bone in finger.bones {
+      identical(chain.joints[i], start_of(bone, chain.turns[i], chain.joints[i + 1]))
+    }
+}
+
+pub spec fn starts_at(chain: Chain, root: Point) -> Bool { chain.joints[0].is_near(root, 0.1) }
+
 // Puts the tip exactly at `tip`. The other end meets `root` if that's within reach.
 pub fn Limb.reach(self, root: Point, tip: Point) -> Chain {
   claim keeps_lengths(result, @finger)
   claim identical(result.tip(), tip)
+  claim is_end_to_end(result, @finger)
+  claim if can_span(self, root, tip) { starts_at(result, root) }
 
-  lay_out(@finger, @turns_to_span(tip - root), tip)
-}
-
-fn Limb.turns_to_span(self, way: Point) -> List<Turn> {
-  if @is_stiff {
-    return hinge.turns(@finger, @middle_knuckle, @bends[@middle_knuckle - 1] > 0.0, way)
+  // A curl is found by a search, so it's only used if it lands. A hinge can't miss.
+  if not @is_stiff {
+    curled = lay_out(@finger, @curled_turns(tip - root), tip)
+    if curled.joints[0].is_near(root, 0.005) { return curled }
   }
 
+  turns = hinge.turns(@finger, @middle_knuckle, @bends[@middle_knuckle - 1] > 0.0, tip - root)
+  hinged = lay_out(@finger, turns, tip)
+  proof if can_span(self, root, tip) {
+    hinge_can_cover(self, root, tip)
+    ends_at_root(hinged, @finger, root, tip)
+  }
+
+  hinged
+}
+
+fn Limb.curled_turns(self, way: Point) -> List<Turn> {
   curl = @curl_to_span(way.length())
   var heading = chord(@finger.bones, @bends, curl).angle_to(way), turns = List<Turn>()
   for i, bone in @finger.bones {
@@ -148,22 +181,26 @@ fn Limb.turns_to_span(self, way: Point) -> List<Turn> {
 // Lays the bones end to end, starting from the tip. So whatever turns it's given, the tip can't
 // slip and no bone can stretch.
 fn lay_out(finger: Finger, take turns: List<Turn>, tip: Point) -> Chain {
+  require turns.size == finger.bones.size
+
   claim keeps_lengths(result, finger)
   claim identical(result.tip(), tip)
+  claim identical(result.turns, old turns) and is_end_to_end(result, finger)
 
   count = finger.bones.size
   var joints = List.filled(count + 1, tip)
   for i, bone in reverse finger.bones {
     invariant joints.size == count + 1 and identical(joints[count], tip)
-    invariant if tip.is_within(1e7) {
-      joints[i].is_within(1e7 + 3000.0 * F64(count - i))
-        and every j in i..count { is_as_long_as(finger.bones[j], joints[j], joints[j + 1]) }
+    invariant every j in i..count {
+      identical(joints[j], start_of(finger.bones[j], turns[j], joints[j + 1]))
     }
 
     joints[i] = start_of(bone, turns[i], joints[i + 1])
   }
 
-  Chain { joints, turns }
+  chain = Chain { joints, turns }
+  proof if tip.is_within(1e7) { lengths_hold_from(chain, finger, 0) }
+  chain
 }
 
 fn start_of(bone: Bone, turn: Turn, end: Point) -> Point {

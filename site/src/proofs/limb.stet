@@ -1,0 +1,87 @@
+part of limb
+
+// Whether a joint is `way` back from the tip, but for the rounding of this many bones.
+spec fn is_back_from(tip: Point, way: Point, joint: Point, bones: Int) -> Bool {
+  0 <= bones <= 6 and joint.is_within(2e11) and (tip - joint).is_near(way, 1e-3 * F64(bones) + 1e-3)
+}
+
+proof fn steps_back(tip: Point, way: Point, joint: Point, span: Point, bones: Int) {
+  require tip.is_within(1e11), way.is_within(2e4), span.is_within(2100.0), 1 <= bones <= 6
+  require is_back_from(tip, way, joint, bones - 1)
+
+  claim is_back_from(tip, way + span, joint - span, bones)
+}
+
+proof fn comes_back_to(root: Point, tip: Point, way: Point, joint: Point, bones: Int) {
+  require root.is_within(1e11), tip.is_within(1e11), way.is_within(2e4)
+  require way.is_near(tip - root, 0.09), is_back_from(tip, way, joint, bones)
+
+  claim joint.is_near(root, 0.1)
+}
+
+proof fn lengths_hold_from(chain: Chain, finger: Finger, at: Int) {
+  spec count = finger.bones.size
+
+  require is_end_to_end(chain, finger), chain.tip().is_within(1e7), 0 <= at <= count
+
+  claim chain.joints[at].is_within(1e7 + 3000.0 * F64(count - at))
+  claim every i in at..count {
+    is_as_long_as(finger.bones[i], chain.joints[i], chain.joints[i + 1])
+  }
+
+  if at < finger.bones.size {
+    lengths_hold_from(chain, finger, at + 1)
+    stays_in_range(finger.bones[at], chain.turns[at], chain.joints[at + 1], finger.bones.size - at)
+  }
+}
+
+proof fn stays_in_range(bone: Bone, turn: Turn, end: Point, bones: Int) {
+  require 1 <= bones <= 6, end.is_within(1e7 + 3000.0 * F64(bones - 1))
+
+  claim start_of(bone, turn, end).is_within(1e7 + 3000.0 * F64(bones))
+  claim is_as_long_as(bone, start_of(bone, turn, end), end)
+
+  prove end.is_within(2e7)
+}
+
+proof fn adds_up_from(chain: Chain, finger: Finger, at: Int) {
+  require is_end_to_end(chain, finger), chain.tip().is_within(1e11), 0 <= at <= finger.bones.size
+
+  claim is_back_from(
+    chain.tip(),
+    way_to_tip(finger, chain.turns, at),
+    chain.joints[at],
+    finger.bones.size - at,
+  )
+
+  if at < finger.bones.size {
+    (turn, span) = (chain.turns[at], finger.bones[at].span())
+    rest = way_to_tip(finger, chain.turns, at + 1)
+    adds_up_from(chain, finger, at + 1)
+    turning_keeps_length(turn, span)
+    steps_back(chain.tip(), rest, chain.joints[at + 1], turn.apply(span), finger.bones.size - at)
+  }
+}
+
+proof fn hinge_can_cover(limb: Limb, root: Point, tip: Point) {
+  require can_span(limb, root, tip)
+
+  claim hinge.can_cover(
+    limb.finger.length_before(limb.middle_knuckle),
+    limb.finger.length(),
+    tip - root,
+  )
+
+  faces(tip - root)
+}
+
+proof fn ends_at_root(chain: Chain, finger: Finger, root: Point, tip: Point) {
+  require is_end_to_end(chain, finger), identical(chain.tip(), tip)
+  require root.is_within(1e11), tip.is_within(1e11)
+  require way_to_tip(finger, chain.turns, 0).is_near(tip - root, 0.09)
+
+  claim starts_at(chain, root)
+
+  adds_up_from(chain, finger, 0)
+  comes_back_to(root, tip, way_to_tip(finger, chain.turns, 0), chain.joints[0], finger.bones.size)
+}
