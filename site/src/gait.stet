@@ -1,7 +1,10 @@
 // Chooses a style of crawl from the fingers that can tread, and the order in which they do.
-import math { pi, tau }
+import math { pi }
+import ./geometry { Turn }
 import ./rhythm { Rhythm, cycle, phase }
 import ./stance { Posture }
+
+part proofs/gait
 
 // `hold` is the percentage of a step for which the finger is down, `surge` is how unevenly the palm
 // moves, and `slowness` stretches the cycle.
@@ -48,12 +51,20 @@ pub fn Style.cycle_seconds(self, walkers: [Walker]) -> F64 {
 
 // The rhythm of the walker at position `at`.
 pub fn Style.rhythm(self, walkers: [Walker], at: Int) -> Rhythm {
+  claim lifts_to_jump(result, self)
+
   from_back = rank(walkers.map(walker => walker.place), at)
   match self {
     :bounce => @starting_at(0)
     :scuttle => @starting_at(from_back % 2 * cycle / 2)
     :limp => limping_rhythm(walkers, at)
     else => @starting_at(from_back * cycle / walkers.size)
+  }
+}
+
+pub spec fn lifts_to_jump(beat: Rhythm, style: Style) -> Bool {
+  every tick: Size {
+    if beat.is_planted(tick) { style.jump(tick) == 0.0 }
   }
 }
 
@@ -78,24 +89,40 @@ fn rank(keys: [F64], at: Int) -> Int {
 }
 
 // How many strides the palm has made by this tick.
-pub fn Style.strides(self, tick: Int) -> F64 {
-  through = phase(tick)
-  part = if self == :heave {
-    // A lone finger moves the palm only while it's down.
-    ease(min(through * 100.0 / F64(@hold), 1.0))
-  } else {
-    through + @surge * ((tau * through).cos() - 1.0) / tau
+pub fn Style.strides(self, tick: Int) -> F64 { F64(tick.floor_div(cycle)) + @progress(phase(tick)) }
+
+// How much of a stride the palm has made, this far through a cycle.
+pub fn Style.progress(self, through: F64) -> F64 {
+  claim if 0.0 <= through <= 1.0 { is_share(result) } by {
+    surging_never_falls(0.0, through, @surge)
+    surging_never_falls(through, 1.0, @surge)
   }
 
-  F64(tick.floor_div(cycle)) + part
+  // A lone finger moves the palm only while it's down.
+  if self == :heave { return ease(min(through * 100.0 / F64(@hold), 1.0)) }
+  through - @surge * lag(through)
 }
+
+// How far a surging palm has fallen behind an even pace. It catches up by the end of the cycle.
+fn lag(through: F64) -> F64 {
+  hump = through * (1.0 - through)
+  5.0 * hump * hump
+}
+
+pub spec fn is_share(number: F64) -> Bool { -1e-11 <= number <= 1.0 + 1e-11 }
 
 // How high a bouncing hand is in its jump, from 0 to 1. It's 0 whenever its fingers are down.
 pub fn Style.jump(self, tick: Int) -> F64 {
+  claim result.abs() <= 1.001
+
   if self != :bounce { return 0.0 }
   together = @starting_at(0)
-  if together.is_planted(tick) { 0.0 } else { (pi * together.swing(tick)).sin() }
+  if together.is_planted(tick) { 0.0 } else { Turn.by(pi * together.swing(tick)).sin }
 }
 
 // Goes from 0 to 1 as `share` does, but starts and stops gently.
-pub fn ease(share: F64) -> F64 { share * share * (3.0 - 2.0 * share) }
+pub fn ease(share: F64) -> F64 {
+  claim if 0.0 <= share <= 1.0 { is_share(result) }
+
+  share * share * (3.0 - 2.0 * share)
+}

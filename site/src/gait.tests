@@ -53,3 +53,8 @@ test "a heaving palm rests while its finger is in the air" (tick: u16) {
     expect Style.heave.strides(Int(tick) + 1) == Style.heave.strides(tick)
   }
 }
+
+test "a limping palm lags in the first half of its cycle, and a strutting one doesn't" {
+  expect Style.limp.strides(cycle / 2).is_near(0.28, 0.005)
+  expect Style.strut.strides(cycle / 2) == 0.5
+}

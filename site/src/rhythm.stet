@@ -40,4 +40,8 @@ pub fn Rhythm.holds(self) -> List<(Int, Int)> {
 }
 
 // How far a tick is through its cycle, from 0 to 1.
-pub fn phase(tick: Int) -> F64 { F64(tick.floor_mod(cycle)) / F64(cycle) }
+pub fn phase(tick: Int) -> F64 {
+  claim 0.0 <= result <= 1.0
+
+  F64(tick.floor_mod(cycle)) / F64(cycle)
+}
