@@ -1,5 +1,5 @@
 // Puts a hand, its stance and its gait together into a whole plan for crawling.
-import ./gait { Style, Walker, choose_style }
+import ./gait { Style, Walker, choose_style, lifts_to_jump }
 import ./geometry { Point }
 import ./hand { Hand }
 import ./limb { Limb }
@@ -41,6 +41,26 @@ pub type Crawler {
   claim every leg in @legs {
     if deserves_step(leg.limb.finger, @stance) { leg.step is not none }
   }
+  // Each step is one that its finger can hold for as long as it's planted.
+  claim 0.0 <= @stride <= 4.1e5
+  claim every leg in @legs { treads_in_reach(leg, @stance, @style) }
+  claim every leg in @legs {
+    if leg.step is some(step) { @stride <= step.longest_stride(@style) }
+  }
+
+spec fn treads_in_reach(leg: Leg, held: Stance, style: Style) -> Bool {
+  if leg.step is some(step) {
+    lifts_to_jump(step.rhythm, style)
+      and held.footing(leg.limb) is some(whole)
+      and is_part_of(step.footing, whole)
+  }
+}
+
+spec fn is_part_of(part: Footing, whole: Footing) -> Bool {
+  part.is_in_range()
+    and whole.is_in_range()
+    and (part.middle - whole.middle).abs() + part.width / 2.0 <= whole.width / 2.0 + 1e-6
+}
 
 pub fn Crawler.of(strokes: [Stroke]) -> Crawler? { Crawler(try Hand.of(strokes)) }
 
@@ -69,6 +89,7 @@ fn give_steps(limbs: [Limb], held: Stance, style: Style, walkers: [Walker]) -> L
   }
 
   claim every i, leg in result { (leg.step is none) == (held.footing(limbs[i]) is none) }
+  claim every leg in result { treads_in_reach(leg, held, style) }
 
   var legs = List<Leg>(), walkers_done = 0
   for limb in limbs {
@@ -99,6 +120,8 @@ fn should_flip(limb: Limb, held: Stance, footing: Footing) -> Bool {
 
 // If a knuckle would still dig in, the finger keeps to the better end of its footing.
 fn trimmed(footing: Footing, limb: Limb, held: Stance) -> Footing {
+  claim if footing.is_in_range() and footing.middle.abs() <= 5e4 { is_part_of(result, footing) }
+
   if lowest_knuckle(limb, held, footing) <= 0.0 { return footing }
   ends = [-0.2, 0.2].map(shift => Footing {
     middle: footing.middle + footing.width * shift,
@@ -121,9 +144,31 @@ fn lowest_knuckle(limb: Limb, held: Stance, footing: Footing) -> F64 {
 
 // The longest stride that never carries the palm out of this finger's reach while it's planted.
 fn Step.longest_stride(self, style: Style) -> F64 {
-  carried =
-    @rhythm.plantings().map(tick => style.strides(tick + @rhythm.hold) - style.strides(tick))
-  @footing.width / (carried.max() else 1.0)
+  claim if @footing.is_in_range() { 0.0 <= result <= 4.1e5 }
+
+  @footing.width / most_carried(@rhythm, style)
+}
+
+// The most of a stride that the palm makes during one planting. That's never under a twentieth.
+fn most_carried(beat: Rhythm, style: Style) -> F64 {
+  claim 0.05 <= result <= 5.0
+  claim every tick in beat.plantings() { carried(beat, style, tick) <= result }
+
+  var most = 0.05
+  for at, tick in beat.plantings() {
+    invariant 0.05 <= most <= 5.0
+    invariant every done in beat.plantings()[..at] { carried(beat, style, done) <= most }
+
+    most = max(most, carried(beat, style, tick))
+  }
+
+  most
+}
+
+fn carried(beat: Rhythm, style: Style, planted_at: Int) -> F64 {
+  claim if 0 <= planted_at < cycle { result.abs() <= 5.0 }
+
+  style.strides(planted_at + beat.hold) - style.strides(planted_at)
 }
 
 // How far the palm has gone by this tick.

@@ -49,6 +49,7 @@ pub fn Limb.new(finger: Finger) -> Limb {
 // The same finger with its knuckles bending the other way.
 pub fn Limb.flipped(self) -> Limb {
   claim identical(result.finger, @finger)
+  claim identical(result.shortest, @shortest) and identical(result.longest, @longest)
 
   Limb { ..self, bends: @bends.map(bend => -bend) }
 }

@@ -30,6 +30,8 @@ pub fn Rhythm.swing(self, tick: Int) -> F64 { F64(@age(tick) - @hold) / F64(@per
 
 // The ticks of the first cycle at which the finger is put down.
 pub fn Rhythm.plantings(self) -> List<Int> {
+  claim every tick in result { 0 <= tick < cycle }
+
   List.filled_by(cycle / @period, i => @start + i * @period)
 }
 
@@ -44,4 +46,19 @@ pub fn phase(tick: Int) -> F64 {
   claim 0.0 <= result <= 1.0
 
   F64(tick.floor_mod(cycle)) / F64(cycle)
+}
+
+// Every planting is one of the first cycle's, some whole cycles on.
+pub proof fn plantings_repeat(rhythm: Rhythm, tick: Size) {
+  claim rhythm.plantings().has(rhythm.planted_at(tick).floor_mod(cycle))
+
+  (steps, per_cycle) = ((tick - rhythm.start).floor_div(rhythm.period), cycle / rhythm.period)
+  (cycles, position) = (steps.floor_div(per_cycle), steps.floor_mod(per_cycle))
+  first = rhythm.start + position * rhythm.period
+  prove per_cycle * rhythm.period == cycle
+  prove rhythm.planted_at(tick) == rhythm.start + steps * rhythm.period
+  prove steps * rhythm.period == cycles * cycle + position * rhythm.period
+  prove 0 <= first < cycle
+  prove rhythm.planted_at(tick).floor_mod(cycle) == first
+  prove rhythm.plantings()[position] == first
 }

@@ -1,7 +1,7 @@
 // Works out how a hand holds itself: which way up, how high, and where each finger can tread.
 // The floor is at y = 0, and the workbench is to the right.
 import ./finger { Finger, has_middle_knuckle }
-import ./geometry { Placement, Point, Turn, pinning_moves }
+import ./geometry { Placement, Point, Turn, length_between, pinning_moves }
 import ./hand { Hand }
 import ./limb { Limb }
 import ./lines
@@ -75,8 +75,23 @@ spec fn is_fair(held: Stance, limbs: [Limb]) -> Bool {
 // A stretch of floor that a finger can reach all of, however the palm sways.
 pub data Footing { middle: F64, width: F64 }
 
+pub spec fn Footing.is_in_range(self) -> Bool { @middle.abs() <= 1e5 and 0.0 <= @width <= 2e4 }
+
+pub spec fn Footing.holds(self, x: F64) -> Bool {
+  x.abs() <= 2e5 and (x - @middle).abs() <= @width / 2.0 + 0.001
+}
+
 pub fn Stance.footing(self, limb: Limb) -> Footing? {
   claim if @is_too_short(limb.finger) { result is none }
+  claim if result is some(footing) {
+    is_reachable(
+      footing,
+      @place(limb.finger.root()),
+      limb.shortest + @sway,
+      limb.longest * fullest_stretch - @sway,
+    )
+  }
+
   claim if @posture != :on_wheels
       and deserves_step(limb.finger, self)
       and @sway <= spare_play(limb) / 2.0 {
@@ -96,6 +111,9 @@ pub fn Stance.footing(self, limb: Limb) -> Footing? {
 // side that it points to. It may pass under its root, if it can fold that far, but the more it was
 // drawn sideways the less it does.
 fn Footing.between(near: F64, far: F64, root: Point, pointing: Turn) -> Footing? {
+  proved require 0.0 <= near <= 1e4, far.abs() <= 9000.0, root.is_within(2e4)
+
+  claim if result is some(footing) { is_reachable(footing, root, near, far) }
   claim if has_room(near, far, root.y) { result is not none } by {
     floor_spreads_reach(near, far, root.y)
   }
@@ -103,7 +121,24 @@ fn Footing.between(near: F64, far: F64, root: Point, pointing: Turn) -> Footing?
   (folded, outer, lean) = (along_floor(near, root.y), along_floor(far, root.y), pointing.cos)
   inner = if folded > 0.0 { folded } else { -outer * max(0.8 - lean.abs() * 1.2, -0.2) }
   if outer - inner < shortest_step { return none }
-  Footing { middle: root.x + F64(1.0).copysign(lean) * (inner + outer) / 2.0, width: outer - inner }
+  side = if lean < 0.0 { -1.0 } else { 1.0 }
+  prove -outer <= inner <= 1.1e4
+  proof middle_is_between(root.x, side, folded, inner, outer)
+  Footing { middle: root.x + side * (inner + outer) / 2.0, width: outer - inner }
+}
+
+spec fn is_reachable(footing: Footing, root: Point, near: F64, far: F64) -> Bool {
+  root.y.abs() <= far
+    and lies_between(footing, root.x, along_floor(near, root.y), along_floor(far, root.y))
+}
+
+// Whether all of a footing is from `inner` to `outer` away from `x`, on one side or on both.
+spec fn lies_between(footing: Footing, x: F64, inner: F64, outer: F64) -> Bool {
+  aside = (footing.middle - x).abs()
+  footing.middle.abs() <= 5e4
+    and 0.0 <= footing.width <= 2e4
+    and aside + footing.width / 2.0 <= outer + 1e-6
+    and (inner <= 0.0 or inner <= aside - footing.width / 2.0 + 1e-6)
 }
 
 // A finger 30 long has just this much room, if it's almost on tiptoe.
@@ -120,7 +155,8 @@ spec fn has_room(near: F64, far: F64, root_y: F64) -> Bool {
 pub fn along_floor(distance: F64, root_y: F64) -> F64 {
   claim if distance <= root_y.abs() { result == 0.0 }
   claim if root_y.abs() <= distance <= 2e4 {
-    0.0 <= result <= 3e4 and (result * result + root_y * root_y - distance * distance).abs() <= 1e-6
+    0.0 <= result <= distance + 0.001
+      and (result * result + root_y * root_y - distance * distance).abs() <= 1e-6
   }
 
   if distance <= root_y.abs() { return 0.0 }

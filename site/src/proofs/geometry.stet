@@ -115,3 +115,12 @@ proof fn nearly_as_far(turn: Turn, exact: F64, length: F64, end: Point) {
 
   claim (turn.direction() * length).is_near(end, 0.015)
 }
+
+pub proof fn length_between(way: Point, near: F64, far: F64) {
+  require way.is_within(2e4), 0.0 <= near <= 2e4, 0.0 <= far <= 2e4
+
+  claim if near * near <= way.length_squared() + 1.3e-5 { near <= way.length() + 0.005 }
+  claim if way.length_squared() <= far * far + 1e-5 { way.length() <= far + 0.005 }
+
+  prove (way.length() * way.length() - way.length_squared()).abs() <= 5e-6
+}

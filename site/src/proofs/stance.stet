@@ -62,3 +62,66 @@ proof fn rises_with_palm(low: F64, high: F64, drop: F64, height: F64, sway: F64)
 
   claim low.abs() + sway <= (high + 34.0).abs() + 12.01
 }
+
+// From its root at rest, a finger can span to any spot of its footing, with the sway to spare.
+pub proof fn footing_is_in_reach(held: Stance, limb: Limb, footing: Footing, x: F64) {
+  require identical(held.footing(limb), some(footing)), footing.holds(x)
+
+  spec way = Point(x, 0.0) - held.place(limb.finger.root())
+  claim way.is_within(9100.0)
+  claim limb.shortest + held.sway - 0.01 <= way.length() <= limb.longest * 0.97 - held.sway + 0.01
+
+  (near, far) = (limb.shortest + held.sway, limb.longest * fullest_stretch - held.sway)
+  spot_is_in_reach(footing, held.place(limb.finger.root()), near, far, x)
+}
+
+proof fn spot_is_in_reach(footing: Footing, root: Point, near: F64, far: F64, x: F64) {
+  require 0.0 <= near <= 1e4, far.abs() <= 9000.0, root.is_within(2e4)
+  require is_reachable(footing, root, near, far), footing.holds(x)
+
+  spec way = Point(x, 0.0) - root
+  claim way.is_within(9100.0) and near - 0.01 <= way.length() <= far + 0.01
+
+  (inner, outer) = (along_floor(near, root.y), along_floor(far, root.y))
+  spot_is_between(footing, root.x, inner, outer, x)
+  ring_holds(Point(x, 0.0) - root, inner, outer, near, far)
+}
+
+proof fn middle_is_between(x: F64, side: F64, folded: F64, inner: F64, outer: F64) {
+  require x.abs() <= 2e4, identical(side, 1.0) or identical(side, -1.0), 0.0 <= outer <= 9001.0
+  require 0.0 <= folded <= 1.1e4,
+    -outer <= inner <= 1.1e4,
+    outer - inner >= 8.0,
+    folded <= 0.0 or folded <= inner
+
+  spec footing = Footing { middle: x + side * (inner + outer) / 2.0, width: outer - inner }
+  claim lies_between(footing, x, folded, outer) by { cases identical(side, 1.0) }
+}
+
+proof fn spot_is_between(footing: Footing, x: F64, inner: F64, outer: F64, spot: F64) {
+  require x.abs() <= 2e4, 0.0 <= inner <= 1.1e4, 0.0 <= outer <= 9001.0
+  require lies_between(footing, x, inner, outer), footing.holds(spot)
+
+  claim inner - 0.002 <= (spot - x).abs() <= outer + 0.002 and (spot - x).abs() <= 9100.0
+}
+
+proof fn ring_holds(way: Point, inner: F64, outer: F64, near: F64, far: F64) {
+  require 0.0 <= near <= 1e4, 0.0 <= far <= 9000.0, way.is_within(9100.0)
+  require 0.0 <= inner <= near + 0.001, 0.0 <= outer <= far + 0.001
+  require inner - 0.002 <= way.x.abs() <= outer + 0.002
+  require near * near <= inner * inner + way.y * way.y + 2e-6
+  require outer * outer + way.y * way.y <= far * far + 2e-6
+
+  claim near - 0.01 <= way.length() <= far + 0.01
+
+  prove way.x * way.x <= (outer + 0.002) * (outer + 0.002) + 1e-6
+  prove way.length_squared() <= (far + 0.004) * (far + 0.004) + 1e-5
+  prove way.x * way.x >= inner * inner - 0.004 * inner - 1e-6 by { cases inner <= 0.002 }
+
+  if near >= 0.004 {
+    prove (near - 0.002) * (near - 0.002) <= way.length_squared() + 1.3e-5
+    length_between(way, near - 0.002, far + 0.004)
+  } else {
+    length_between(way, 0.0, far + 0.004)
+  }
+}
