@@ -1,11 +1,16 @@
 // Puts a hand, its stance and its gait together into a whole plan for crawling.
-import ./gait { Style, Walker, choose_style, lifts_to_jump }
+import ./gait { Style, Walker, choose_style, is_share, lifts_to_jump, strides_never_fall }
 import ./geometry { Point }
 import ./hand { Hand }
 import ./limb { Limb }
-import ./rhythm { Rhythm, cycle }
+import ./rhythm { Rhythm, cycle, phase, plantings_repeat }
 import ./sketch { Stroke }
 import ./stance { Footing, Stance, choose, deserves_step }
+
+part proofs/crawler
+
+// Floats get coarser as a hand gets further, so some proofs stop after this many ticks.
+pub const longest_proved_crawl = 100_000 * cycle
 
 const skating_stride = 130.0
 
@@ -48,7 +53,7 @@ pub type Crawler {
     if leg.step is some(step) { @stride <= step.longest_stride(@style) }
   }
 
-spec fn treads_in_reach(leg: Leg, held: Stance, style: Style) -> Bool {
+pub spec fn treads_in_reach(leg: Leg, held: Stance, style: Style) -> Bool {
   if leg.step is some(step) {
     lifts_to_jump(step.rhythm, style)
       and held.footing(leg.limb) is some(whole)
@@ -56,7 +61,7 @@ spec fn treads_in_reach(leg: Leg, held: Stance, style: Style) -> Bool {
   }
 }
 
-spec fn is_part_of(part: Footing, whole: Footing) -> Bool {
+pub spec fn is_part_of(part: Footing, whole: Footing) -> Bool {
   part.is_in_range()
     and whole.is_in_range()
     and (part.middle - whole.middle).abs() + part.width / 2.0 <= whole.width / 2.0 + 1e-6
@@ -143,7 +148,7 @@ fn lowest_knuckle(limb: Limb, held: Stance, footing: Footing) -> F64 {
 }
 
 // The longest stride that never carries the palm out of this finger's reach while it's planted.
-fn Step.longest_stride(self, style: Style) -> F64 {
+pub fn Step.longest_stride(self, style: Style) -> F64 {
   claim if @footing.is_in_range() { 0.0 <= result <= 4.1e5 }
 
   @footing.width / most_carried(@rhythm, style)
@@ -172,7 +177,11 @@ fn carried(beat: Rhythm, style: Style, planted_at: Int) -> F64 {
 }
 
 // How far the palm has gone by this tick.
-pub fn Crawler.travel(self, tick: Int) -> F64 { @stride * @style.strides(tick) }
+pub fn Crawler.travel(self, tick: Int) -> F64 {
+  claim if 0 <= tick <= longest_proved_crawl { result.abs() <= 4.2e10 }
+
+  @stride * @style.strides(tick)
+}
 
 // In the board's units a second.
 pub fn Crawler.speed(self) -> F64 { @stride / @cycle_seconds }

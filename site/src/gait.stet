@@ -89,7 +89,11 @@ fn rank(keys: [F64], at: Int) -> Int {
 }
 
 // How many strides the palm has made by this tick.
-pub fn Style.strides(self, tick: Int) -> F64 { F64(tick.floor_div(cycle)) + @progress(phase(tick)) }
+pub fn Style.strides(self, tick: Int) -> F64 {
+  claim if tick.abs() <= 100_005 * cycle { result.abs() <= 100_010.0 }
+
+  F64(tick.floor_div(cycle)) + @progress(phase(tick))
+}
 
 // How much of a stride the palm has made, this far through a cycle.
 pub fn Style.progress(self, through: F64) -> F64 {

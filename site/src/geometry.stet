@@ -49,6 +49,8 @@ pub fn Turn.aiming(span: Point, heading: Turn) -> Turn {
   Turn.facing(Turn.facing(span).undo(heading.direction()))
 }
 
+pub fn Turn.then(self, next: Turn) -> Turn { Turn.facing(next.apply(@direction())) }
+
 // Where it takes the x axis.
 pub fn Turn.direction(self) -> Point { Point(@cos, @sin) }
 

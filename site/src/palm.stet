@@ -11,6 +11,7 @@ const shortest_stub = 12.0
 
 // `outline` is the closed shape that's filled in, and `stroke` the position of its stroke.
 pub data Palm { stroke: Int, ink: List<Point>, outline: List<Point>, center: Point, radius: F64 }
+  where 0.0 <= radius <= 1000.0
 
 fn Palm.new(stroke: Int, ink: [Point]) -> Palm {
   claim result.stroke == stroke

@@ -1,11 +1,19 @@
 // Where every part of a crawling hand is at any tick. Nothing is simulated, so nothing can drift.
 import math { pi, tau }
-import ./crawler { Crawler, Leg, Step }
+import ./crawler {
+  Crawler, Leg, Step, is_on_the_way, is_part_of, longest_proved_crawl, palm_keeps_pace,
+  treads_in_reach,
+}
 import ./gait { ease }
-import ./geometry { Placement, Point, Turn }
-import ./limb { Chain, Limb, keeps_lengths }
+import ./geometry {
+  Placement, Point, Turn, is_no_longer, pinning_moves, roots_keep_order, triangle_inequality,
+  turns_compose,
+}
+import ./limb { Chain, Limb, can_span, keeps_lengths }
 import ./rhythm { one_planting, phase }
-import ./stance { along_floor }
+import ./stance { Footing, Stance, along_floor, footing_is_in_reach }
+
+part proofs/pose
 
 pub data Pose { body: Placement, fingers: List<Chain> }
 
@@ -55,18 +63,43 @@ pub proof fn planted_tip_stays_put(
   if crawler.legs[finger].step is some(step) { one_planting(step.rhythm, from, to) }
 }
 
+fn place_body(crawler: Crawler, tick: Size) -> Placement {
+  beat = Turn.by(tau * phase(tick))
+  swayed(
+    crawler.stance,
+    rocking_arm(crawler),
+    beat,
+    crawler.travel(tick),
+    jump_height(crawler, tick),
+  )
+}
+
 // The palm spends half of its sway on rocking and half on bobbing. It rises as far as it leans, so
 // that it never rocks into the floor.
-fn place_body(crawler: Crawler, tick: Int) -> Placement {
-  stance = crawler.stance
-  beat = tau * phase(tick)
-  bob = stance.sway / 2.0 * beat.cos().abs()
-  furthest_root =
-    crawler.hand.fingers.map(finger => finger.root().distance_to(stance.center)).max() else 0.0
-  rock = stance.sway / 2.0 / max(furthest_root, max(crawler.hand.palm.radius, 20.0)) * beat.cos()
-  jump = crawler.style.jump(tick) * min(crawler.stride * 0.3, 60.0)
-  center = Point(crawler.travel(tick), -(stance.height + bob + jump))
-  Placement.pinning(stance.center, center, Turn.by(stance.tilt + rock))
+fn swayed(held: Stance, arm: F64, beat: Turn, travel: F64, jump: F64) -> Placement {
+  bob = held.sway / 2.0 * beat.cos.abs()
+  rock = Turn.facing(Point(1.0, held.sway / 2.0 / arm * beat.cos))
+  center = Point(travel, -(held.height + bob + jump))
+  Placement.pinning(held.center, center, Turn.by(held.tilt).then(rock))
+}
+
+// How far it is from the palm's center to the part that rocking moves most.
+fn rocking_arm(crawler: Crawler) -> F64 {
+  claim 20.0 <= result <= 3000.0
+  claim every finger in crawler.hand.fingers {
+    crawler.stance.center.distance_to(finger.root()) <= result
+  }
+
+  arms = crawler.hand.fingers.map(finger => crawler.stance.center.distance_to(finger.root()))
+  prove every arm in arms { 0.0 <= arm <= 3000.0 }
+  max(arms.max() else 0.0, max(crawler.hand.palm.radius, 20.0))
+}
+
+fn jump_height(crawler: Crawler, tick: Size) -> F64 {
+  claim result.abs() <= 61.0
+  claim if crawler.style.jump(tick) == 0.0 { result.abs() <= 1e-9 }
+
+  crawler.style.jump(tick) * min(crawler.stride * 0.3, 60.0)
 }
 
 fn place_tip(crawler: Crawler, leg: Leg, body: Placement, tick: Int) -> Point {

@@ -24,6 +24,7 @@ pub proof fn pinning_moves(drawn: Point, place: Point, turn: Turn, point: Point)
   spec placed = Placement.pinning(drawn, place, turn).apply(point)
   claim turn.apply(point - drawn).is_within(4100.0)
   claim placed.x.abs() <= place.x.abs() + 4200.0 and placed.y.abs() <= place.y.abs() + 4200.0
+  claim if place.is_within(4.2e10) { placed.is_within(5e10) }
   claim (placed - place - turn.apply(point - drawn)).is_within(1e-4)
 }
 
@@ -123,4 +124,41 @@ pub proof fn length_between(way: Point, near: F64, far: F64) {
   claim if way.length_squared() <= far * far + 1e-5 { way.length() <= far + 0.005 }
 
   prove (way.length() * way.length() - way.length_squared()).abs() <= 5e-6
+}
+
+pub proof fn turns_compose(first: Turn, next: Turn) {
+  claim first.then(next).direction().is_near(next.apply(first.direction()), 1e-12)
+
+  faces_unit(next.apply(first.direction()))
+}
+
+// This is for small moves.
+pub spec fn is_no_longer(move: Point, length: F64) -> Bool {
+  move.is_within(100.0) and move.length_squared() <= length * length
+}
+
+pub proof fn triangle_inequality(from: Point, to: Point, gap: F64) {
+  require from.is_within(1e4), to.is_within(1e4), 0.0 <= gap <= 100.0, is_no_longer(to - from, gap)
+
+  claim 0.0 <= from.length() <= 2e4 and 0.0 <= to.length() <= 2e4
+  claim (to.length() - from.length()).abs() <= gap + 0.008
+
+  (first, second) = (from.length(), to.length())
+  dot_is_within_lengths(from, to)
+  prove (second - first) * (second - first) <= gap * gap + 3e-5
+  roots_keep_order((second - first).abs(), gap + 0.006)
+}
+
+pub proof fn roots_keep_order(small: F64, large: F64) {
+  require 0.0 <= small <= 2e4, 0.0 <= large <= 101.0, small * small <= large * large
+
+  claim small <= large + 5e-5
+
+  prove small <= 102.0
+}
+
+proof fn dot_is_within_lengths(first: Point, second: Point) {
+  require first.is_within(1e4), second.is_within(1e4)
+
+  claim first.dot(second) <= first.length() * second.length() + 1e-5
 }
