@@ -4,7 +4,10 @@
 // gives its whole shape, and it keeps the look of its drawing: a hook coils, and a zigzag folds.
 // Curling hardly shortens some fingers, such as one with a small kink. Those use a hinge instead.
 import ./finger { Bone, Finger, has_middle_knuckle, way_to_tip }
-import ./geometry { Placement, Point, Turn, faces, moving_keeps_length, turning_keeps_length }
+import ./geometry {
+  Placement, Point, Turn, faces, length_between, triangle_inequality, moving_keeps_length,
+  turning_keeps_length,
+}
 import ./hinge
 
 part proofs/limb
@@ -100,8 +103,27 @@ fn Limb.curl_to_span(self, distance: F64) -> F64 {
 
 // The nearest that the tip can get to a target.
 pub fn Limb.nearest_tip(self, root: Point, target: Point) -> Point {
-  way = if target == root { Point(1.0, 0.0) } else { target - root }
-  root + way.unit() * min(max(way.length(), @shortest), @longest)
+  claim if root.is_within(5e10) { can_span(self, root, result) } by {
+    pointing_is_in_reach(
+      self,
+      root,
+      Turn.facing(target - root),
+      @nearest_span(root.distance_to(target)),
+    )
+  }
+
+  root + Turn.facing(target - root).direction() * @nearest_span(root.distance_to(target))
+}
+
+// The nearest to this distance that the finger can span.
+pub fn Limb.nearest_span(self, distance: F64) -> F64 {
+  claim is_a_span(self, result)
+
+  if distance > @shortest { min(distance, @longest) } else { @shortest }
+}
+
+pub spec fn is_a_span(limb: Limb, span: F64) -> Bool {
+  0.0 <= span <= 9001.0 and limb.shortest - 1e-5 <= span <= limb.longest + 1e-5
 }
 
 // A finger in one position: where its joints are, from root to tip, and how each bone is turned.

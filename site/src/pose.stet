@@ -9,7 +9,9 @@ import ./geometry {
   Placement, Point, Turn, is_no_longer, pinning_moves, roots_keep_order, triangle_inequality,
   turns_compose,
 }
-import ./limb { Chain, Limb, can_span, keeps_lengths }
+import ./limb {
+  Chain, Limb, can_span, is_a_span, is_end_to_end, keeps_lengths, starts_at, way_is_in_reach,
+}
 import ./rhythm { one_planting, phase }
 import ./stance { Footing, Stance, along_floor, footing_is_in_reach }
 
@@ -23,9 +25,18 @@ pub fn Pose.of(crawler: Crawler, tick: Size) -> Pose {
   claim every i, chain in result.fingers { keeps_lengths(chain, crawler.hand.fingers[i]) }
   claim is_on_footholds(result, crawler, tick)
 
+  // Each finger is in one piece, and starts at the spot on the palm where it was drawn.
+  claim every i, chain in result.fingers { is_end_to_end(chain, crawler.hand.fingers[i]) }
+  claim if tick <= longest_proved_crawl {
+    every i, chain in result.fingers {
+      starts_at(chain, result.body.apply(crawler.hand.fingers[i].root()))
+    }
+  }
+
   body = place_body(crawler, tick)
   var fingers = List<Chain>()
-  for leg in crawler.legs {
+  for at, leg in crawler.legs {
+    proof if tick <= longest_proved_crawl { tip_is_in_reach(crawler, at, tick) }
     fingers.push(
       leg.limb.reach(body.apply(leg.limb.finger.root()), place_tip(crawler, leg, body, tick))
     )
@@ -112,9 +123,13 @@ fn place_tip(crawler: Crawler, leg: Leg, body: Placement, tick: Int) -> Point {
 // The nearest that a tip can get to a target. A finger that can't fold enough to stay above the
 // floor splays out along it.
 fn free_tip(limb: Limb, root: Point, target: Point) -> Point {
-  tip = limb.nearest_tip(root, target)
-  if tip.y <= 0.0 { return tip }
-  Point(root.x + along_floor(root.distance_to(tip), root.y).copysign(tip.x - root.x), 0.0)
+  claim if root.is_within(5e10) { can_span(limb, root, result) }
+
+  (tip, span) = (limb.nearest_tip(root, target), limb.nearest_span(root.distance_to(target)))
+  if tip.y <= 0.0 or span < root.y.abs() { return tip }
+  aside = if tip.x < root.x { -along_floor(span, root.y) } else { along_floor(span, root.y) }
+  proof if root.is_within(5e10) { splaying_is_in_reach(limb, root, aside, span) }
+  Point(root.x + aside, 0.0)
 }
 
 // The spot is chosen so that the palm passes the middle of the footing halfway through the step.

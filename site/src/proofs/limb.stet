@@ -85,3 +85,40 @@ proof fn ends_at_root(chain: Chain, finger: Finger, root: Point, tip: Point) {
   adds_up_from(chain, finger, 0)
   comes_back_to(root, tip, way_to_tip(finger, chain.turns, 0), chain.joints[0], finger.bones.size)
 }
+
+proof fn pointing_is_in_reach(limb: Limb, root: Point, heading: Turn, span: F64) {
+  require root.is_within(5e10), is_a_span(limb, span)
+
+  claim can_span(limb, root, root + heading.direction() * span)
+
+  way = heading.direction() * span
+  way_is_in_reach(limb, root, root + way, way, span)
+}
+
+pub proof fn way_is_in_reach(limb: Limb, root: Point, tip: Point, way: Point, span: F64) {
+  require root.is_within(5e10), tip.is_within(1e11), way.is_within(9100.0), is_a_span(limb, span)
+  require (way.length_squared() - span * span).abs() <= 1e-5, (tip - root).is_near(way, 1e-4)
+
+  claim can_span(limb, root, tip)
+
+  length_between(way, span, span)
+  prove span - 0.0051 <= way.length() <= span + 0.0051
+  rounding_keeps_length(way, tip - root)
+  nearly_a_span(limb, span, way.length(), (tip - root).length())
+}
+
+proof fn rounding_keeps_length(exact: Point, rounded: Point) {
+  require exact.is_within(9100.0), rounded.is_within(2e11), rounded.is_near(exact, 1e-4)
+
+  claim rounded.is_within(1e4) and 0.0 <= rounded.length() <= 2e4 and 0.0 <= exact.length() <= 2e4
+  claim (rounded.length() - exact.length()).abs() <= 0.01
+
+  triangle_inequality(exact, rounded, 0.001)
+}
+
+proof fn nearly_a_span(limb: Limb, span: F64, exact: F64, rounded: F64) {
+  require is_a_span(limb, span), 0.0 <= exact <= 2e4, 0.0 <= rounded <= 2e4
+  require span - 0.0051 <= exact <= span + 0.0051, (rounded - exact).abs() <= 0.01
+
+  claim limb.shortest - 0.039 <= rounded <= limb.longest + 0.04
+}

@@ -1,8 +1,30 @@
 part of pose
 
+proof fn tip_is_in_reach(crawler: Crawler, at: Int, tick: Size) {
+  require 0 <= at < crawler.legs.size, tick <= longest_proved_crawl
+
+  spec leg = crawler.legs[at]
+  spec body = place_body(crawler, tick)
+  claim can_span(leg.limb, body.apply(leg.limb.finger.root()), place_tip(crawler, leg, body, tick))
+
+  root_is_in_range(crawler, tick, leg.limb.finger.root())
+  if leg.step is some(step) and step.rhythm.is_planted(tick) {
+    foothold_is_in_reach(crawler, at, step, tick)
+  }
+}
+
+proof fn splaying_is_in_reach(limb: Limb, root: Point, aside: F64, span: F64) {
+  require root.is_within(5e10), is_a_span(limb, span), root.y.abs() <= 9001.0, aside.abs() <= 9002.0
+  require (aside * aside + root.y * root.y - span * span).abs() <= 2e-6
+
+  claim can_span(limb, root, Point(root.x + aside, 0.0))
+
+  way_is_in_reach(limb, root, Point(root.x + aside, 0.0), Point(aside, -root.y), span)
+}
+
 // A planted finger can span to its foothold. That's in the finger's footing, as seen from the palm,
 // and a footing leaves enough play for the sway.
-pub proof fn foothold_is_in_reach(crawler: Crawler, at: Int, step: Step, tick: Size) {
+proof fn foothold_is_in_reach(crawler: Crawler, at: Int, step: Step, tick: Size) {
   require 0 <= at < crawler.legs.size, identical(crawler.legs[at].step, some(step))
   require tick <= longest_proved_crawl, step.rhythm.is_planted(tick)
 
