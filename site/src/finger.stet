@@ -21,8 +21,12 @@ const sharp_bend = 0.55
 const longest_bone_share = 0.62
 
 // A rigid piece of a finger, where it was drawn on the board.
-pub data Bone { from: Point, to: Point, ink: List<Point> }
+pub type Bone { pub readonly from: Point, pub readonly to: Point, pub readonly ink: List<Point> }
   where from.is_within(1000.0) and to.is_within(1000.0) and (to - from).is_within(1000.0)
+  // The ink is what's seen, so it has to run from one end to the other.
+  claim @ink.size >= 1 and identical(@ink[0], @from) and identical(@ink[@ink.size - 1], @to)
+
+fn Bone.along(ink: [Point]) -> Bone { Bone { from: ink[0], to: lines.end(ink), ink: ink.list() } }
 
 pub fn Bone.span(self) -> Point { @to - @from }
 
@@ -33,7 +37,9 @@ pub fn Bone.length(self) -> F64 {
 }
 
 // The bones run from the palm to the tip. `stroke` is the position of the stroke that it came from.
-pub data Finger { stroke: Int, bones: List<Bone> } where 2 <= bones.size <= most_bends + 2
+pub type Finger { pub readonly stroke: Int, pub readonly bones: List<Bone> }
+  where 2 <= bones.size <= most_bends + 2
+  claim every i in 1..@bones.size { identical(@bones[i].from, @bones[i - 1].to) }
 
 // Makes a finger of a line that starts at the palm.
 pub fn Finger.new(stroke: Int, line: [Point]) -> Finger {
@@ -43,10 +49,7 @@ pub fn Finger.new(stroke: Int, line: [Point]) -> Finger {
   samples = lines.spaced_evenly(line, gaps)
   joints = find_joints(samples)
   var bones = List<Bone>()
-  for i in 1..joints.size {
-    (from, to) = (joints[i - 1], joints[i])
-    bones.push(Bone { from: samples[from], to: samples[to], ink: samples[from..=to].list() })
-  }
+  for i in 1..joints.size { bones.push(Bone.along(samples[joints[i - 1]..=joints[i]])) }
 
   Finger { stroke, bones }
 }

@@ -136,6 +136,18 @@ pub fn Chain.placement(self, position: Int, bone: Bone) -> Placement {
   Placement.pinning(bone.to, @joints[position + 1], @turns[position])
 }
 
+// A view draws each bone by its placement, and that puts the bone's two ends on its joints.
+pub proof fn bone_is_drawn_on_its_joints(chain: Chain, finger: Finger, at: Int) {
+  require is_end_to_end(chain, finger), chain.tip().is_within(1e7), 0 <= at < finger.bones.size
+
+  spec bone = finger.bones[at]
+  claim chain.placement(at, bone).apply(bone.from).is_near(chain.joints[at], 1e-6)
+  claim chain.placement(at, bone).apply(bone.to).is_near(chain.joints[at + 1], 1e-6)
+
+  lengths_hold_from(chain, finger, at + 1)
+  pinned_by_its_end(bone, chain.turns[at], chain.joints[at + 1])
+}
+
 // Floats round, so the lengths' squares may differ by a thousandth.
 spec fn is_as_long_as(bone: Bone, from: Point, to: Point) -> Bool {
   ((to - from).length_squared() - bone.span().length_squared()).abs() <= 1e-3

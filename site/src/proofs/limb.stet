@@ -122,3 +122,11 @@ proof fn nearly_a_span(limb: Limb, span: F64, exact: F64, rounded: F64) {
 
   claim limb.shortest - 0.039 <= rounded <= limb.longest + 0.04
 }
+
+proof fn pinned_by_its_end(bone: Bone, turn: Turn, end: Point) {
+  require end.is_within(2e7)
+
+  spec placement = Placement.pinning(bone.to, end, turn)
+  claim placement.apply(bone.from).is_near(start_of(bone, turn, end), 1e-6)
+  claim placement.apply(bone.to).is_near(end, 1e-6)
+}
