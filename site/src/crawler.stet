@@ -67,9 +67,16 @@ pub spec fn is_part_of(part: Footing, whole: Footing) -> Bool {
     and (part.middle - whole.middle).abs() + part.width / 2.0 <= whole.width / 2.0 + 1e-6
 }
 
-pub fn Crawler.of(strokes: [Stroke]) -> Crawler? { Crawler(try Hand.of(strokes)) }
+pub fn Crawler.of(strokes: [Stroke]) -> Crawler? {
+  claim (result is none) == strokes.is_empty()
+  claim if result is some(crawler) { identical(Hand.of(strokes), some(crawler.hand)) }
+
+  Crawler(try Hand.of(strokes))
+}
 
 pub fn Crawler.new(take hand: Hand) -> Crawler {
+  claim identical(result.hand, old hand)
+
   limbs = hand.fingers.map(finger => Limb(finger))
   held = choose(hand, limbs)
   walkers = limbs.filter_map(limb => as_walker(limb, held))

@@ -26,6 +26,14 @@ pub type Hand {
   }
   // No part comes from nowhere.
   claim 1 + @fingers.size + @decorations.size == @stroke_count
+  // A decoration on a bone that isn't there would never be drawn.
+  claim every decoration in @decorations { is_there(decoration.mount, @fingers) }
+
+spec fn is_there(mount: Mount, fingers: [Finger]) -> Bool {
+  if mount is :on_bone(finger, bone) {
+    0 <= finger < fingers.size and 0 <= bone < fingers[finger].bones.size
+  }
+}
 
 // How many fingers and decorations were made of this stroke.
 spec fn parts_from(stroke: Int, fingers: [Finger], decorations: [Decoration]) -> Int {
@@ -36,6 +44,12 @@ spec fn parts_from(stroke: Int, fingers: [Finger], decorations: [Decoration]) ->
 pub fn Hand.of(strokes: [Stroke]) -> Hand? {
   claim (result is none) == strokes.is_empty()
   claim if result is some(hand) { hand.stroke_count == strokes.size }
+
+  // The palm and the decorations keep all of their own strokes' ink.
+  claim if result is some(hand) {
+    is_ink_of(hand.palm.stroke, hand.palm.ink, strokes)
+      and every part in hand.decorations { is_ink_of(part.stroke, part.ink, strokes) }
+  }
 
   inks = strokes.map(stroke => stroke.points())
   body = try find(inks)
@@ -64,8 +78,20 @@ pub fn Hand.of(strokes: [Stroke]) -> Hand? {
   }
 }
 
+spec fn is_ink_of(stroke: Int, ink: [Point], strokes: [Stroke]) -> Bool {
+  0 <= stroke < strokes.size
+    and ink.size == strokes[stroke].dots.size
+    and every i, dot in strokes[stroke].dots { identical(ink[i], dot.point()) }
+}
+
 fn mounted(loose: [Decoration], body: Palm, fingers: [Finger]) -> List<Decoration> {
   claim result.size == loose.size
+  claim every i, part in result {
+    part.stroke == loose[i].stroke
+      and identical(part.ink, loose[i].ink)
+      and is_there(part.mount, fingers)
+  }
+
   claim every stroke: Int {
     parts_from(stroke, [], result) == parts_from(stroke, [], loose)
   }
@@ -87,6 +113,8 @@ fn mounted(loose: [Decoration], body: Palm, fingers: [Finger]) -> List<Decoratio
 
 // What touches an earlier decoration on the palm rides there too, as a bobble does on a hat.
 fn find_mount(ink: [Point], body: Palm, fingers: [Finger], earlier: [Decoration]) -> Mount {
+  claim is_there(result, fingers)
+
   probes = lines.spaced_evenly(ink, 24)
   if probes.any(point => body.distance_to(point) <= sticking_range) { return :on_palm }
   if earlier.any(
@@ -100,6 +128,8 @@ fn find_mount(ink: [Point], body: Palm, fingers: [Finger], earlier: [Decoration]
 }
 
 fn nearest_bone(probes: [Point], fingers: [Finger]) -> Mount? {
+  claim if result is some(mount) { is_there(mount, fingers) }
+
   var nearest: Mount? = none, least = sticking_range
   for f, finger in fingers {
     for b, bone in finger.bones {

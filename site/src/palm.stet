@@ -14,7 +14,7 @@ pub data Palm { stroke: Int, ink: List<Point>, outline: List<Point>, center: Poi
   where 0.0 <= radius <= 1000.0
 
 fn Palm.new(stroke: Int, ink: [Point]) -> Palm {
-  claim result.stroke == stroke
+  claim result.stroke == stroke and identical(result.ink[..], ink)
 
   box = lines.bounds(ink)
   Palm {
@@ -36,7 +36,9 @@ fn outline_of(ink: [Point]) -> List<Point> {
 // hand isn't mistaken for it.
 pub fn find(inks: [List<Point>]) -> Palm? {
   claim (result is none) == inks.is_empty()
-  claim if result is some(palm) { 0 <= palm.stroke < inks.size }
+  claim if result is some(palm) {
+    0 <= palm.stroke < inks.size and identical(palm.ink, inks[palm.stroke])
+  }
 
   var best: Palm? = none, best_score = 0.0
   for i, ink in inks {
