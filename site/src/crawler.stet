@@ -167,12 +167,7 @@ fn most_carried(beat: Rhythm, style: Style) -> F64 {
   claim every tick in beat.plantings() { carried(beat, style, tick) <= result }
 
   var most = 0.05
-  for at, tick in beat.plantings() {
-    invariant 0.05 <= most <= 5.0
-    invariant every done in beat.plantings()[..at] { carried(beat, style, done) <= most }
-
-    most = max(most, carried(beat, style, tick))
-  }
+  for tick in beat.plantings() { most = max(most, carried(beat, style, tick)) }
 
   most
 }

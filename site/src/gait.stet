@@ -99,7 +99,6 @@ pub fn Style.strides(self, tick: Int) -> F64 {
 pub fn Style.progress(self, through: F64) -> F64 {
   claim if 0.0 <= through <= 1.0 { is_share(result) } by {
     surging_never_falls(0.0, through, @surge)
-    surging_never_falls(through, 1.0, @surge)
   }
 
   // A lone finger moves the palm only while it's down.

@@ -97,11 +97,7 @@ fn mounted(loose: [Decoration], body: Palm, fingers: [Finger]) -> List<Decoratio
   }
 
   var placed = List<Decoration>()
-  for at, decoration in loose {
-    invariant every stroke: Int {
-      parts_from(stroke, [], placed) == parts_from(stroke, [], loose[..at])
-    }
-
+  for decoration in loose {
     placed.push(Decoration {
       ..decoration,
       mount: find_mount(decoration.ink, body, fingers, placed),

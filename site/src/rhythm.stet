@@ -55,10 +55,5 @@ pub proof fn plantings_repeat(rhythm: Rhythm, tick: Size) {
   (steps, per_cycle) = ((tick - rhythm.start).floor_div(rhythm.period), cycle / rhythm.period)
   (cycles, position) = (steps.floor_div(per_cycle), steps.floor_mod(per_cycle))
   first = rhythm.start + position * rhythm.period
-  prove per_cycle * rhythm.period == cycle
-  prove rhythm.planted_at(tick) == rhythm.start + steps * rhythm.period
-  prove steps * rhythm.period == cycles * cycle + position * rhythm.period
-  prove 0 <= first < cycle
-  prove rhythm.planted_at(tick).floor_mod(cycle) == first
   prove rhythm.plantings()[position] == first
 }

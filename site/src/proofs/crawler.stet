@@ -15,12 +15,12 @@ pub proof fn palm_keeps_pace(crawler: Crawler, step: Step, tick: Size) {
 
   (beat, style) = (step.rhythm, crawler.style)
   (down, up) = (beat.planted_at(tick), beat.planted_at(tick) + beat.hold)
-  prove -cycle <= down <= tick <= up <= tick + cycle
   strides_never_fall(style, down, tick)
+
+  // Nor has the palm passed the place where it will be when the finger is lifted.
   strides_never_fall(style, tick, up)
   plantings_repeat(beat, tick)
   carrying_repeats(beat, style, down)
-  prove carried(beat, style, down.floor_mod(cycle)) <= most_carried(beat, style)
   strides_scale(
     style.strides(down),
     style.strides(tick),
@@ -83,7 +83,4 @@ proof fn strides_scale(
   require 0.05 <= most <= 5.0, 0.0 <= width <= 2e4, 0.0 <= stride <= 4.1e5, stride <= width / most
 
   claim is_on_the_way(stride * from, stride * now, stride * to, width)
-
-  prove stride * most <= width + 1e-8
-  prove stride * (to - from) <= stride * most + 5e-5
 }

@@ -28,20 +28,7 @@ proof fn progress_never_falls(style: Style, early: F64, late: F64) {
 
   claim style.progress(early) <= style.progress(late) + 1e-12
 
-  if style == :heave {
-    ease_never_falls(
-      min(early * 100.0 / F64(style.hold), 1.0),
-      min(late * 100.0 / F64(style.hold), 1.0),
-    )
-  } else {
-    surging_never_falls(early, late, style.surge)
-  }
-}
-
-proof fn ease_never_falls(early: F64, late: F64) {
-  require 0.0 <= early <= 1.0, 0.0 <= late <= 1.0, early <= late + 1e-14
-
-  claim ease(early) <= ease(late) + 1e-12 by { cases early <= late }
+  if style != :heave { surging_never_falls(early, late, style.surge) }
 }
 
 proof fn surging_never_falls(early: F64, late: F64, surge: F64) {
@@ -52,16 +39,11 @@ proof fn surging_never_falls(early: F64, late: F64, surge: F64) {
   sum = early + late
   humps = early * (1.0 - early) + late * (1.0 - late)
   prove -1e-14 <= humps <= sum - sum * sum / 2.0 + 1e-14
-  lag_is_gentle(sum, humps)
   slope = 5.0 * humps * (1.0 - sum)
+
+  // That's how fast the lag grows between the two moments.
   prove (lag(late) - lag(early) - slope * (late - early)).abs() <= 1e-13
   gentle_lag_is_outrun(early, late, surge, lag(early), lag(late), slope)
-}
-
-proof fn lag_is_gentle(sum: F64, humps: F64) {
-  require 0.0 <= sum <= 2.001, -1e-14 <= humps <= 1.0, humps <= sum - sum * sum / 2.0 + 1e-14
-
-  claim -6.0 <= 5.0 * humps * (1.0 - sum) <= 1.3 by { cases sum <= 1.0 }
 }
 
 proof fn gentle_lag_is_outrun(early: F64, late: F64, surge: F64, from: F64, to: F64, slope: F64) {

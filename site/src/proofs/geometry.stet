@@ -39,8 +39,6 @@ proof fn faces_unit(direction: Point) {
   require direction.is_within(3.0), (direction.length_squared() - 1.0).abs() <= 1e-13
 
   claim Turn.facing(direction).direction().is_near(direction, 1e-12)
-
-  prove (direction.length() - 1.0).abs() <= 2e-13
 }
 
 pub proof fn aims_true(span: Point, heading: Turn) {
@@ -49,7 +47,6 @@ pub proof fn aims_true(span: Point, heading: Turn) {
   claim Turn.aiming(span, heading).apply(span).is_within(2100.0)
   claim Turn.aiming(span, heading).apply(span).is_near(heading.direction() * span.length(), 1e-4)
 
-  faces(span)
   turning_keeps_length(Turn.aiming(span, heading), span)
   difference_is_a_turn(Turn.facing(span), heading)
   difference_aims(span, span.length(), Turn.facing(span), heading, Turn.aiming(span, heading))
@@ -93,7 +90,6 @@ pub proof fn follows_side(side: Point, length: F64, turn: Turn) {
   spec followed = Turn.facing(turn.apply(side)).direction() * length
   claim followed.is_within(1e4) and followed.is_near(turn.apply(side), 0.015)
 
-  prove (turn.apply(side).length_squared() - side.length_squared()).abs() <= 5e-5
   follows(turn.apply(side), length)
 }
 
@@ -105,16 +101,7 @@ proof fn follows(side: Point, length: F64) {
   claim (Turn.facing(side).direction() * length).is_near(side, 0.015)
 
   faces(side)
-  prove (side.length() * side.length() - length * length).abs() <= 1.9e-4
   prove (side.length() - length).abs() <= 0.0145
-  nearly_as_far(Turn.facing(side), side.length(), length, side)
-}
-
-proof fn nearly_as_far(turn: Turn, exact: F64, length: F64, end: Point) {
-  require 0.0 <= exact <= 2e5, 0.0 <= length <= 9000.0, (exact - length).abs() <= 0.0145
-  require end.is_within(1e5), (turn.direction() * exact).is_near(end, 1e-5)
-
-  claim (turn.direction() * length).is_near(end, 0.015)
 }
 
 pub proof fn length_between(way: Point, near: F64, far: F64) {
@@ -122,8 +109,6 @@ pub proof fn length_between(way: Point, near: F64, far: F64) {
 
   claim if near * near <= way.length_squared() + 1.3e-5 { near <= way.length() + 0.005 }
   claim if way.length_squared() <= far * far + 1e-5 { way.length() <= far + 0.005 }
-
-  prove (way.length() * way.length() - way.length_squared()).abs() <= 5e-6
 }
 
 pub proof fn turns_compose(first: Turn, next: Turn) {
@@ -145,7 +130,6 @@ pub proof fn triangle_inequality(from: Point, to: Point, gap: F64) {
 
   (first, second) = (from.length(), to.length())
   dot_is_within_lengths(from, to)
-  prove (second - first) * (second - first) <= gap * gap + 3e-5
   roots_keep_order((second - first).abs(), gap + 0.006)
 }
 
@@ -153,8 +137,6 @@ pub proof fn roots_keep_order(small: F64, large: F64) {
   require 0.0 <= small <= 2e4, 0.0 <= large <= 101.0, small * small <= large * large
 
   claim small <= large + 5e-5
-
-  prove small <= 102.0
 }
 
 proof fn dot_is_within_lengths(first: Point, second: Point) {

@@ -126,8 +126,11 @@ proof fn foot_is_within(first: F64, second: F64, base: F64, skew: F64, x: F64) {
   claim x.abs() <= 9001.0 and x * x <= first * first + 5e-5
   claim (2.0 * base * x - base * base - first * first + second * second).abs() <= 1e-5
 
-  prove (1.0 - skew) * (first + second - base) >= -3e-9
+  // This is twice `first + x`.
   prove (1.0 + skew) * (first + second + base) >= -4e-9
+
+  // And this is twice `first - x`.
+  prove (1.0 - skew) * (first + second - base) >= -3e-9
   prove x.abs() <= first + 2.5e-9
 }
 

@@ -12,13 +12,6 @@ proof fn steps_back(tip: Point, way: Point, joint: Point, span: Point, bones: In
   claim is_back_from(tip, way + span, joint - span, bones)
 }
 
-proof fn comes_back_to(root: Point, tip: Point, way: Point, joint: Point, bones: Int) {
-  require root.is_within(1e11), tip.is_within(1e11), way.is_within(2e4)
-  require way.is_near(tip - root, 0.09), is_back_from(tip, way, joint, bones)
-
-  claim joint.is_near(root, 0.1)
-}
-
 proof fn lengths_hold_from(chain: Chain, finger: Finger, at: Int) {
   spec count = finger.bones.size
 
@@ -71,8 +64,6 @@ proof fn hinge_can_cover(limb: Limb, root: Point, tip: Point) {
     limb.finger.length(),
     tip - root,
   )
-
-  faces(tip - root)
 }
 
 proof fn ends_at_root(chain: Chain, finger: Finger, root: Point, tip: Point) {
@@ -83,7 +74,6 @@ proof fn ends_at_root(chain: Chain, finger: Finger, root: Point, tip: Point) {
   claim starts_at(chain, root)
 
   adds_up_from(chain, finger, 0)
-  comes_back_to(root, tip, way_to_tip(finger, chain.turns, 0), chain.joints[0], finger.bones.size)
 }
 
 proof fn pointing_is_in_reach(limb: Limb, root: Point, heading: Turn, span: F64) {
@@ -101,8 +91,6 @@ pub proof fn way_is_in_reach(limb: Limb, root: Point, tip: Point, way: Point, sp
 
   claim can_span(limb, root, tip)
 
-  length_between(way, span, span)
-  prove span - 0.0051 <= way.length() <= span + 0.0051
   rounding_keeps_length(way, tip - root)
   nearly_a_span(limb, span, way.length(), (tip - root).length())
 }

@@ -1,5 +1,7 @@
 part of pose
 
+// This is why no finger comes off the palm. Many of the lemmas below it take plain numbers, since
+// the prover gets lost if it follows each one back to where it came from.
 proof fn tip_is_in_reach(crawler: Crawler, at: Int, tick: Size) {
   require 0 <= at < crawler.legs.size, tick <= longest_proved_crawl
 
@@ -32,7 +34,6 @@ proof fn foothold_is_in_reach(crawler: Crawler, at: Int, step: Step, tick: Size)
   spec tip = foothold(crawler, step, step.rhythm.planted_at(tick))
   claim can_span(limb, place_body(crawler, tick).apply(limb.finger.root()), tip)
 
-  prove treads_in_reach(crawler.legs[at], crawler.stance, crawler.style)
   if crawler.stance.footing(limb) is some(whole) {
     (down, now, held) = (step.rhythm.planted_at(tick), crawler.travel(tick), crawler.stance)
     (drawn, beat) = (limb.finger.root(), Turn.by(tau * phase(tick)))
@@ -169,10 +170,9 @@ proof fn beat_shares_sway(sway: F64, arm: F64, beat: Turn) {
   spec bob = sway / 2.0 * beat.cos.abs()
   claim slope.abs() <= 0.31 and (slope * arm).abs() <= sway / 2.0 + 1e-9
   claim 0.0 <= bob <= 7.0 and bob <= sway / 2.0 + 1e-9
-
-  prove beat.cos.abs() <= 1.0 + 1e-13
 }
 
+// A point that's rocked by a slope moves no further than that slope times its arm.
 proof fn rocking_is_slight(tilt: Turn, slope: F64, offset: Point, arm: F64, sway: F64) {
   require offset.is_within(2001.0), 20.0 <= arm <= 3000.0, offset.length() <= arm
   require 0.0 <= sway <= 12.0, slope.abs() <= 0.31, (slope * arm).abs() <= sway / 2.0 + 1e-9
@@ -180,21 +180,9 @@ proof fn rocking_is_slight(tilt: Turn, slope: F64, offset: Point, arm: F64, sway
   spec turn = tilt.then(Turn.facing(Point(1.0, slope)))
   claim is_no_longer(turn.apply(offset) - tilt.apply(offset), sway / 2.0 + 0.008)
 
-  slope_turns_little(slope)
   turns_compose(tilt, Turn.facing(Point(1.0, slope)))
   turns_differ_little(tilt, Turn.facing(Point(1.0, slope)), turn, slope)
   points_differ_little(tilt, turn, slope, offset, arm, sway)
-}
-
-proof fn slope_turns_little(slope: F64) {
-  require slope.abs() <= 0.31
-
-  claim 2.0 - 2.0 * Turn.facing(Point(1.0, slope)).cos <= slope * slope + 1e-13
-
-  length = Point(1.0, slope).length()
-  prove 0.99 <= length <= 1.1
-  prove (length * length - 1.0 - slope * slope).abs() <= 1e-14
-  prove (length - 1.0) * (length - 1.0) * (length + 2.0) / length >= -1e-15
 }
 
 proof fn turns_differ_little(tilt: Turn, rock: Turn, turn: Turn, slope: F64) {
@@ -214,9 +202,6 @@ proof fn nearly_as_small(exact: Point, rounded: Point, slope: F64) {
   require exact.length_squared() <= slope * slope + 4e-13, rounded.is_near(exact, 1.1e-12)
 
   claim rounded.length_squared() <= slope * slope + 5e-12
-
-  prove exact.is_within(0.4)
-  prove rounded.is_within(0.5)
 }
 
 proof fn points_differ_little(
@@ -237,8 +222,6 @@ proof fn points_differ_little(
   spec moved = turn.apply(offset) - tilt.apply(offset)
   claim is_no_longer(moved, sway / 2.0 + 0.008)
 
-  prove offset.length_squared() <= arm * arm + 1e-6
-  prove moved.length_squared() <= change * offset.length_squared() + 1e-6
   product_is_small(moved, change, offset.length_squared(), slope, arm, sway)
 }
 
@@ -252,10 +235,9 @@ proof fn product_is_small(moved: Point, change: F64, square: F64, slope: F64, ar
 
   prove change * square <= slope * slope * square + 4.7e-5
   prove slope * slope * square <= (slope * arm) * (slope * arm) + 1e-6
-  prove (slope * arm) * (slope * arm) <= sway * sway / 4.0 + 5e-6
-  prove moved.length_squared() <= sway * sway / 4.0 + 6e-5
 }
 
+// As seen from the moving palm, a root only rocks and bobs.
 proof fn travel_cancels(
   rest: Point,
   root: Point,
@@ -291,8 +273,6 @@ proof fn sway_adds_up(at_rest: Point, way: Point, rocked: Point, bob: F64, sway:
 
   claim differ_by_sway(at_rest, way, sway)
 
-  prove way.is_within(1e4)
-
   halves_make_a_sway(way - at_rest, rocked, bob, sway)
   triangle_inequality(at_rest, way, sway + 0.014)
 }
@@ -305,8 +285,6 @@ proof fn halves_make_a_sway(change: Point, rocked: Point, bob: F64, sway: F64) {
 
   exact = Point(0.0, bob) - rocked
   prove rocked.is_within(sway / 2.0 + 0.0081)
-  prove -bob * rocked.y <= (sway / 2.0 + 1e-4) * (sway / 2.0 + 0.0082)
-  prove bob * bob <= (sway / 2.0 + 1e-4) * (sway / 2.0 + 1e-4)
   prove exact.length_squared() <= (sway + 0.009) * (sway + 0.009)
   rounding_adds_little(exact, change, sway)
 }
@@ -322,7 +300,4 @@ proof fn rounding_adds_little(exact: Point, rounded: Point, sway: F64) {
 
   roots_keep_order(exact.x.abs(), sway + 0.00901)
   roots_keep_order(exact.y.abs(), sway + 0.00901)
-  prove exact.is_within(sway + 0.0091)
-  prove rounded.x * rounded.x <= exact.x * exact.x + 0.0021 * (sway + 0.01)
-  prove rounded.y * rounded.y <= exact.y * exact.y + 0.0021 * (sway + 0.01)
 }
