@@ -27,8 +27,12 @@ up to four sharp bends, and one more if it would otherwise be too stiff. Anythin
 **decoration**. That rides on the palm if it touches it, or on a finger if it's small, and is
 otherwise towed on a string.
 
+A finger curls all of its knuckles together. If that would hardly shorten it, as with a long line that
+has a small kink, it hinges at the knuckle nearest its middle instead.
+
 A hand that's drawn waving rolls over onto its fingers. Those that can tread decide the crawl, by the
-first of these that fits, and the others trail along.
+first of these that fits, and the others trail along. The one with the least room sets the stride, so
+a small finger that touches the floor makes a big hand take small steps.
 
 | Fingers that can tread | Crawl |
 |-|-|
@@ -43,27 +47,59 @@ first of these that fits, and the others trail along.
 
 ## The rules that it keeps
 
+Lengths here are in the board's units, and it's 720 wide. The proofs are about the plan and its poses.
+They stop short of the SVG, and say nothing of a call that panics.
+
 **Every stroke becomes exactly one body, finger or decoration.** This is proved for any drawing that
-isn't blank, and so is that there are no other parts. Which kind a stroke becomes is only tested.
+isn't blank, and so is that there are no other parts. It's also proved that the palm and the
+decorations keep their strokes' ink, and that no decoration rides on a bone that isn't there. Which
+kind a stroke becomes is only tested.
 
 **A finger too short to reach the floor is never given a step.** This is proved, where too short
-means that its bones add up to less than the height of its root when the hand is at rest. Working out
-that height, and giving steps to the fingers that are long enough, are only tested. A finger that
-could only touch the floor on tiptoe gets no step either.
+means that its bones add up to less than the height of its root when the hand is at rest. Two other
+kinds get no step either, and the chart says which. One could only touch the floor on tiptoe. The other
+is a nub, which couldn't make a step of 8.
+
+**Any other finger gets a step.** This is proved of every finger that meets three conditions:
+
+- It isn't on tiptoe. Its root's distance from the floor, plus the palm's sway of up to 12, is at most
+  88% of its length. A skater is judged as if it had got off its board, and swayed by just over 12.
+- It's at least 30 long.
+- It has a knuckle at least a sixth of its length from each end. That every finger of 30 or more has
+  one is only tested.
+
+Both proofs take the hand's tilt and height as they were chosen. That it's held at a sensible height,
+and working out a root's height from that, are only tested.
 
 **Bones keep their drawn lengths.** It's proved that in every pose, each bone's two joints are as far
-apart as its ends are on the board, up to rounding. The squares of the two lengths differ by 0.001
-at most, on a board 720 wide, for a fingertip within ten million units of the start. Cutting a stroke
-into bones is only tested. The treadmill, the parade and the cards each scale a whole hand to fit.
+apart as the ends of its ink are on the board, and that its placement puts those ends on those joints.
+Both are up to rounding, for a fingertip within ten million units of the start. The squares of the two
+lengths differ by 0.001 at most. It's proved that each bone starts where the last one ends, but that
+they follow the stroke is only tested. The treadmill, the parade and the cards each scale a whole hand
+to fit.
 
 **A planted fingertip stays put until it is lifted.** It's proved that if a finger isn't lifted
-between two poses, its tip is at the very same spot on the floor in both.
+between two poses, its tip is at the very same spot on the floor in both. The hand on the treadmill
+starts over every 1,000 strides, and it's proved that this skips no part of any step. That the camera
+and the belt hide it is only tested.
 
-The proofs are about the poses, and say nothing of a call that panics. These are only tested:
+**Every finger stays joined to the palm.** It's proved that in every pose of a hand's first 100,000
+strides, each finger starts at the spot where it was drawn, as the palm has carried it, to within 0.1
+across and down. That holds whether the finger is planted, lifted or trailing.
 
-- The SVG on the screen matches the poses, and the step chart matches the crawl.
-- Every finger stays joined to the palm, and no fingertip goes below the floor.
-- The choice of crawl, and that a standing hand has a finger down unless it's jumping.
+These are checked at run time, as a hand is planned, and the proofs rely on them:
+
+- A finger has from two to six bones, and no bone or palm is far off the board.
+- The palm is held at most 10,000 high, and sways by at most 12.
+- Each finger is down for some of its step and up for some, and takes whole steps in a cycle.
+
+These are only tested:
+
+- The board, the treadmill, the parade, the bench and the cards show each stroke once, and each bone
+  at its length. The SVG matches the poses, and the step chart matches the crawl.
+- No fingertip goes below the floor.
+- The choice of crawl, that a hand gets anywhere, and that a standing hand has a finger down unless
+  it's jumping.
 - The parade loses nobody, and hands in a lane don't run into each other.
 - Drawing, erasing, undo, saving and links.
 
@@ -78,12 +114,13 @@ It's all in site/src. The rules have no vars or views, and each builds on those 
 |-|-|
 | geometry, lines, sketch | Points, rigid turns and strokes |
 | palm, finger, hand | Sort the strokes into parts, and find the knuckles |
-| limb | Bends a finger to reach a point |
+| hinge, limb | Bend a finger to reach a point |
 | stance, rhythm, gait, crawler | Plan a crawl |
-| pose, towing | Place every part at any moment |
+| pose, towing, laps | Place every part at any moment, and start the treadmill over |
 | worker, parade, link, doodle | Finished hands, their parade, their links, and made-up ones |
 
-The page's state is mostly in drawing, crew and clock, and app leads to its views.
+The longer lemmas are in site/src/proofs. The page's state is mostly in drawing, crew and clock, and
+app leads to its views.
 
 It uses Stet's look, icons, toasts, tooltips, shortcuts and undo. It leaves out extra/data_table, since
 the step chart is a diagram and the crew is a gallery of pictures, with nothing to sort or filter. It
