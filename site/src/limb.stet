@@ -44,9 +44,18 @@ pub fn Limb.new(finger: Finger) -> Limb {
   curled = chord(finger.bones, bends, fullest_curl).length()
   is_stiff = not (curled <= finger.length() * loosest_fold)
   middle_knuckle = hinge.middle_knuckle(finger)
-  folded = max(hinge.folded_length(finger, middle_knuckle), finger.length() * tightest_fold)
-  shortest = if is_stiff { folded } else { max(folded, curled) }
+  hinged = hinge.folded_length(finger, middle_knuckle)
+  shortest = shortest_span(finger.length(), hinged, if is_stiff { hinged } else { curled })
   Limb { finger, shortest, longest: finger.length(), bends, fullest_curl, middle_knuckle, is_stiff }
+}
+
+// A finger never curls further than its hinge could follow, so the hinge can always stand in.
+fn shortest_span(length: F64, hinged: F64, curled: F64) -> F64 {
+  proved require 0.0 <= length <= 9000.0, 0.0 <= hinged <= 2e4, curled <= 2e4
+
+  claim length * 0.3 <= result <= 2e4 and hinged <= result
+
+  max(max(hinged, length * tightest_fold), curled)
 }
 
 // The same finger with its knuckles bending the other way.
