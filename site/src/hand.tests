@@ -69,3 +69,12 @@ test "a loop with a square end makes a straight finger" {
   expect hand.fingers[0].knuckles().size == 1
   expect hand.fingers[0].tip().distance_to(Point(560.0, 200.0)) < 1e-6
 }
+
+test "a wide zigzag is a finger of the blob that it hangs from" {
+  zigzag = line([
+    (360.0, 200.0), (310.0, 225.0), (410.0, 250.0), (310.0, 275.0), (410.0, 300.0), (310.0, 325.0),
+    (410.0, 350.0), (310.0, 375.0), (410.0, 400.0),
+  ])
+  hand = hand_of([ring(360.0, 160.0, 40.0), zigzag])
+  expect hand.palm.stroke == 0 and hand.fingers.map(it => it.stroke) == [1]
+}
