@@ -1,3 +1,5 @@
+import math { tau }
+import random
 import ./scribbles { blob, hand_of, leg, line, ring }
 
 expect Hand.of([]) is none
@@ -77,4 +79,24 @@ test "a wide zigzag is a finger of the blob that it hangs from" {
   ])
   hand = hand_of([ring(360.0, 160.0, 40.0), zigzag])
   expect hand.palm.stroke == 0 and hand.fingers.map(it => it.stroke) == [1]
+}
+
+test "a blob of any size is the palm, however the lines that leave it wiggle" (seed: u32) {
+  var dice = random.new(seed), strokes = List<Stroke>()
+  (center, radius) = (Point(360.0, 225.0), 10.0 + 60.0 * dice.float())
+  for _ in 0..=dice.below(5) {
+    (out, width) = (Point.at_angle(tau * dice.float()), 120.0 * dice.float())
+    var points: List<Point> = [center + out * radius]
+    for i in 1..=4 + dice.below(5) {
+      aside = Point(-out.y, out.x) * width * (dice.float() - 0.5)
+      points.push(center + out * (radius + 22.0 * F64(i)) + aside)
+    }
+
+    strokes.push(Stroke.through(if dice.chance(0.5) { points } else { points.reversed() }))
+  }
+
+  at = dice.below(strokes.size + 1)
+  strokes.insert(at, ring(center.x, center.y, radius))
+  hand = hand_of(strokes)
+  expect hand.palm.stroke == at and hand.fingers.size == strokes.size - 1
 }
