@@ -100,3 +100,14 @@ test "a blob of any size is the palm, however the lines that leave it wiggle" (s
   hand = hand_of(strokes)
   expect hand.palm.stroke == at and hand.fingers.size == strokes.size - 1
 }
+
+test "a scribbled palm isn't taken for a finger of its own eye, ear or outlined finger" {
+  scrawl = line([
+    (300.0, 150.0), (420.0, 150.0), (300.0, 200.0), (420.0, 200.0), (300.0, 250.0), (420.0, 250.0),
+  ])
+  (eye, ear) = (ring(320.0, 170.0, 12.0), ring(285.0, 135.0, 20.0))
+  outlined = line([(300.0, 150.0), (300.0, 30.0), (325.0, 30.0), (325.0, 150.0)])
+  expect hand_of([scrawl, eye]).palm.stroke == 0
+  expect hand_of([scrawl, outlined]).palm.stroke == 0
+  expect hand_of([scrawl, ear, leg(330.0, 150.0)]).palm.stroke == 0
+}

@@ -40,6 +40,11 @@ pub fn relative_to(line: [Point], origin: Point) -> List<Point> {
 
 pub fn closed(line: [Point]) -> List<Point> { line.list() + [line[0]] }
 
+// Whether a line ends close to where it began, for its size.
+pub fn is_loop(line: [Point]) -> Bool {
+  line[0].distance_to(end(line)) < 0.45 * bounds(line).longer_side()
+}
+
 // Points at equal distances along the line, from its start to its end.
 pub fn spaced_evenly(line: [Point], gaps: Int) -> List<Point> {
   require gaps >= 1

@@ -40,15 +40,25 @@ pub fn find(inks: [List<Point>]) -> Palm? {
     0 <= palm.stroke < inks.size and identical(palm.ink, inks[palm.stroke])
   }
 
-  var best: Palm? = none, best_score = 0.0
-  for i, ink in inks {
-    palm = Palm(i, ink)
-    spokes = inks.count(other => palm.is_near(other[0]) != palm.is_near(lines.end(other)))
-    score = blobbiness(ink) * (1.0 + F64(min(spokes, 5)))
-    if best is none or score > best_score { (best, best_score) = (palm, score) }
-  }
+  palms = List.filled_by(inks.size, i => Palm(i, inks[i]))
+  best = try palms.max_by(palm => palm.score(inks))
+  holders = palms.filter(palm => best.hangs_from(palm, inks))
+  holders.max_by(palm => palm.score(inks)) else best
+}
 
-  best
+fn Palm.score(self, inks: [List<Point>]) -> F64 {
+  blobbiness(@ink) * (1.0 + F64(min(inks.count(ink => @has_spoke(ink)), 5)))
+}
+
+// A wide zigzag can cover more of the board than the loop that it's a finger of. A scribbled palm
+// may start near a loop too, but that's on its face or is its finger, or has less attached to it.
+fn Palm.hangs_from(self, other: Palm, inks: [List<Point>]) -> Bool {
+  if lines.is_loop(@ink) or not lines.is_loop(other.ink) or not other.has_spoke(@ink) { return false }
+  is_on_face = other.ink.count(point => @distance_to(point) == 0.0) * 2 > other.ink.size
+  if is_on_face or @finger_line(other.ink) is not none { return false }
+
+  rest = inks.filter(ink => ink != @ink and ink != other.ink)
+  rest.count(ink => other.holds_an_end(ink)) >= rest.count(ink => @holds_an_end(ink))
 }
 
 // A stroke's area, marked down for being thin and, more heavily, for being left open.
@@ -63,6 +73,9 @@ fn blobbiness(ink: [Point]) -> F64 {
 pub fn Palm.distance_to(self, point: Point) -> F64 { lines.distance_to_shape(point, @outline) }
 
 fn Palm.is_near(self, point: Point) -> Bool { @distance_to(point) <= attaching_range }
+
+fn Palm.has_spoke(self, ink: [Point]) -> Bool { @is_near(ink[0]) != @is_near(lines.end(ink)) }
+fn Palm.holds_an_end(self, ink: [Point]) -> Bool { @is_near(ink[0]) or @is_near(lines.end(ink)) }
 
 // If a stroke is a finger of this palm, gives the line from its root to its tip.
 pub fn Palm.finger_line(self, ink: [Point]) -> List<Point>? {

@@ -71,17 +71,13 @@ fn is_on_face(hand: Hand, decoration: Decoration) -> Bool {
 fn is_eye(hand: Hand, decoration: Decoration) -> Bool {
   box = lines.bounds(decoration.ink)
   is_round = min(box.width(), box.height()) > 0.6 * box.longer_side()
-  is_round and is_loop(decoration.ink) and is_on_face(hand, decoration)
-}
-
-fn is_loop(ink: [Point]) -> Bool {
-  ink[0].distance_to(lines.end(ink)) < 0.45 * lines.bounds(ink).longer_side()
+  is_round and lines.is_loop(decoration.ink) and is_on_face(hand, decoration)
 }
 
 view Ornament(decoration: Decoration, is_eye: Bool = false, tilt: F64 = 0.0) {
   <path
     class="ink ornament"
-    class.solid={is_loop(decoration.ink)}
+    class.solid={lines.is_loop(decoration.ink)}
     class.eye={is_eye}
     d={svg.path(decoration.ink)}
   />
