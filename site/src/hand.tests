@@ -111,3 +111,10 @@ test "a scribbled palm isn't taken for a finger of its own eye, ear or outlined 
   expect hand_of([scrawl, outlined]).palm.stroke == 0
   expect hand_of([scrawl, ear, leg(330.0, 150.0)]).palm.stroke == 0
 }
+
+test "a thin loop is a finger even if the pen went round from its tip" {
+  petal = line([(360.0, 20.0), (345.0, 80.0), (360.0, 140.0), (375.0, 80.0), (360.0, 20.0)])
+  fingers = hand_of([blob(), petal]).fingers
+  expect fingers.size == 1 and fingers[0].root() == Point(360.0, 140.0)
+  expect fingers[0].tip().distance_to(Point(360.0, 20.0)) < 1.0
+}
