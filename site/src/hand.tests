@@ -118,3 +118,20 @@ test "a thin loop is a finger even if the pen went round from its tip" {
   expect fingers.size == 1 and fingers[0].root() == Point(360.0, 140.0)
   expect fingers[0].tip().distance_to(Point(360.0, 20.0)) < 1.0
 }
+
+test "a thin oval is a finger from end to end, wherever the pen starts and stops" (seed: u32) {
+  var dice = random.new(seed)
+  (out, length) = (Point.at_angle(tau * dice.float()), 70.0 + 60.0 * dice.float())
+  root = Point(360.0, 200.0) + out * (50.0 + 20.0 * dice.float())
+  aside = Point(-out.y, out.x) * length * (0.05 + 0.12 * dice.float()) * each(-1.0, 1.0)
+  (start, sweep) = (tau * dice.float(), tau * (0.96 + 0.08 * dice.float()))
+  oval = List.filled_by(61, i => {
+    round = Point.at_angle(start + sweep * F64(i) / 60.0)
+    root + out * length * (1.0 - round.x) / 2.0 + aside * round.y
+  })
+
+  fingers = hand_of([blob(), Stroke.through(oval)]).fingers
+  expect fingers.size == 1
+  expect fingers[0].root().distance_to(root) < 10.0
+  expect fingers[0].tip().distance_to(root + out * length) < 10.0
+}
