@@ -22,10 +22,10 @@ in Chromium.
 ## What a drawing becomes
 
 The most blob-like stroke is the **palm**. A line that starts or ends near it and sticks out is a
-**finger**, and so is a thin loop, whose bones go up its middle. A finger has a knuckle at each of
-up to four sharp bends, and one more if it would otherwise be too stiff. Anything else is a
-**decoration**. That rides on the palm if it touches it, or on a finger if it's small, and is
-otherwise towed on a string.
+**finger**. So is a thin loop that sticks out, wherever it was begun, and its bones go up its middle.
+A finger has a knuckle at each of up to four sharp bends, and one more if it would otherwise be too
+stiff. Anything else is a **decoration**. That rides on the palm if it touches it, or on a finger if
+it's small, and is otherwise towed on a string.
 
 A finger curls all of its knuckles together. If that would hardly shorten it, as with a long line that
 has a small kink, it hinges at the knuckle nearest its middle instead.

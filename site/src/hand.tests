@@ -133,5 +133,13 @@ test "a thin oval is a finger from end to end, wherever the pen starts and stops
   fingers = hand_of([blob(), Stroke.through(oval)]).fingers
   expect fingers.size == 1
   expect fingers[0].root().distance_to(root) < 10.0
-  expect fingers[0].tip().distance_to(root + out * length) < 10.0
+
+  // Where the pen overlaps itself at the far end, the tip may be anywhere in the last 12 of it.
+  expect (fingers[0].tip() - root).dot(out) > length - 14.0
+}
+
+test "a thin loop that lies across the palm, or doesn't reach it, is a decoration" {
+  brim = line([(280.0, 135.0), (360.0, 130.0), (480.0, 135.0), (360.0, 140.0), (280.0, 135.0)])
+  leaf = line([(600.0, 200.0), (530.0, 190.0), (460.0, 200.0), (530.0, 210.0), (600.0, 200.0)])
+  expect hand_of([blob(), brim, leaf]).decorations.map(it => it.mount) == [:on_palm, :towed]
 }

@@ -79,6 +79,23 @@ fn Palm.holds_an_end(self, ink: [Point]) -> Bool { @is_near(ink[0]) or @is_near(
 
 // If a stroke is a finger of this palm, gives the line from its root to its tip.
 pub fn Palm.finger_line(self, ink: [Point]) -> List<Point>? {
+  @middle_of_oval(ink) else @line_from_nearer_end(ink)
+}
+
+// A closed oval may have been begun anywhere, so it's read as if it was begun at the palm. One
+// that's joined by its side, like the brim of a hat, isn't a finger.
+fn Palm.middle_of_oval(self, ink: [Point]) -> List<Point>? {
+  perimeter = lines.length(lines.hull(ink))
+  if ink[0].distance_to(lines.end(ink)) >= 0.1 * perimeter { return none }
+  root = try List.filled_by(ink.size, i => i).min_by(i => ink[i].distance_to(@center))
+
+  // One that really was begun there has its root between its two ends.
+  if root == 0 or root == ink.size - 1 { return none }
+  middle = try @line_from_nearer_end(ink[root..].list() + ink[..=root])
+  if middle[0].distance_to(lines.end(middle)) > 0.35 * perimeter { middle } else { none }
+}
+
+fn Palm.line_from_nearer_end(self, ink: [Point]) -> List<Point>? {
   is_backward = @distance_to(lines.end(ink)) < @distance_to(ink[0])
   line = if is_backward { ink.reversed() } else { ink.list() }
   if not @is_near(line[0]) { return none }
