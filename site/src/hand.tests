@@ -143,3 +143,12 @@ test "a thin loop that lies across the palm, or doesn't reach it, is a decoratio
   leaf = line([(600.0, 200.0), (530.0, 190.0), (460.0, 200.0), (530.0, 210.0), (600.0, 200.0)])
   expect hand_of([blob(), brim, leaf]).decorations.map(it => it.mount) == [:on_palm, :towed]
 }
+
+test "a long streamer that dips into the palm rides on it" {
+  streamer = line([
+    (20.0, 20.0), (700.0, 20.0), (20.0, 30.0), (350.0, 30.0), (360.0, 145.0), (370.0, 30.0),
+    (700.0, 40.0),
+  ])
+  hand = hand_of([blob(), leg(330.0, 150.0), leg(390.0, 150.0), streamer])
+  expect hand.decorations.map(it => it.mount) == [:on_palm]
+}
