@@ -152,3 +152,13 @@ test "a long streamer that dips into the palm rides on it" {
   hand = hand_of([blob(), leg(330.0, 150.0), leg(390.0, 150.0), streamer])
   expect hand.decorations.map(it => it.mount) == [:on_palm]
 }
+
+test "ink of any length rides on the palm if it touches that, or a hat on it" (
+  before: Stroke,
+  after: Stroke,
+) {
+  hand = hand_of([blob(), ring(360.0, 115.0, 25.0)])
+  touch = each(Point(420.0, 200.0), Point(360.0, 90.0))
+  ink = before.points() + [touch] + after.points()
+  expect find_mount(ink, hand.palm, hand.fingers, hand.decorations) == :on_palm
+}
