@@ -111,7 +111,9 @@ fn mounted(loose: [Decoration], body: Palm, fingers: [Finger]) -> List<Decoratio
 fn find_mount(ink: [Point], body: Palm, fingers: [Finger], earlier: [Decoration]) -> Mount {
   claim is_there(result, fingers)
 
-  probes = lines.spaced_evenly(ink, 24)
+  // However long the ink is, it can't touch a part between two probes without one being in range.
+  gaps = (lines.length(ink) / sticking_range).ceil().to_int_clamped(low: 24)
+  probes = lines.spaced_evenly(ink, gaps)
   if probes.any(point => body.distance_to(point) <= sticking_range) { return :on_palm }
   if earlier.any(
     other => other.mount == :on_palm and lines.gap(probes, other.ink) <= sticking_range
