@@ -38,3 +38,12 @@ test "remixing copies a hand to the board, and leaves it on the crew" {
   tab.click("Send to work")
   expect tab.is_visible("The crew (7)") and tab.is_visible("Remix Skitter")
 }
+
+test "a link that has lost its end says so, and isn't opened as part of a hand" {
+  mine = open_tab("/")
+  mine.click("Copy a link to Ratchet")
+  code = (mine.copied() else "").cut('#').1 else ""
+  theirs = open_tab("/#{code.first_bytes(code.size - 4)}", browser: "friend")
+  expect tally(theirs) == "Nothing drawn yet."
+  expect theirs.is_visible("That link doesn't hold a whole hand.")
+}
