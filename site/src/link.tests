@@ -1,4 +1,4 @@
-import ./scribbles { line }
+import ./scribbles { line, wild_strokes }
 
 test "a hand comes out of its link as it went in" (
   paint: Paint,
@@ -34,4 +34,11 @@ test "a hand with too many strokes or too much ink gets no link" {
   expect pack(Gift { name: "", paint: :red, strokes: [dot].repeat(201) }) is none
   expect pack(Gift { name: "", paint: :red, strokes: [diagonal].repeat(80) }) is not none
   expect pack(Gift { name: "", paint: :red, strokes: [diagonal].repeat(81) }) is none
+}
+
+test "a link opens only if all of it is there" (seed: u32, paint: Paint) {
+  code = pack(Gift { name: each("", "Al"), paint, strokes: wild_strokes(seed) }) else ""
+  for size in 0..=code.size {
+    expect (unpack(code.first_bytes(size)) is not none) == (size == code.size)
+  }
 }
