@@ -1,5 +1,6 @@
 // Packs a hand into the end of a link, so that it can be shared without a server. The parts are its
-// paint, its name in hex, and each stroke, with dots between them.
+// paint, its name in hex, and each stroke, with dots between them. Their size and a dash go in
+// front, so that a link that's been cut short can be told from a smaller hand's.
 import codec
 import ./lines
 import ./sketch { Across, Dot, Down, Stroke }
@@ -14,7 +15,8 @@ pub data Gift { name: Text, paint: Paint, strokes: List<Stroke> }
 
 // Gives none for a hand that's too big to be opened again.
 pub fn pack(gift: Gift) -> Text? {
-  code = "{gift.paint.name}.{codec.hex(gift.name)}.{gift.strokes.map(pack_stroke).join(".")}"
+  parts = "{gift.paint.name}.{codec.hex(gift.name)}.{gift.strokes.map(pack_stroke).join(".")}"
+  code = "{parts.size}-{parts}"
   if unpack(code) is none { none } else { code }
 }
 
@@ -22,7 +24,13 @@ fn pack_stroke(stroke: Stroke) -> Text {
   stroke.dots.map(dot => "{dot.x.to_radix(36, 2)}{dot.y.to_radix(36, 2)}").join("")
 }
 
+// Links that were shared before they had a size still open.
 pub fn unpack(code: Str) -> Gift? {
+  (size, some(parts)) = code.cut('-') else return unpack_parts(code)
+  if size == "{parts.size}" { unpack_parts(parts) } else { none }
+}
+
+fn unpack_parts(code: Str) -> Gift? {
   parts = code.split('.').list()
   if code.size > longest_code or not (3 <= parts.size <= most_strokes + 2) { return none }
   name = (try codec.from_hex(parts[1])).utf8_lossy()

@@ -11,8 +11,10 @@ test "a hand comes out of its link as it went in" (
   expect unpack(pack(gift) else "") == gift
 }
 
-expect unpack("blue.416c.000ak0ci")
-  == Gift { name: "Al", paint: :blue, strokes: [line([(0.0, 10.0), (720.0, 450.0)])] }
+test "a link opens with its size in front, or with none" {
+  expect unpack(each("18-blue.416c.000ak0ci", "blue.416c.000ak0ci"))
+    == Gift { name: "Al", paint: :blue, strokes: [line([(0.0, 10.0), (720.0, 450.0)])] }
+}
 
 test "a link that's cut short, off the board or garbled is refused" {
   code = each(
