@@ -29,3 +29,10 @@ test "the title is in front of the workshop's wall" {
   tab.point_at(css("h1"), 20.0, 15.0)
   expect tab.bounding_box(css("h1")).overlaps(tab.bounding_box(css(".parade")))
 }
+
+test "the browser asks before a tab is closed on a drawing" {
+  tab = open_tab("/")
+  tab.click("Scribble one for me")
+  tab.close()
+  expect open_tab("/").browser_messages() == ["Leave site?"]
+}
