@@ -1,4 +1,5 @@
-import test_tabs { css, open_tab, wait }
+import test_tabs { BrowserTab, css, open_tab, wait }
+import ./visitor { return_to, tally }
 
 with test_tabs
 
@@ -35,4 +36,40 @@ test "the browser asks before a tab is closed on a drawing" {
   tab.click("Scribble one for me")
   tab.close()
   expect open_tab("/").browser_messages() == ["Leave site?"]
+}
+
+type Deed = scribble | send | clear | undo | fill_storage(Bool)
+
+fn tab_after(deeds: [Deed]) -> BrowserTab {
+  tab = return_to([])
+  tab.click("Pause")
+  for deed in deeds {
+    match deed {
+      :scribble => tab.click("Scribble one for me")
+      :send => if tab.is_enabled("Send to work") { tab.click("Send to work") }
+      :clear => if tab.is_enabled("Clear") { tab.click("Clear") }
+      :undo => if tab.is_enabled("Undo") { tab.click("Undo") }
+      :fill_storage(is_full) => tab.set_storage_full(is_full)
+    }
+  }
+
+  tab
+}
+
+fn hands_in(tab: BrowserTab) -> (Text, List<Text>) { (tally(tab), tab.texts(css(".member h3"))) }
+
+fn expect_no_silent_loss(tab: BrowserTab) {
+  made = hands_in(tab)
+  tab.close()
+  next = open_tab("/")
+  expect next.browser_messages().has("Leave site?") == (hands_in(next) != made)
+}
+
+test "closing a tab asks first, just when that would lose a hand" (deeds: [Deed; 6]) {
+  set_time_limit(120s)
+  expect_no_silent_loss(tab_after(deeds))
+}
+
+test "closing a tab asks about a hand that was sent but couldn't be saved" {
+  expect_no_silent_loss(tab_after([:fill_storage(true), :scribble, :send]))
 }
