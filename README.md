@@ -8,6 +8,8 @@ workbench.
 - **Scribble one for me** draws a hand for you, and works from the keyboard.
 - The crew is kept in your browser. From a hand's card you can remix it, retire it, or copy a link
   that holds the whole drawing. A link has room for 200 strokes and a good deal of ink.
+- A drawing that hasn't been sent outlasts a reload, but not its tab. So the browser is told to ask
+  before it's left, as it is when the crew couldn't be saved. A phone may not ask.
 - The button on the workbench pauses everything. The page starts paused if you've asked your device
   for less motion.
 

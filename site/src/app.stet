@@ -1,9 +1,11 @@
 // Scribble a palm and some fingers, and the page turns them into a robot hand that crawls to work.
+import router
 import site
 import widgets/shortcuts { Command, Listener }
 import widgets/toasts
 import widgets/tooltips
 import ./board { Board }
+import ./crew
 import ./drawing
 import ./roster { Roster }
 import ./track { Track }
@@ -24,6 +26,13 @@ fn run(shortcut: Shortcut) {
     :undo => drawing.step_back()
     :redo => drawing.step_forward()
   }
+}
+
+// The board goes with its tab, and so does a change to the crew that the browser couldn't save.
+task guard_unsaved_work {
+  run while not drawing.strokes.is_empty() or crew.is_unsaved
+
+  await router.ask_before_leaving("Leave, and lose the hand that isn't saved?")
 }
 
 view Page() {

@@ -7,6 +7,7 @@ live saved = storage.slot("crew", regulars())
 
 // The newest comes first.
 pub live workers = @saved.value.map(design => Worker(design))
+pub live is_unsaved = @saved.has_failed
 
 pub fn hire(design: Design) { @saved.change(designs => designs.insert(0, design)) }
 
