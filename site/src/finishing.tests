@@ -1,4 +1,6 @@
-import test_tabs { open_tab }
+import test_tabs { BrowserTab, css, open_tab }
+import ./link
+import ./scribbles { blob }
 
 with test_tabs
 
@@ -9,4 +11,26 @@ test "a drawing keeps its name and its paint through a reload" {
   tab.type("Name", "Bob")
   tab.reload()
   expect tab.value("Name") == "Bob" and tab.is_checked("Green")
+}
+
+fn desk(tab: BrowserTab) -> (List<Text>, Text, List<Bool>) {
+  (tab.texts(css(".desk")), tab.value("Name"), Paint.all.map(pot => tab.is_checked(pot.label)))
+}
+
+test "a reload leaves the whole desk as it was, whatever changed it last" {
+  set_time_limit(120s)
+  (tab, pot) = (open_tab("/"), each(Paint.green, Paint.pink))
+  tab.click("Scribble one for me")
+  tab.click(pot.label)
+  tab.type("Name", " Zoë ")
+  match each("nothing", "a link", "Send to work", "Remix Grabs", "Clear", "Undo") {
+    "nothing" => {}
+    "a link" =>
+      tab.visit("/#{link.pack(Gift { name: "Al", paint: :blue, strokes: [blob()] }) else ""}")
+    button => tab.click(button)
+  }
+
+  before = desk(tab)
+  tab.reload()
+  expect desk(tab) == before
 }
