@@ -1,21 +1,25 @@
 // Paints and names the hand on the board, and sends it to work.
 import icons { Icon }
 import page
+import storage
 import widgets/toasts
 import ./crew
 import ./drawing
 import ./link { Gift }
 import ./worker { Design, Paint, longest_name, unused_name }
 
-pub var paint = Paint.red
-var name = ""
+// These stay with the board, so they outlast a reload too.
+live saved_paint = storage.slot("paint", Paint.red, area: :tab)
+live saved_name = storage.slot<Text>("name", "", area: :tab)
 
+pub live paint = @saved_paint.value
+live name = @saved_name.value
 live spare_name = unused_name(crew.workers.map(hand => hand.name))
 
 pub fn put_on_board(gift: Gift) {
   drawing.start_from(gift.strokes)
-  @name = gift.name
-  @paint = gift.paint
+  @saved_name.set(gift.name)
+  @saved_paint.set(gift.paint)
   Window.scroll_into_view("board")
 }
 
@@ -27,8 +31,8 @@ fn send_to_work() {
   Window.scroll_into_view("workshop")
 
   drawing.start_from([])
-  @name = ""
-  @paint = @paint.next()
+  @saved_name.set("")
+  @saved_paint.set(@paint.next())
 }
 
 pub view PaintPots() {
@@ -40,7 +44,7 @@ pub view PaintPots() {
         aria-label={pot.label}
         style.--pot={pot.color}
         checked={@paint == pot}
-        on.change={@paint = pot}
+        on.change={@saved_paint.set(pot)}
       />
     }
   </div>
@@ -53,7 +57,8 @@ pub view SendForm() {
       placeholder="Name: {@spare_name}"
       maxlength={longest_name}
       autocomplete="off"
-      value={edit @name}
+      value={@name}
+      on.input={@saved_name.set(value)}
     />
     <button class="primary" disabled={drawing.strokes.is_empty()}>
       "Send to work"<Icon name={icons.arrow_right}/>

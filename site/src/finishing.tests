@@ -20,6 +20,7 @@ fn desk(tab: BrowserTab) -> (List<Text>, Text, List<Bool>) {
 test "a reload leaves the whole desk as it was, whatever changed it last" {
   set_time_limit(120s)
   (tab, pot) = (open_tab("/"), each(Paint.green, Paint.pink))
+  tab.set_frame_rate(4)
   tab.click("Scribble one for me")
   tab.click(pot.label)
   tab.type("Name", " Zoë ")

@@ -53,7 +53,10 @@ fn Palm.score(self, inks: [List<Point>]) -> F64 {
 // A wide zigzag can cover more of the board than the loop that it's a finger of. A scribbled palm
 // may start near a loop too, but that's on its face or is its finger, or has less attached to it.
 fn Palm.hangs_from(self, other: Palm, inks: [List<Point>]) -> Bool {
-  if lines.is_loop(@ink) or not lines.is_loop(other.ink) or not other.has_spoke(@ink) { return false }
+  if lines.is_loop(@ink) or not lines.is_loop(other.ink) or not other.has_spoke(@ink) {
+    return false
+  }
+
   is_on_face = other.ink.count(point => @distance_to(point) == 0.0) * 2 > other.ink.size
   if is_on_face or @finger_line(other.ink) is not none { return false }
 
