@@ -88,3 +88,13 @@ test "a saved crew that's been damaged gives way to the regulars" {
   tab.reload()
   expect names(tab) == regular_names
 }
+
+test "bringing back a hand that's already back doesn't make two of it" {
+  tab = open_tab("/")
+  tab.click("Retire Boing")
+
+  // Clearing the site's data brings back the regulars.
+  tab.store(:local, "crew", none)
+  tab.click("Bring back")
+  expect names(tab) == regular_names
+}
