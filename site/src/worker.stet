@@ -27,6 +27,15 @@ pub data Design { id: Text, name: Text, paint: Paint, strokes: List<Stroke> }
 
 pub Design is Json
 
+// Puts a design on a crew, as near to this position as it can.
+pub fn enlist(edit crew: List<Design>, design: Design, at: Size) {
+  // Nobody is lost, and nobody is doubled.
+  claim every member in old crew { crew.has(member) }
+  claim crew.count(it => it.id == design.id) == max((old crew).count(it => it.id == design.id), 1)
+
+  crew.insert(min(at, crew.size), design)
+}
+
 // A design that's ready to crawl.
 pub data Worker { key id: Text, name: Text, paint: Paint, crawler: Frozen<Crawler>, room: Bounds }
 
