@@ -27,12 +27,13 @@ pub data Design { id: Text, name: Text, paint: Paint, strokes: List<Stroke> }
 
 pub Design is Json
 
-// Puts a design on a crew, as near to this position as it can.
+// Puts a design on a crew, as near to this position as it can, unless it's already there.
 pub fn enlist(edit crew: List<Design>, design: Design, at: Size) {
   // Nobody is lost, and nobody is doubled.
   claim every member in old crew { crew.has(member) }
   claim crew.count(it => it.id == design.id) == max((old crew).count(it => it.id == design.id), 1)
 
+  if crew.any(it => it.id == design.id) { return }
   crew.insert(min(at, crew.size), design)
 }
 
