@@ -1,6 +1,6 @@
 import test_tabs { css, open_blank_tab, open_tab }
 import ./scribbles { blob, leg, line, ring }
-import ./visitor { center_of, draw, sheet, tally }
+import ./visitor { center_of, draw, return_to, sheet, tally }
 
 with test_tabs
 
@@ -91,4 +91,14 @@ test "the page scribbles a different hand each time, and undo brings back one's 
   tab.click("Undo")
   tab.click("Undo")
   expect tally(tab) == "1 stroke: 1 palm, 0 fingers, 0 decorations"
+}
+
+test "redo, with nothing to redo, doesn't wipe out the stroke that's being drawn" {
+  tab = return_to([blob()])
+  tab.point_at(sheet(), 420.0, 200.0)
+  tab.pointer_down()
+  tab.point_at(sheet(), 600.0, 200.0)
+  tab.press("ctrl+shift+z")
+  tab.pointer_up()
+  expect tally(tab) == "2 strokes: 1 palm, 1 finger, 0 decorations"
 }
