@@ -102,3 +102,20 @@ test "redo, with nothing to redo, doesn't wipe out the stroke that's being drawn
   tab.pointer_up()
   expect tally(tab) == "2 strokes: 1 palm, 1 finger, 0 decorations"
 }
+
+test "a stroke is kept whole, whatever is undone or redone while the pen is down" {
+  set_time_limit(120s)
+  tab = return_to([blob()])
+  draw(tab, [line([(50.0, 50.0)])])
+  tab.point_at(sheet(), 420.0, 200.0)
+  tab.pointer_down()
+  for x in [500.0, 600.0] {
+    tab.press(each("ctrl+z", "ctrl+shift+z"))
+    tab.point_at(sheet(), x, 200.0)
+  }
+
+  tab.pointer_up()
+  expect tab.count(css(".sheet .finger")) == 1 and tab.count(css(".sheet .trail")) == 0
+  expect center_of(tab, ".sheet .root") == Point(420.0, 200.0)
+  expect center_of(tab, ".sheet .tip") == Point(600.0, 200.0)
+}
