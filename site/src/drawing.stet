@@ -42,6 +42,7 @@ pub fn drag(pointer: Int, point: Point) {
 pub fn release(pointer: Int) {
   held = @gesture else return
   if held.pointer != pointer { return }
+  @gesture = none
   match held.tool {
     :pen => change_to(@strokes + [held.trail])
     :eraser => change_to(after_erasing(@strokes, held.trail))
@@ -57,6 +58,7 @@ fn after_erasing(before: [Stroke], trail: Stroke) -> List<Stroke> {
 // Puts a whole drawing on the board. Undo brings back the one that was there.
 pub fn start_from(take drawn: List<Stroke>) {
   change_to(drawn)
+  @gesture = none
   @tool = :pen
 }
 
@@ -84,7 +86,6 @@ pub fn step_forward() {
 }
 
 fn show(take next: List<Stroke>) {
-  @gesture = none
   if next.is_empty() { @tool = :pen }
   @saved.set(next)
 }
