@@ -7,7 +7,8 @@ workbench.
 
 - **Scribble one for me** draws a hand for you, and works from the keyboard.
 - The crew is kept in your browser. From a hand's card you can remix it, retire it, or copy a link
-  that holds the whole drawing. A link has room for 200 strokes and a good deal of ink.
+  that holds the whole drawing. A link has room for 200 strokes and a good deal of ink, and one
+  that's been cut short is refused.
 - A drawing that hasn't been sent outlasts a reload, but not its tab. So the browser is told to ask
   before it's left, as it is when the crew couldn't be saved. A phone may not ask.
 - The button on the workbench pauses everything. The page starts paused if you've asked your device
@@ -20,6 +21,24 @@ in Chromium.
     stet test           # needs Chromium too
     stet prove
     stet release        # writes the site to site/dist
+
+## Open questions
+
+SPEC.md doesn't settle these. Each says what the page does today, and then what it could do.
+
+- **Should a line right through the palm be a finger?** If it sticks well out at both ends, it's a
+  decoration, since one stroke can't be two fingers. Its longer side could be one.
+- **Should a small finger hold back big ones?** One that touches the floor gets a step, which can cut
+  a stride from 198 to 22. It could trail instead, as a nub does, or a nub could be given a step too.
+- **May a knuckle or a shoe go into the floor?** They do. A finger could take a shorter step, or bend
+  otherwise than it was drawn.
+- **Should more be recoverable?** A retired hand can be brought back for ten seconds. Undo forgets at
+  a reload, and doesn't restore a name or a paint that a remix or a link replaced. A killed browser
+  may lose the last minute's hands. The page could keep drafts and retired hands on the device.
+- **What if one saved hand can't be read?** The regulars then stand in for the whole crew, without a
+  word. The page could say so, or keep the hands that it can read.
+- **Should the keyboard draw?** Drawing or erasing a stroke needs a pointer. The arrow keys could
+  steer a pen.
 
 ## What a drawing becomes
 
@@ -55,7 +74,7 @@ They stop short of the SVG, and say nothing of a call that panics.
 **Every stroke becomes exactly one body, finger or decoration.** This is proved for any drawing that
 isn't blank, and so is that there are no other parts. It's also proved that the palm and the
 decorations keep their strokes' ink, and that no decoration rides on a bone that isn't there. Which
-kind a stroke becomes is only tested.
+kind a stroke becomes is only tested, and so is that a finger uses all of its stroke.
 
 **A finger too short to reach the floor is never given a step.** This is proved, where too short
 means that its bones add up to less than the height of its root when the hand is at rest. Two other
@@ -105,8 +124,9 @@ These are only tested:
 - The parade loses nobody, and hands in a lane don't run into each other.
 - Drawing, erasing, undo, saving and links.
 
-There's no physics. A hand can balance where a real one would topple, its fingers can cross, and now
-and then the knuckle of a very twisted finger dips into the floor.
+There's no physics. A hand can balance where a real one would topple, and its fingers can cross. A
+knuckle can dip into the floor, by more than 10 in about one hand in twenty whose fingers each have
+two bends, and at times by 50. What rides on a fingertip goes into the floor too.
 
 ## The code
 

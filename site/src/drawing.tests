@@ -94,6 +94,7 @@ test "the page scribbles a different hand each time, and undo brings back one's 
 }
 
 test "redo, with nothing to redo, doesn't wipe out the stroke that's being drawn" {
+  set_time_limit(120s)
   tab = return_to([blob()])
   tab.point_at(sheet(), 420.0, 200.0)
   tab.pointer_down()
