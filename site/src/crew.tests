@@ -1,3 +1,4 @@
+import json
 import test_tabs { BrowserTab, css, open_tab, wait }
 import ./scribbles { blob, leg }
 import ./visitor { draw, tally }
@@ -97,4 +98,39 @@ test "bringing back a hand that's already back doesn't make two of it" {
   tab.store(:local, "crew", none)
   tab.click("Bring back")
   expect names(tab) == regular_names
+}
+
+fn saved_text(tab: BrowserTab) -> Text { tab.stored(:local, "crew") else panic("no crew is saved") }
+
+fn notices(tab: BrowserTab) -> List<Text> { tab.texts(css("#crew-title ~ .alert")) }
+
+test "one damaged hand leaves the rest of the crew at work, and isn't thrown away" {
+  tab = open_tab("/")
+  for name in ["One", "Two", "Three"] { send_a_scribble(tab, name) }
+  twos_strokes = json.encode(json.decode<List<Design>>(saved_text(tab))[1].strokes)
+  spoiled = saved_text(tab).replace(`"Two","paint":"yellow"`, `"Two","paint":"teal"`)
+  tab.store(:local, "crew", spoiled)
+  tab.reload()
+  expect names(tab) == ["Three", "One"] + regular_names
+  expect notices(tab) == ["1 saved hand couldn't be read."]
+
+  send_a_scribble(tab, "Four")
+  tab.click("Retire Ratchet")
+  tab.reload()
+  expect names(tab) == ["Four", "Three", "One"] + regular_names[1..]
+  expect saved_text(tab).contains(twos_strokes) and notices(tab).is_empty()
+}
+
+test "the page says when the saved crew can't be read, but not when it's new or empty" {
+  tab = open_tab("/")
+  tab.store(:local, "crew", "oops")
+  tab.reload()
+  expect names(tab) == regular_names
+  expect notices(tab) == ["The saved crew couldn't be read, so the regulars are standing in."]
+
+  fresh = open_tab("/", browser: "fresh")
+  expect notices(fresh).is_empty()
+  for name in regular_names { fresh.click("Retire {name}") }
+  fresh.reload()
+  expect names(fresh).is_empty() and notices(fresh).is_empty()
 }
