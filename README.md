@@ -9,6 +9,9 @@ workbench.
 - The crew is kept in your browser. From a hand's card you can remix it, retire it, or copy a link
   that holds the whole drawing. A link has room for 200 strokes and a good deal of ink, and one
   that's been cut short is refused.
+- A saved hand that can't be read costs no other. The page says how many there are, until the crew is
+  next changed, and their text stays in the saved crew for good, under `set_aside`. If the saved crew
+  is damaged and no hand in it can be read, the page says so, and the regulars stand in.
 - A drawing that hasn't been sent outlasts a reload, but not its tab. So the browser is told to ask
   before it's left, as it is when the crew couldn't be saved. A phone may not ask.
 - The button on the workbench pauses everything. The page starts paused if you've asked your device
@@ -35,8 +38,6 @@ SPEC.md doesn't settle these. Each says what the page does today, and then what 
 - **Should more be recoverable?** A retired hand can be brought back for ten seconds. Undo forgets at
   a reload, and doesn't restore a name or a paint that a remix or a link replaced. A killed browser
   may lose the last minute's hands. The page could keep drafts and retired hands on the device.
-- **What if one saved hand can't be read?** The regulars then stand in for the whole crew, without a
-  word. The page could say so, or keep the hands that it can read.
 - **Should the keyboard draw?** Drawing or erasing a stroke needs a pointer. The arrow keys could
   steer a pen.
 
@@ -108,6 +109,10 @@ and the belt hide it is only tested.
 strides, each finger starts at the spot where it was drawn, as the palm has carried it, to within 0.1
 across and down. That holds whether the finger is planted, lifted or trailing.
 
+**A saved hand that can be read is never lost because another can't be.** It's proved that the crew
+that's salvaged from a list of entries has just the hands that can be read, in order, if there are
+any. Cutting the saved text into entries, and writing it back, are only tested.
+
 These are checked at run time, as a hand is planned, and the proofs rely on them:
 
 - A finger has from two to six bones, and no bone or palm is far off the board.
@@ -140,6 +145,7 @@ It's all in site/src. The rules have no vars or views, and each builds on those 
 | stance, rhythm, gait, crawler | Plan a crawl |
 | pose, towing, laps | Place every part at any moment, and start the treadmill over |
 | worker, parade, link, doodle | Finished hands, their parade, their links, and made-up ones |
+| saved_crew | Read and write the crew, however it's been damaged |
 
 The longer lemmas are in site/src/proofs. The page's state is mostly in drawing, crew and clock, and
 app leads to its views.

@@ -1,5 +1,6 @@
 import json
 import test_tabs { BrowserTab, css, open_tab, wait }
+import ./saved_crew { Damage, as_kept, damaged }
 import ./scribbles { blob, leg }
 import ./visitor { draw, return_to, tally }
 
@@ -135,33 +136,19 @@ test "the page says when the saved crew can't be read, but not when it's new or 
   expect names(fresh).is_empty() and notices(fresh).is_empty()
 }
 
-// The last three leave text that isn't JSON at all.
-type Damage = odd_paint | no_strokes | off_the_board | not_a_hand | no_start | no_end | stray_quote
 type Change = send | retire | retire_and_bring_back
 
-fn damaged(entry: Str, damage: Damage) -> Text {
-  match damage {
-    :odd_paint => entry.replace(`"paint":"`, `"paint":"dark `)
-    :no_strokes => entry.replace(`"strokes":`, `"strokes":[],"ink":`)
-    :off_the_board => entry.replace_first(`"x":`, `"x":999`)
-    :not_a_hand => "[{entry.size}]"
-    :no_start => entry.last_bytes(entry.size - 3)
-    :no_end => entry.first_bytes(entry.size - 6)
-    :stray_quote => entry.replace(`"name":"`, `"name":""`)
-  }
-}
-
-test "damage to a hand never costs another, and its remains outlast every change" (
-  rounds: [(Damage, u8, Change); 3],
-) {
+test "damage to a hand never costs another, and its remains outlast every change" {
   set_time_limit(120s)
+  first = each(0..Damage.all.size)
   var crew =
     List.filled_by(8, i => Design { id: "{i}", name: "No. {i}", paint: :red, strokes: [blob()] })
   tab = return_to([], crew: crew)
   tab.click("Pause")
   var sent = List<Text>(), remains = List<Text>()
-  for round, (damage, pick, change) in rounds {
-    entry = json.encode(crew.remove(Int(pick) % crew.size))
+  for round, change in Change.all {
+    damage = Damage.all[(first + round) % Damage.all.size]
+    entry = json.encode(crew.remove(first % crew.size))
     remains.push(damaged(entry, damage))
     tab.store(:local, "crew", saved_text(tab).replace(entry, remains[round]))
     tab.reload()
@@ -182,6 +169,6 @@ test "damage to a hand never costs another, and its remains outlast every change
 
     tab.reload()
     expect names(tab) == sent + crew.map(design => design.name)
-    expect remains.all(text => saved_text(tab).contains(text)) and notices(tab).is_empty()
+    expect remains.all(text => saved_text(tab).contains(as_kept(text))) and notices(tab).is_empty()
   }
 }

@@ -1,5 +1,6 @@
 section { grid-column: 1 / -1; outline: none }
 h2 { margin: 0.6rem 0.2rem 0.7rem }
+.alert { margin: 0 0 0.9rem }
 
 ul {
   display: grid;

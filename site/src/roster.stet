@@ -2,12 +2,14 @@
 import icons { Icon }
 import ./crew
 import ./robot { Robot }
+import ./saved_crew { Unread }
 import ./sharing
 import ./worker { Worker }
 
 pub view Roster() {
   <section aria-labelledby="crew-title" tabindex="-1">
     <h2 id="crew-title">"The crew ({crew.workers.size})"</h2>
+    if notice(crew.unread) is some(words) { <p class="alert warning" role="status">{words}</p> }
     if crew.workers.is_empty() {
       <p>"Nobody has come to work. Scribble a hand, and send it in."</p>
     }
@@ -15,6 +17,14 @@ pub view Roster() {
       for hand in crew.workers { <Card hand={hand}/> }
     </ul>
   </section>
+}
+
+fn notice(unread: Unread) -> Text? {
+  match unread {
+    :nothing => none
+    :hands(count) => "{count.with_noun("saved hand")} couldn't be read."
+    :whole_crew => "The saved crew couldn't be read, so the regulars are standing in."
+  }
 }
 
 view Card(hand: Worker) {
