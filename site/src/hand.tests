@@ -162,3 +162,18 @@ test "ink of any length rides on the palm if it touches that, or a hat on it" (
   ink = before.points() + [touch] + after.points()
   expect find_mount(ink, hand.palm, hand.fingers, hand.decorations) == :on_palm
 }
+
+test "a hat, its bobble and its feather ride in any order, but not without the hat" {
+  body: List<Stroke> = [
+    ring(360.0, 180.0, 60.0),
+    line([(330.0, 232.0), (290.0, 370.0)]),
+    line([(360.0, 232.0), (360.0, 370.0)]),
+    line([(390.0, 232.0), (430.0, 370.0)]),
+  ]
+  hat = line([(310.0, 130.0), (310.0, 70.0), (410.0, 70.0), (410.0, 130.0), (310.0, 130.0)])
+  var extras: List<Stroke> = [ring(360.0, 58.0, 12.0), line([(360.0, 46.0), (360.0, 15.0)])]
+  if each(false, true) { extras.reverse() }
+  expect hand_of(body + extras).decorations.map(it => it.mount) == [:towed, :towed]
+  extras.insert(each(0..=2), hat)
+  expect hand_of(body + extras).decorations.map(it => it.mount) == [:on_palm, :on_palm, :on_palm]
+}
