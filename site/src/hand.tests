@@ -177,3 +177,14 @@ test "a hat, its bobble and its feather ride in any order, but not without the h
   extras.insert(each(0..=2), hat)
   expect hand_of(body + extras).decorations.map(it => it.mount) == [:on_palm, :on_palm, :on_palm]
 }
+
+test "a string of beads rides on the palm as far as its first gap, in any order" (seed: u32) {
+  var dice = random.new(seed)
+  missing = dice.below(10)
+  var strokes = List.filled_by(10, i => ring(435.0 + 30.0 * F64(i), 200.0, 13.0))
+  strokes[missing] = blob()
+  dice.shuffle(edit strokes)
+  beads = hand_of(strokes).decorations.sorted_by(bead => bead.ink[0].x)
+  expect beads.map(it => it.mount)
+    == List.filled_by(9, i => if i < missing { Mount.on_palm } else { :towed })
+}
