@@ -46,8 +46,9 @@ SPEC.md doesn't settle these. Each says what the page does today, and then what 
 The most blob-like stroke is the **palm**. A line that starts or ends near it and sticks out is a
 **finger**. So is a thin loop that sticks out, wherever it was begun, and its bones go up its middle.
 A finger has a knuckle at each of up to four sharp bends, and one more if it would otherwise be too
-stiff. Anything else is a **decoration**. That rides on the palm if it touches it, or on a finger if
-it's small, and is otherwise towed on a string.
+stiff. Anything else is a **decoration**. That rides on the palm if it touches the palm, or any
+decoration that rides there, whatever order they were drawn in. Otherwise it rides on a finger that it
+touches, if it's small, or else is towed on a string.
 
 A finger curls all of its knuckles together. If that would hardly shorten it, as with a long line that
 has a small kink, it hinges at the knuckle nearest its middle instead.

@@ -96,30 +96,47 @@ fn mounted(loose: [Decoration], body: Palm, fingers: [Finger]) -> List<Decoratio
     parts_from(stroke, [], result) == parts_from(stroke, [], loose)
   }
 
+  probes = loose.map(decoration => probes_along(decoration.ink))
+  riders = riders_on_palm(loose, probes, body)
   var placed = List<Decoration>()
-  for decoration in loose {
-    placed.push(Decoration {
-      ..decoration,
-      mount: find_mount(decoration.ink, body, fingers, placed),
-    })
+  for i, decoration in loose {
+    mount = if riders.has(i) {
+      Mount.on_palm
+    } else {
+      other_mount(decoration.ink, probes[i], fingers)
+    }
+
+    placed.push(Decoration { ..decoration, mount })
   }
 
   placed
 }
 
-// What touches an earlier decoration on the palm rides there too, as a bobble does on a hat.
-fn find_mount(ink: [Point], body: Palm, fingers: [Finger], earlier: [Decoration]) -> Mount {
-  claim is_there(result, fingers)
+// However long the ink is, it can't touch a part between two probes without one being in range.
+fn probes_along(ink: [Point]) -> List<Point> {
+  lines.spaced_evenly(ink, (lines.length(ink) / sticking_range).ceil().to_int_clamped(low: 24))
+}
 
-  // However long the ink is, it can't touch a part between two probes without one being in range.
-  gaps = (lines.length(ink) / sticking_range).ceil().to_int_clamped(low: 24)
-  probes = lines.spaced_evenly(ink, gaps)
-  if probes.any(point => body.distance_to(point) <= sticking_range) { return :on_palm }
-  if earlier.any(
-    other => other.mount == :on_palm and lines.gap(probes, other.ink) <= sticking_range
-  ) {
-    return :on_palm
+// The positions of the decorations that touch the palm, or touch another that rides there, as a
+// bobble does its hat.
+fn riders_on_palm(loose: [Decoration], probes: [List<Point>], body: Palm) -> Set<Int> {
+  var unvisited = List
+    .filled_by(loose.size, i => i)
+    .filter(i => probes[i].any(point => body.distance_to(point) <= sticking_range))
+  var riders = Set.of(unvisited)
+  while unvisited.pop() is some(rider) {
+    for i in 0..loose.size {
+      if riders.has(i) or lines.gap(probes[i], loose[rider].ink) > sticking_range { continue }
+      riders.add(i)
+      unvisited.push(i)
+    }
   }
+
+  riders
+}
+
+fn other_mount(ink: [Point], probes: [Point], fingers: [Finger]) -> Mount {
+  claim is_there(result, fingers)
 
   if lines.bounds(ink).longer_side() > largest_trinket { return :towed }
   nearest_bone(probes, fingers) else :towed

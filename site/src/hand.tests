@@ -160,7 +160,8 @@ test "ink of any length rides on the palm if it touches that, or a hat on it" (
   hand = hand_of([blob(), ring(360.0, 115.0, 25.0)])
   touch = each(Point(420.0, 200.0), Point(360.0, 90.0))
   ink = before.points() + [touch] + after.points()
-  expect find_mount(ink, hand.palm, hand.fingers, hand.decorations) == :on_palm
+  loose = hand.decorations + [Decoration { stroke: 2, ink, mount: :towed }]
+  expect mounted(loose, hand.palm, hand.fingers)[1].mount == :on_palm
 }
 
 test "a hat, its bobble and its feather ride in any order, but not without the hat" {
