@@ -91,3 +91,21 @@ test "a long finger steps wherever its kink is, and however wide" {
   (y, x) = (F64(each(0..15)) * 10.0 + 270.0, F64(each(-8..=8)) * 7.0 + 360.0)
   expect crawler_with([line([(360.0, 250.0), (360.0, y), (x, y), (x, 430.0)])]).style == :heave
 }
+
+// Two fingers about 200 long that haul the palm, and one of this length that hangs below it.
+fn claw_with_little_finger(length: F64) -> Crawler {
+  crawler_with([
+    line([(420.0, 200.0), (620.0, 240.0)]),
+    line([(412.0, 230.0), (600.0, 300.0)]),
+    line([(360.0, 260.0), (360.0, 260.0 + length)]),
+  ])
+}
+
+fn treads(crawler: Crawler) -> List<Bool> { crawler.legs.map(leg => leg.step is not none) }
+
+test "a little finger trails, and leaves a big hand its stride" {
+  crawler = claw_with_little_finger(each(25.0, 65.0))
+  expect crawler.stride >= 100.0
+  expect crawler.style == :claw and treads(crawler) == [true, true, false]
+  expect treads(claw_with_little_finger(70.0)) == [true, true, true]
+}

@@ -57,3 +57,9 @@ test "a nub is too stubby, though it's on the floor" {
   expect verdicts([line([(360.0, 260.0), (360.0, 272.0)]), leg(340.0, 150.0)])
     == ["too stubby to take a step", "long"]
 }
+
+test "a finger that's on the floor beside much longer ones is too small to keep up" {
+  arms = [line([(420.0, 200.0), (620.0, 240.0)]), line([(412.0, 230.0), (600.0, 300.0)])]
+  expect verdicts(arms.list() + [line([(360.0, 260.0), (360.0, each(285.0, 325.0))])])
+    == ["long", "long", "too small to keep up"]
+}
