@@ -46,6 +46,14 @@ pub type Crawler {
   claim every leg in @legs {
     if deserves_step(leg.limb.finger, @stance) { leg.step is not none }
   }
+  // No finger that treads is held back by one that's less than a third as long, but for rounding.
+  claim every small in @legs {
+    every big in @legs {
+      if small.step is not none and big.step is not none {
+        big.limb.finger.length() <= 3.0 * small.limb.finger.length() + 1e-6
+      }
+    }
+  }
   // Each step is one that its finger can hold for as long as it's planted.
   claim 0.0 <= @stride <= 4.1e5
   claim every leg in @legs { treads_in_reach(leg, @stance, @style) }
