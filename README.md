@@ -31,8 +31,6 @@ SPEC.md doesn't settle these. Each says what the page does today, and then what 
 
 - **Should a line right through the palm be a finger?** If it sticks well out at both ends, it's a
   decoration, since one stroke can't be two fingers. Its longer side could be one.
-- **Should a small finger hold back big ones?** One that touches the floor gets a step, which can cut
-  a stride from 198 to 22. It could trail instead, as a nub does, or a nub could be given a step too.
 - **May a knuckle or a shoe go into the floor?** They do. A finger could take a shorter step, or bend
   otherwise than it was drawn.
 - **Should more be recoverable?** A retired hand can be brought back for ten seconds. Undo forgets at
@@ -54,8 +52,7 @@ A finger curls all of its knuckles together. If that would hardly shorten it, as
 has a small kink, it hinges at the knuckle nearest its middle instead.
 
 A hand that's drawn waving rolls over onto its fingers. Those that can tread decide the crawl, by the
-first of these that fits, and the others trail along. The one with the least room sets the stride, so
-a small finger that touches the floor makes a big hand take small steps.
+first of these that fits, and the others trail along. The one with the least room sets the stride.
 
 | Fingers that can tread | Crawl |
 |-|-|
@@ -83,7 +80,12 @@ means that its bones add up to less than the height of its root when the hand is
 kinds get no step either, and the chart says which. One could only touch the floor on tiptoe. The other
 is a nub, which couldn't make a step of 8.
 
-**Any other finger gets a step.** This is proved of every finger that meets three conditions:
+**A finger that's less than a third as long as the longest that treads gets no step.** This is proved,
+to within a millionth. It trails, and doesn't count in choosing the crawl, though the hand may crouch
+until it touches the floor. Unless one of the reasons above applies, the chart says that it's too
+small to keep up. At exactly a third, a finger treads.
+
+**Any other finger gets a step.** This is proved of every other finger that meets three conditions:
 
 - It isn't on tiptoe. Its root's distance from the floor, plus the palm's sway of up to 12, is at most
   88% of its length. A skater is judged as if it had got off its board, and swayed by just over 12.

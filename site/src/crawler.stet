@@ -5,7 +5,7 @@ import ./hand { Hand }
 import ./limb { Limb }
 import ./rhythm { Rhythm, cycle, phase, plantings_repeat }
 import ./sketch { Stroke }
-import ./stance { Footing, Stance, choose, deserves_step }
+import ./stance { Footing, Stance, choose, deserves_step, keeps_up }
 
 part proofs/crawler
 
@@ -42,9 +42,13 @@ pub type Crawler {
   claim every leg in @legs {
     if @stance.is_too_short(leg.limb.finger) { leg.step is none }
   }
-  // One that's long enough always is.
+  // One that's long enough always is, unless it's less than a third as long as one that treads.
   claim every leg in @legs {
-    if deserves_step(leg.limb.finger, @stance) { leg.step is not none }
+    if deserves_step(leg.limb.finger, @stance) and leg.step is none {
+      any big in @legs {
+        big.step is not none and big.limb.finger.length() > 3.0 * leg.limb.finger.length()
+      }
+    }
   }
   // No finger that treads is held back by one that's less than a third as long, but for rounding.
   claim every small in @legs {
@@ -87,9 +91,16 @@ pub fn Crawler.new(take hand: Hand) -> Crawler {
 
   limbs = hand.fingers.map(finger => Limb(finger))
   held = choose(hand, limbs)
-  walkers = limbs.filter_map(limb => as_walker(limb, held))
+  longest = held.longest_treader(limbs)
+  walkers = limbs.filter(limb => keeps_up(limb, longest)).filter_map(limb => as_walker(limb, held))
   style = choose_style(held.posture, walkers)
-  legs = give_steps(limbs, held, style, walkers)
+  legs = give_steps(limbs, held, longest, style, walkers)
+  prove longest == 0.0 or any i, leg in legs {
+    leg.step is not none and identical(limbs[i].longest, longest)
+  }
+
+  prove every i, leg in legs { identical(leg.limb.finger.length(), limbs[i].longest) }
+  proof only_the_small_trail(legs, held, longest)
   stride = legs.filter_map(leg => leg.step?.longest_stride(style)).min() else skating_stride
   cycle_seconds =
     max(min(style.cycle_seconds(walkers), stride / least_speed), shortest_cycle_seconds)
@@ -101,19 +112,28 @@ fn as_walker(limb: Limb, held: Stance) -> Walker? {
   Walker { length: limb.longest, is_crooked: limb.finger.is_crooked(), place: footing.middle }
 }
 
-fn give_steps(limbs: [Limb], held: Stance, style: Style, walkers: [Walker]) -> List<Leg> {
+fn give_steps(
+  limbs: [Limb],
+  held: Stance,
+  longest: F64,
+  style: Style,
+  walkers: [Walker],
+) -> List<Leg> {
   claim result.size == limbs.size
   claim every i, leg in result { identical(leg.limb.finger, limbs[i].finger) }
   claim every leg in result {
     if held.is_too_short(leg.limb.finger) { leg.step is none }
   }
 
-  claim every i, leg in result { (leg.step is none) == (held.footing(limbs[i]) is none) }
+  claim every i, leg in result {
+    (leg.step is none) == (held.footing(limbs[i]) is none or not keeps_up(limbs[i], longest))
+  }
+
   claim every leg in result { treads_in_reach(leg, held, style) }
 
   var legs = List<Leg>(), walkers_done = 0
   for limb in limbs {
-    if held.footing(limb) is some(footing) {
+    if keeps_up(limb, longest) and held.footing(limb) is some(footing) {
       bent = if should_flip(limb, held, footing) { limb.flipped() } else { limb }
       beat = style.rhythm(walkers, walkers_done)
       legs.push(Leg {

@@ -33,11 +33,15 @@ test "a long finger with a small kink takes long steps" {
   expect_a_sound_crawl(crawler)
 }
 
-test "a small finger that's on the floor steps, however big the others are" {
-  arms = [190.0, 220.0].map(y => line([(415.0, y), (700.0, y)]))
-  crawler = crawler_with(arms.list() + [leg(360.0, 36.0)])
-  expect crawler.style == :claw and crawler.legs.all(leg => leg.step is not none)
+test "a small finger that's on the floor steps, if it's a third as long as the longest" {
+  third = F64(each(30..=100))
+  arms = [190.0, 220.0].map(y => line([(415.0, y), (415.0 + 3.0 * third, y)]))
+  crawler = crawler_with(arms.list() + [leg(360.0, third)])
+  expect treads(crawler) == [true, true, true]
   expect_a_sound_crawl(crawler)
+
+  smaller = crawler_with(arms.list() + [leg(360.0, third - 1.0)])
+  expect smaller.style == :claw and treads(smaller) == [true, true, false]
 }
 
 // How high a point of the drawing is at rest, worked out without `Stance.place`.
@@ -48,10 +52,15 @@ fn height_of(crawler: Crawler, drawn: Point) -> F64 {
 
 // The numbers here are README.md's, and not the code's constants.
 fn expect_fair_steps(crawler: Crawler) {
+  treaders = crawler.legs.filter(leg => leg.step is not none)
+  longest = treaders.map(leg => leg.limb.finger.length()).max() else 0.0
   for i, finger in crawler.hand.fingers {
     (height, has_step) = (height_of(crawler, finger.root()), crawler.legs[i].step is not none)
     if height > 0.88 * finger.length() + 1e-6 { expect not has_step }
-    if finger.length() >= 30.0 and height + crawler.stance.sway < 0.88 * finger.length() - 1e-6 {
+    if finger.length() < longest / 3.0 - 1e-6 {
+      expect not has_step
+    } else if finger.length() >= 30.0
+        and height + crawler.stance.sway < 0.88 * finger.length() - 1e-6 {
       expect has_step
     }
   }
@@ -108,4 +117,21 @@ test "a little finger trails, and leaves a big hand its stride" {
   expect crawler.stride >= 100.0
   expect crawler.style == :claw and treads(crawler) == [true, true, false]
   expect treads(claw_with_little_finger(70.0)) == [true, true, true]
+}
+
+test "a little finger is no second leg to stand on" {
+  crawler = crawler_with([line([(420.0, 200.0), (440.0, 410.0)]), leg(340.0, 65.0)])
+  expect crawler.style == :heave and crawler.stance.posture == :on_belly
+}
+
+test "a hand that could stand doesn't lie down for a little finger" {
+  crawler = Crawler(hand_of(wild_strokes(314)))
+  expect crawler.stance.posture == :standing and crawler.style == :limp
+}
+
+test "a little finger doesn't make two long legs limp" {
+  legs = [300.0, 420.0].map(x => line([(x, 200.0), (x, 400.0)]))
+  crawler = crawler_with(legs.list() + [line([(360.0, 260.0), (360.0, 320.0)])])
+  expect not crawler.stance.is_too_short(crawler.hand.fingers[2])
+  expect crawler.style == :strut and treads(crawler) == [true, true, false]
 }

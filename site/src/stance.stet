@@ -163,8 +163,33 @@ pub fn along_floor(distance: F64, root_y: F64) -> F64 {
   max(distance * distance - root_y * root_y, 0.0).sqrt()
 }
 
+// The length of the longest finger that has a footing, or 0 if none has.
+pub fn Stance.longest_treader(self, limbs: [Limb]) -> F64 {
+  claim 0.0 <= result <= 9000.0
+  claim every limb in limbs {
+    if @footing(limb) is not none { limb.longest <= result }
+  }
+
+  claim result == 0.0 or any limb in limbs {
+    @footing(limb) is not none and keeps_up(limb, result) and identical(limb.longest, result)
+  }
+
+  var longest = 0.0
+  for limb in limbs {
+    if limb.longest > longest and @footing(limb) is not none { longest = limb.longest }
+  }
+
+  longest
+}
+
+// A finger that's less than a third as long as the longest would cut the whole hand's stride.
+// Rounding mustn't count against one that's exactly a third.
+pub fn keeps_up(limb: Limb, longest: F64) -> Bool { longest <= 3.0 * limb.longest + 1e-6 }
+
+// The footings of the fingers that tread.
 fn Stance.footings(self, limbs: [Limb]) -> List<Footing> {
-  limbs.filter_map(limb => @footing(limb))
+  longest = @longest_treader(limbs)
+  limbs.filter_map(limb => if keeps_up(limb, longest) { @footing(limb) } else { none })
 }
 
 // A hand stays as it was drawn, unless its fingers are in the air or rolling over puts more to
@@ -200,7 +225,7 @@ fn settle(hand: Hand, limbs: [Limb], tilt: F64) -> Stance {
   belly = lines.bounds(hand.shell().map(point => Turn.by(tilt).apply(point - center))).bottom
   sway = min(runner_up(limbs.map(limb => limb.longest)) * 0.06, 12.0)
   lying = Stance { posture: :on_belly, center, tilt, height: belly, sway }.steadied(limbs)
-  if lying.footings(limbs).is_empty() {
+  if limbs.all(limb => lying.footing(limb) is none) {
     riding = Stance {
       ..lying,
       posture: :on_wheels,
@@ -216,12 +241,23 @@ fn settle(hand: Hand, limbs: [Limb], tilt: F64) -> Stance {
     return riding
   }
 
-  clearance = find_clearance(lying, limbs)
-  standing = Stance { ..lying, posture: :standing, height: belly + clearance, sway }.steadied(limbs)
+  // A crouch for a finger that's too small to keep up mustn't stop the others from standing.
+  longest = lying.longest_treader(limbs)
+  others = limbs.filter(limb => keeps_up(limb, longest) or lying.footing(limb) is none)
+  stand_up(lying, find_clearance(lying, limbs), sway, limbs)
+    else stand_up(lying, find_clearance(lying, others), sway, limbs)
+    else lying
+}
+
+fn stand_up(lying: Stance, clearance: F64, sway: F64, limbs: [Limb]) -> Stance? {
+  claim if result is some(standing) { is_fair(standing, limbs) }
+
+  height = lying.height + clearance
+  standing = Stance { ..lying, posture: :standing, height, sway }.steadied(limbs)
   if clearance >= least_clearance and can_balance(standing.footings(limbs)) {
     standing
   } else {
-    lying
+    none
   }
 }
 

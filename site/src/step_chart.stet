@@ -74,8 +74,10 @@ fn excuse(leg: Leg, held: Stance) -> Text {
     "too short to reach the floor"
   } else if held.needs_tiptoe(leg.limb.finger) {
     "can't stretch far enough to step"
-  } else {
+  } else if held.footing(leg.limb) is none {
     "too stubby to take a step"
+  } else {
+    "too small to keep up"
   }
 }
 

@@ -84,3 +84,27 @@ proof fn strides_scale(
 
   claim is_on_the_way(stride * from, stride * now, stride * to, width)
 }
+
+// The longest finger that treads is the one that any small finger has been measured against.
+proof fn only_the_small_trail(legs: [Leg], held: Stance, longest: F64) {
+  require longest == 0.0 or any big in legs {
+    big.step is not none and identical(big.limb.finger.length(), longest)
+  }
+
+  require 0.0 <= longest <= 9000.0
+  require every leg in legs {
+    if deserves_step(leg.limb.finger, held) and leg.step is none { not keeps_up(leg.limb, longest) }
+  }
+
+  claim every leg in legs {
+    if deserves_step(leg.limb.finger, held) and leg.step is none {
+      any big in legs {
+        big.step is not none and big.limb.finger.length() > 3.0 * leg.limb.finger.length()
+      }
+    }
+  }
+
+  prove every leg in legs {
+    keeps_up(leg.limb, longest) or longest > 3.0 * leg.limb.finger.length()
+  }
+}
