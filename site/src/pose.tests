@@ -1,5 +1,6 @@
+import ./gait { Style }
 import ./rhythm { cycle }
-import ./scribbles { crawler_with, hand_of, leg, line, wild_strokes }
+import ./scribbles { crawler_with, hand_of, leg, line, ring, wild_strokes }
 import ./sketch { Stroke }
 
 // Watches two cycles, going by where each bone is drawn and not by the joints that are proved.
@@ -67,4 +68,55 @@ test "a speck of a palm, with a finger that starts well clear of it" {
     line([(17.0, 0.0), (1.0, 0.0)]),
   ]
   expect_a_sound_crawl(Crawler(hand_of([speck].list() + fingers.list())))
+}
+
+// How far below the floor any joint gets in a cycle, looking once in this many ticks.
+fn deepest_joint(crawler: Crawler, ticks: Int) -> F64 {
+  var deepest = 0.0
+  for tick in 0..cycle by ticks {
+    for chain in Pose.of(crawler, tick).fingers {
+      for joint in chain.joints { deepest = max(deepest, joint.y) }
+    }
+  }
+
+  deepest
+}
+
+fn expect_clear_on_all_fingers(strokes: [Stroke], style: Style) {
+  crawler = Crawler(hand_of(strokes))
+  expect crawler.style == style
+  expect crawler.legs.count(leg => leg.step is not none) == strokes.size - 1
+  expect deepest_joint(crawler, 1) <= 10.0
+  expect_a_sound_crawl(crawler)
+}
+
+test "zigzag legs bounce with their knuckles out of the floor" {
+  strokes = [
+    ring(360.0, 130.0, 60.0),
+    line([
+      (340.0, 185.0), (349.0, 210.0), (309.0, 218.0), (347.0, 267.0), (288.0, 277.0),
+      (318.0, 305.0),
+    ]),
+    line([(379.0, 185.0), (361.0, 242.0), (391.0, 267.0), (371.0, 297.0)]),
+    line([
+      (323.0, 174.0), (279.0, 168.0), (302.0, 213.0), (263.0, 295.0), (224.0, 298.0),
+      (224.0, 357.0),
+    ]),
+  ]
+  expect_clear_on_all_fingers(strokes, :bounce)
+}
+
+test "a finger with two bends heaves with its knuckles out of the floor" {
+  finger = line([(360.0, 200.0), (350.0, 250.0), (420.0, 300.0), (370.0, 350.0)])
+  expect_clear_on_all_fingers([ring(360.0, 150.0, 50.0), finger], :heave)
+}
+
+test "fingers with two bends bounce with their knuckles out of the floor" {
+  strokes = [
+    ring(360.0, 150.0, 40.0),
+    line([(390.0, 170.0), (470.0, 210.0), (490.0, 300.0), (420.0, 320.0)]),
+    line([(360.0, 190.0), (360.0, 270.0), (390.0, 280.0), (430.0, 250.0)]),
+    line([(330.0, 170.0), (270.0, 200.0), (250.0, 160.0), (210.0, 180.0)]),
+  ]
+  expect_clear_on_all_fingers(strokes, :bounce)
 }
