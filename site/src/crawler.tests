@@ -1,6 +1,6 @@
 import ./lines
 import ./pose { expect_a_sound_crawl }
-import ./scribbles { crawler_with, hand_of, leg, line, wild_strokes }
+import ./scribbles { crawler_with, crooked_strokes, hand_of, leg, line, wild_strokes }
 
 test "the order of steps names fingers as they were drawn, and leaves out a stub" {
   crawler =
@@ -81,6 +81,7 @@ fn expect_fair_steps(crawler: Crawler) {
 
 test "a wild hand's fingers step if they can reach, and not otherwise" (seed: u32) {
   expect_fair_steps(Crawler(hand_of(wild_strokes(seed))))
+  expect_fair_steps(Crawler(hand_of(crooked_strokes(seed))))
 }
 
 test "so do fingers of any shape" (shapes: List<List<(i8, i8)>>) {

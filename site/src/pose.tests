@@ -1,6 +1,6 @@
 import ./gait { Style }
 import ./rhythm { cycle }
-import ./scribbles { crawler_with, hand_of, leg, line, ring, wild_strokes }
+import ./scribbles { crawler_with, crooked_strokes, hand_of, leg, line, ring, wild_strokes }
 import ./sketch { Stroke }
 
 // Watches two cycles, going by where each bone is drawn and not by the joints that are proved.
@@ -12,6 +12,7 @@ pub fn expect_a_sound_crawl(crawler: Crawler) {
       for b, bone in finger.bones {
         expect now.fingers[i].placement(b, bone).apply(bone.from).distance_to(joint) < 0.01
         joint = now.fingers[i].placement(b, bone).apply(bone.to)
+        expect joint.y <= 10.0
       }
 
       if crawler.legs[i].is_planted(tick) and crawler.legs[i].is_planted(tick + 397) {
@@ -119,4 +120,26 @@ test "fingers with two bends bounce with their knuckles out of the floor" {
     line([(330.0, 170.0), (270.0, 200.0), (250.0, 160.0), (210.0, 180.0)]),
   ]
   expect_clear_on_all_fingers(strokes, :bounce)
+}
+
+// A knuckle may straighten, but it never bends to both sides.
+fn expect_knuckles_keep_their_sides(crawler: Crawler) {
+  poses = List.filled_by(100, i => Pose.of(crawler, i * cycle / 100))
+  for f, finger in crawler.hand.fingers {
+    for k in 1..finger.bones.size {
+      bends = poses.map(posed => {
+        joints = posed.fingers[f].joints
+        (joints[k] - joints[k - 1]).unit().cross((joints[k + 1] - joints[k]).unit())
+      })
+
+      expect bends.all(bend => bend > -1e-3) or bends.all(bend => bend < 1e-3)
+    }
+  }
+}
+
+test "crooked fingers of any size keep their knuckles up, and on one side" (seed: u32) {
+  crawler = Crawler(hand_of(crooked_strokes(seed)))
+  expect deepest_joint(crawler, 37) <= 10.0
+  expect_knuckles_keep_their_sides(crawler)
+  expect_a_sound_crawl(crawler)
 }

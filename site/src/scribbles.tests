@@ -43,6 +43,26 @@ pub fn wild_strokes(seed: Int) -> List<Stroke> {
   strokes
 }
 
+// A palm with fingers that zigzag or coil, from stubs to ones that cross the board.
+pub fn crooked_strokes(seed: Int) -> List<Stroke> {
+  var dice = random.new(seed)
+  radius = 25.0 + 50.0 * dice.float()
+  var strokes: List<Stroke> = [ring(360.0, 130.0, radius)]
+  for _ in 0..=dice.below(4) {
+    var heading = tau / 4.0 + 0.9 * dice.normal()
+    var points: List<Point> = [Point(360.0, 130.0) + Point.at_angle(heading) * radius]
+    piece = [25.0, 70.0, 70.0, 120.0, 120.0, 600.0][dice.below(6)]
+    for _ in 0..=dice.below(6) {
+      points.push(points[points.size - 1] + Point.at_angle(heading) * piece * (0.2 + dice.float()))
+      heading += 5.0 * (dice.float() - 0.5)
+    }
+
+    strokes.push(Stroke.through(points))
+  }
+
+  strokes
+}
+
 pub fn hand_of(strokes: [Stroke]) -> Hand { Hand.of(strokes) else panic("the drawing is blank") }
 
 // The plan for the blob with these strokes added.
