@@ -31,8 +31,6 @@ SPEC.md doesn't settle these. Each says what the page does today, and then what 
 
 - **Should a line right through the palm be a finger?** If it sticks well out at both ends, it's a
   decoration, since one stroke can't be two fingers. Its longer side could be one.
-- **May a knuckle or a shoe go into the floor?** They do. A finger could take a shorter step, or bend
-  otherwise than it was drawn.
 - **Should more be recoverable?** A retired hand can be brought back for ten seconds. Undo forgets at
   a reload, and doesn't restore a name or a paint that a remix or a link replaced. A killed browser
   may lose the last minute's hands. The page could keep drafts and retired hands on the device.
@@ -50,6 +48,10 @@ touches, if it's small, or else is towed on a string.
 
 A finger curls all of its knuckles together. If that would hardly shorten it, as with a long line that
 has a small kink, it hinges at the knuckle nearest its middle instead.
+
+Each crawl is rehearsed before it's shown. If a knuckle would go more than 10 below the floor, its
+finger curls the other way, keeps to one end of its step, or arches at its middle knuckle alone, and
+one that trails is swept back. It does so for the whole crawl, and keeps its step.
 
 A hand that's drawn waving rolls over onto its fingers. Those that can tread decide the crawl, by the
 first of these that fits, and the others trail along. The one with the least room sets the stride.
@@ -112,6 +114,9 @@ and the belt hide it is only tested.
 strides, each finger starts at the spot where it was drawn, as the palm has carried it, to within 0.1
 across and down. That holds whether the finger is planted, lifted or trailing.
 
+**No knuckle is ever more than 10 below the floor,** whether its finger is planted, lifted or trailing.
+This is only tested, on hands that are drawn at random. So is that a knuckle never changes sides.
+
 **A saved hand that can be read is never lost because another can't be.** It's proved that the crew
 that's salvaged from a list of entries has just the hands that can be read, in order, if there are
 any. Cutting the saved text into entries, and writing it back, are only tested.
@@ -132,13 +137,13 @@ These are only tested:
 - The parade loses nobody, and hands in a lane don't run into each other.
 - Drawing, erasing, undo, saving and links.
 
-There's no physics. A hand can balance where a real one would topple, and its fingers can cross. A
-knuckle can dip into the floor, by more than 10 in about one hand in twenty whose fingers each have
-two bends, and at times by 50. What rides on a fingertip goes into the floor too.
+There's no physics. A hand can balance where a real one would topple, and its fingers can cross. What
+rides on a finger, such as a shoe, may dip into the floor.
 
 ## The code
 
-It's all in site/src. The rules have no vars or views, and each builds on those before it.
+It's all in site/src. The rules have no vars or views, and each builds on those before it,
+except that planning a crawl also poses it, to rehearse it.
 
 | Files | What they do |
 |-|-|
@@ -147,6 +152,7 @@ It's all in site/src. The rules have no vars or views, and each builds on those 
 | hinge, limb | Bend a finger to reach a point |
 | stance, rhythm, gait, crawler | Plan a crawl |
 | pose, towing, laps | Place every part at any moment, and start the treadmill over |
+| rehearsal, remedy | Find a knuckle that a plan would sink, and list what its finger can try |
 | worker, parade, link, doodle | Finished hands, their parade, their links, and made-up ones |
 | saved_crew | Read and write the crew, however it's been damaged |
 

@@ -2,7 +2,9 @@
 import ./gait { Style, Walker, choose_style, is_share, lifts_to_jump, strides_never_fall }
 import ./geometry { Point }
 import ./hand { Hand }
-import ./limb { Limb }
+import ./limb { Limb, has_same_reach }
+import ./rehearsal { digs_in }
+import ./remedy { Remedy, for_trailing, for_treading }
 import ./rhythm { Rhythm, cycle, phase, plantings_repeat }
 import ./sketch { Stroke }
 import ./stance { Footing, Stance, choose, deserves_step, keeps_up }
@@ -21,8 +23,9 @@ const shortest_cycle_seconds = 0.25
 // When a finger treads, and where.
 pub data Step { rhythm: Rhythm, footing: Footing }
 
-// A finger with no step is dragged along.
-pub data Leg { limb: Limb, step: Step? }
+// A finger with no step is dragged along. If it's too small to keep up, or needs a remedy, it's
+// pressed against the floor. So it's swept back, or it could flop to each side of its root in turn.
+pub data Leg { limb: Limb, step: Step?, is_swept_back: Bool = false }
 
 pub fn Leg.is_planted(self, tick: Int) -> Bool {
   @step is some(step) and step.rhythm.is_planted(tick)
@@ -86,7 +89,37 @@ pub fn Crawler.of(strokes: [Stroke]) -> Crawler? {
   Crawler(try Hand.of(strokes))
 }
 
-pub fn Crawler.new(take hand: Hand) -> Crawler {
+// Plans a crawl and rehearses it. Each finger that digs in tries one remedy after another.
+pub fn Crawler.new(hand: Hand) -> Crawler {
+  claim identical(result.hand, hand)
+
+  all = List.filled_by(hand.fingers.size, i => i)
+  var remedies = List<Remedy?>.filled(all.size, none), tries = List.filled(all.size, 0)
+  var watched = all
+  loop {
+    plan = Crawler.planned(hand, remedies)
+    var changed = List<Int>()
+    for i in watched {
+      // A finger that has come to its last remedy keeps it.
+      next = plan.legs[i].remedies().get(tries[i]) else continue
+      if not digs_in(plan, plan.legs[i]) { continue }
+      remedies[i] = next
+      tries[i] += 1
+      changed.push(i)
+    }
+
+    if changed.is_empty() and watched == all { return plan }
+
+    // A remedy may change the stride, so all the fingers are watched again once these keep clear.
+    watched = if changed.is_empty() { all } else { changed }
+  }
+}
+
+fn Leg.remedies(self) -> [Remedy] {
+  if @step is none { for_trailing } else { for_treading }
+}
+
+fn Crawler.planned(take hand: Hand, remedies: [Remedy?]) -> Crawler {
   claim identical(result.hand, old hand)
 
   limbs = hand.fingers.map(finger => Limb(finger))
@@ -94,7 +127,7 @@ pub fn Crawler.new(take hand: Hand) -> Crawler {
   longest = held.longest_treader(limbs)
   walkers = limbs.filter(limb => keeps_up(limb, longest)).filter_map(limb => as_walker(limb, held))
   style = choose_style(held.posture, walkers)
-  legs = give_steps(limbs, held, longest, style, walkers)
+  legs = give_steps(limbs, remedies, held, longest, style, walkers)
   prove longest == 0.0 or any i, leg in legs {
     leg.step is not none and identical(limbs[i].longest, longest)
   }
@@ -114,6 +147,7 @@ fn as_walker(limb: Limb, held: Stance) -> Walker? {
 
 fn give_steps(
   limbs: [Limb],
+  remedies: [Remedy?],
   held: Stance,
   longest: F64,
   style: Style,
@@ -132,22 +166,46 @@ fn give_steps(
   claim every leg in result { treads_in_reach(leg, held, style) }
 
   var legs = List<Leg>(), walkers_done = 0
-  for limb in limbs {
+  for i, limb in limbs {
     if keeps_up(limb, longest) and held.footing(limb) is some(footing) {
-      bent = if should_flip(limb, held, footing) { limb.flipped() } else { limb }
+      (bent, part) = tread(limb, held, footing, remedies[i])
       beat = style.rhythm(walkers, walkers_done)
-      legs.push(Leg {
-        step: Step { rhythm: beat, footing: trimmed(footing, bent, held) },
-        limb: bent,
-      })
-
+      legs.push(Leg { limb: bent, step: Step { rhythm: beat, footing: part } })
       walkers_done += 1
+    } else if remedies[i] is some(remedy) {
+      bent = limb.bent(remedy.bend, points_ahead: false)
+      legs.push(Leg { limb: bent, step: none, is_swept_back: true })
     } else {
-      legs.push(Leg { limb, step: none })
+      legs.push(Leg { limb, step: none, is_swept_back: held.footing(limb) is not none })
     }
   }
 
   legs
+}
+
+// How a finger bends as it treads, and the part of its footing that it keeps to.
+fn tread(limb: Limb, held: Stance, footing: Footing, chosen: Remedy?) -> (Limb, Footing) {
+  claim has_same_reach(result.0, limb)
+  claim if footing.is_in_range() and footing.middle.abs() <= 5e4 { is_part_of(result.1, footing) }
+
+  remedy = chosen else {
+    bent = if should_flip(limb, held, footing) { limb.flipped() } else { limb }
+    return (bent, trimmed(footing, bent, held))
+  }
+
+  points_ahead = footing.middle >= held.place(limb.finger.root()).x
+  part = end_of(footing, remedy.share, is_front: points_ahead != remedy.is_near)
+  (limb.bent(remedy.bend, points_ahead), part)
+}
+
+fn end_of(footing: Footing, share: F64, is_front: Bool) -> Footing {
+  proved require 0.0 <= share <= 1.0
+
+  claim if footing.is_in_range() and footing.middle.abs() <= 5e4 { is_part_of(result, footing) }
+
+  width = footing.width * share
+  shift = (footing.width - width) / 2.0
+  Footing { middle: if is_front { footing.middle + shift } else { footing.middle - shift }, width }
 }
 
 // A finger bends the way it was drawn, unless that would push a knuckle into the floor. One that
@@ -163,11 +221,7 @@ fn trimmed(footing: Footing, limb: Limb, held: Stance) -> Footing {
   claim if footing.is_in_range() and footing.middle.abs() <= 5e4 { is_part_of(result, footing) }
 
   if lowest_knuckle(limb, held, footing) <= 0.0 { return footing }
-  ends = [-0.2, 0.2].map(shift => Footing {
-    middle: footing.middle + footing.width * shift,
-    width: footing.width * 0.6,
-  })
-
+  ends = [false, true].map(is_front => end_of(footing, 0.6, is_front))
   ends.min_by(end => lowest_knuckle(limb, held, end)) else footing
 }
 

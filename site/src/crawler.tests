@@ -1,5 +1,5 @@
 import ./lines
-import ./pose { expect_a_sound_crawl }
+import ./pose { deepest_joint, expect_a_sound_crawl }
 import ./scribbles { crawler_with, crooked_strokes, hand_of, leg, line, wild_strokes }
 
 test "the order of steps names fingers as they were drawn, and leaves out a stub" {
@@ -135,4 +135,19 @@ test "a little finger doesn't make two long legs limp" {
   crawler = crawler_with(legs.list() + [line([(360.0, 260.0), (360.0, 320.0)])])
   expect not crawler.stance.is_too_short(crawler.hand.fingers[2])
   expect crawler.style == :strut and treads(crawler) == [true, true, false]
+}
+
+// Nothing comes after it, and hardly any hand gets that far by itself.
+test "the last remedy keeps any finger's knuckles out of the floor" (seed: u32) {
+  hand = hand_of(each(wild_strokes(seed), crooked_strokes(seed)))
+  remedies: List<Remedy?> = Crawler(hand).legs.map(leg => leg.remedies().last())
+  expect deepest_joint(Crawler.planned(hand, remedies), 97) <= 10.0
+}
+
+test "a hand that keeps clear gets no remedy, and one that doesn't keeps its crawl" (seed: u32) {
+  hand = hand_of(crooked_strokes(seed))
+  (first, last) =
+    (Crawler.planned(hand, List<Remedy?>.filled(hand.fingers.size, none)), Crawler(hand))
+  expect last.style == first.style and treads(last) == treads(first)
+  if last.legs != first.legs { expect deepest_joint(first, 1) > 9.999 }
 }

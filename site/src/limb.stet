@@ -9,6 +9,7 @@ import ./geometry {
   turning_keeps_length,
 }
 import ./hinge
+import ./remedy { Bend }
 
 part proofs/limb
 
@@ -60,11 +61,32 @@ fn shortest_span(length: F64, hinged: F64, curled: F64) -> F64 {
 
 // The same finger with its knuckles bending the other way.
 pub fn Limb.flipped(self) -> Limb {
-  claim identical(result.finger, @finger)
-  claim identical(result.shortest, @shortest) and identical(result.longest, @longest)
+  claim has_same_reach(result, self)
 
   Limb { ..self, bends: @bends.map(bend => -bend) }
 }
+
+// Which way is up for an arch depends on whether the tip is ahead of the root or behind it.
+pub fn Limb.bent(self, bend: Bend, points_ahead: Bool) -> Limb {
+  claim has_same_reach(result, self)
+
+  match bend {
+    :as_drawn => self
+    :flipped => @flipped()
+    :arched => {
+      stiff = Limb { ..self, is_stiff: true }
+      if @hinges_clockwise() == points_ahead { stiff } else { stiff.flipped() }
+    }
+  }
+}
+
+pub spec fn has_same_reach(first: Limb, second: Limb) -> Bool {
+  identical(first.finger, second.finger)
+    and identical(first.shortest, second.shortest)
+    and identical(first.longest, second.longest)
+}
+
+fn Limb.hinges_clockwise(self) -> Bool { @bends[@middle_knuckle - 1] > 0.0 }
 
 // How far each knuckle bends at a curl of 1. One that was drawn straight follows the others. One
 // near the tip bends less, or it would tuck under and dig into the floor.
@@ -201,7 +223,7 @@ pub fn Limb.reach(self, root: Point, tip: Point) -> Chain {
     if curled.joints[0].is_near(root, 0.005) { return curled }
   }
 
-  turns = hinge.turns(@finger, @middle_knuckle, @bends[@middle_knuckle - 1] > 0.0, tip - root)
+  turns = hinge.turns(@finger, @middle_knuckle, @hinges_clockwise(), tip - root)
   hinged = lay_out(@finger, turns, tip)
   proof if can_span(self, root, tip) {
     hinge_can_cover(self, root, tip)

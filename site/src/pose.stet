@@ -37,12 +37,14 @@ pub fn Pose.of(crawler: Crawler, tick: Size) -> Pose {
   var fingers = List<Chain>()
   for at, leg in crawler.legs {
     proof if tick <= longest_proved_crawl { tip_is_in_reach(crawler, at, tick) }
-    fingers.push(
-      leg.limb.reach(body.apply(leg.limb.finger.root()), place_tip(crawler, leg, body, tick))
-    )
+    fingers.push(place_finger(crawler, leg, body, tick))
   }
 
   Pose { body, fingers }
+}
+
+pub fn place_finger(crawler: Crawler, leg: Leg, body: Placement, tick: Size) -> Chain {
+  leg.limb.reach(body.apply(leg.limb.finger.root()), place_tip(crawler, leg, body, tick))
 }
 
 // Each planted fingertip is on the spot that was chosen when it was put down.
@@ -74,7 +76,7 @@ pub proof fn planted_tip_stays_put(
   if crawler.legs[finger].step is some(step) { one_planting(step.rhythm, from, to) }
 }
 
-fn place_body(crawler: Crawler, tick: Size) -> Placement {
+pub fn place_body(crawler: Crawler, tick: Size) -> Placement {
   beat = Turn.by(tau * phase(tick))
   swayed(
     crawler.stance,
@@ -115,7 +117,7 @@ fn jump_height(crawler: Crawler, tick: Size) -> F64 {
 
 fn place_tip(crawler: Crawler, leg: Leg, body: Placement, tick: Int) -> Point {
   root = body.apply(leg.limb.finger.root())
-  step = leg.step else return free_tip(leg.limb, root, trailing_tip(leg.limb, body, tick))
+  step = leg.step else return free_tip(leg.limb, root, trailing_tip(leg, body, tick))
   if step.rhythm.is_planted(tick) { return foothold(crawler, step, step.rhythm.planted_at(tick)) }
   free_tip(leg.limb, root, swinging_tip(crawler, leg.limb, step, tick))
 }
@@ -151,10 +153,13 @@ fn swinging_tip(crawler: Crawler, limb: Limb, step: Step, tick: Int) -> Point {
 }
 
 // A finger with no step droops, trails behind and wobbles, and scrapes the floor if it gets there.
-fn trailing_tip(limb: Limb, body: Placement, tick: Int) -> Point {
+fn trailing_tip(leg: Leg, body: Placement, tick: Int) -> Point {
+  limb = leg.limb
+  drag = Point(-0.55, 0.3)
   drawn = body.turn.apply(limb.finger.tip() - limb.finger.root()).unit()
+  droop = if leg.is_swept_back { drag } else { drawn + drag }
   beat = tau * phase(tick) + F64(limb.finger.stroke)
-  way = Turn.by(0.2 * beat.sin()).apply((drawn + Point(-0.55, 0.3)).unit())
+  way = Turn.by(0.2 * beat.sin()).apply(droop.unit())
   tip = body.apply(limb.finger.root()) + way * limb.longest * (0.88 + 0.06 * beat.cos())
   Point(tip.x, min(tip.y, 0.0))
 }

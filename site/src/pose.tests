@@ -72,7 +72,7 @@ test "a speck of a palm, with a finger that starts well clear of it" {
 }
 
 // How far below the floor any joint gets in a cycle, looking once in this many ticks.
-fn deepest_joint(crawler: Crawler, ticks: Int) -> F64 {
+pub fn deepest_joint(crawler: Crawler, ticks: Int) -> F64 {
   var deepest = 0.0
   for tick in 0..cycle by ticks {
     for chain in Pose.of(crawler, tick).fingers {
@@ -137,9 +137,41 @@ fn expect_knuckles_keep_their_sides(crawler: Crawler) {
   }
 }
 
+// Whether a joint ever moves a tenth of its finger's length from one tick to the next.
+fn snaps(crawler: Crawler, moving: Leg, from: Size = 0, to: Size = cycle) -> Bool {
+  first = place_finger(crawler, moving, place_body(crawler, from), from).joints
+  last = place_finger(crawler, moving, place_body(crawler, to), to).joints
+  moves = List.filled_by(first.size, i => first[i].distance_to(last[i]))
+  if to - from <= 200 and moves.all(move => move < moving.limb.longest / 10.0) { return false }
+  middle = (from + to) / 2
+  to - from == 1
+    or snaps(crawler, moving, from: from, to: middle)
+    or snaps(crawler, moving, from: middle, to: to)
+}
+
 test "crooked fingers of any size keep their knuckles up, and on one side" (seed: u32) {
   crawler = Crawler(hand_of(crooked_strokes(seed)))
   expect deepest_joint(crawler, 37) <= 10.0
   expect_knuckles_keep_their_sides(crawler)
   expect_a_sound_crawl(crawler)
+}
+
+test "no finger of 20 or more snaps from one place to another" (seed: u32) {
+  crawler = Crawler(hand_of(each(wild_strokes(seed), crooked_strokes(seed))))
+  expect not crawler.legs.any(it => it.limb.longest >= 20.0 and snaps(crawler, it))
+}
+
+test "a little finger trails above the floor without flopping over, whichever way it points" {
+  tip = Point(360.0, 260.0) + Point.at_angle(F64(each(3..=12)) * 0.2) * 60.0
+  crawler =
+    crawler_with([line([(420.0, 200.0), (620.0, 240.0)]), line([(360.0, 260.0), (tip.x, tip.y)])])
+  expect crawler.legs[1].step is none and not snaps(crawler, crawler.legs[1])
+  expect deepest_joint(crawler, 37) <= 10.0
+}
+
+test "a knuckle may go all but 10 below the floor, and not a hair further" {
+  expect 9.99 < deepest_joint(Crawler(hand_of(wild_strokes(5265))), 1) <= 10.0
+
+  // With no remedy, this would go 10.03 under.
+  expect deepest_joint(Crawler(hand_of(crooked_strokes(6043))), 1) <= 10.0
 }
