@@ -25,18 +25,6 @@ in Chromium.
     stet prove
     stet release        # writes the site to site/dist
 
-## Open questions
-
-SPEC.md doesn't settle these. Each says what the page does today, and then what it could do.
-
-- **Should a line right through the palm be a finger?** If it sticks well out at both ends, it's a
-  decoration, since one stroke can't be two fingers. Its longer side could be one.
-- **Should more be recoverable?** A retired hand can be brought back for ten seconds. Undo forgets at
-  a reload, and doesn't restore a name or a paint that a remix or a link replaced. A killed browser
-  may lose the last minute's hands. The page could keep drafts and retired hands on the device.
-- **Should the keyboard draw?** Drawing or erasing a stroke needs a pointer. The arrow keys could
-  steer a pen.
-
 ## What a drawing becomes
 
 The most blob-like stroke is the **palm**. A line that starts or ends near it and sticks out is a
@@ -75,7 +63,8 @@ They stop short of the SVG, and say nothing of a call that panics.
 **Every stroke becomes exactly one body, finger or decoration.** This is proved for any drawing that
 isn't blank, and so is that there are no other parts. It's also proved that the palm and the
 decorations keep their strokes' ink, and that no decoration rides on a bone that isn't there. Which
-kind a stroke becomes is only tested, and so is that a finger uses all of its stroke.
+kind a stroke becomes is only tested, as are where a decoration rides, and that a finger uses all of
+its stroke.
 
 **A finger too short to reach the floor is never given a step.** This is proved, where too short
 means that its bones add up to less than the height of its root when the hand is at rest. Two other
@@ -83,9 +72,9 @@ kinds get no step either, and the chart says which. One could only touch the flo
 is a nub, which couldn't make a step of 8.
 
 **A finger that's less than a third as long as the longest that treads gets no step.** This is proved,
-to within a millionth. It trails, and doesn't count in choosing the crawl, though the hand may crouch
-until it touches the floor. Unless one of the reasons above applies, the chart says that it's too
-small to keep up. At exactly a third, a finger treads.
+to within a millionth, and one that's exactly a third still treads. It's only tested that it doesn't
+count in choosing the crawl, and that the chart says that it's too small to keep up, unless one of the
+reasons above applies. The hand may still crouch until that finger touches the floor.
 
 **Any other finger gets a step.** This is proved of every other finger that meets three conditions:
 
@@ -137,8 +126,18 @@ These are only tested:
 - The parade loses nobody, and hands in a lane don't run into each other.
 - Drawing, erasing, undo, saving and links.
 
-There's no physics. A hand can balance where a real one would topple, and its fingers can cross. What
-rides on a finger, such as a shoe, may dip into the floor.
+## Limits
+
+- The choice of palm is a guess, which is sometimes wrong.
+- A line right through the palm is a decoration, since one stroke can't be two fingers.
+- There's no physics. A hand can balance where a real one would topple, and its fingers can cross. A
+  nub that's pressed against the floor may flop from side to side.
+- What rides on a finger, such as a shoe, may dip into the floor.
+- A retired hand can be brought back for ten seconds, and no longer. Undo forgets at a reload, and
+  doesn't restore a name or a paint that a remix or a link replaced. A killed browser may lose the
+  last minute's hands.
+- If damage breaks the saved crew's JSON, the number of hands that couldn't be read is an estimate.
+- Drawing and erasing need a pointer.
 
 ## The code
 
