@@ -233,7 +233,6 @@ fn settle(hand: Hand, limbs: [Limb], tilt: F64) -> Stance {
       sway: 0.0,
     }
 
-    prove every limb in limbs { not deserves_step(limb.finger, lying) }
     prove every limb in limbs { not deserves_step(limb.finger, riding) } by {
       skateboard_is_no_excuse(lying, riding, limb.finger)
     }

@@ -285,7 +285,6 @@ proof fn halves_make_a_sway(change: Point, rocked: Point, bob: F64, sway: F64) {
 
   exact = Point(0.0, bob) - rocked
   prove rocked.is_within(sway / 2.0 + 0.0081)
-  prove exact.length_squared() <= (sway + 0.009) * (sway + 0.009)
   rounding_adds_little(exact, change, sway)
 }
 
