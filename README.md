@@ -55,6 +55,42 @@ first of these that fits, and the others trail along. The one with the least roo
 | Two long ones | **Strut:** by turns |
 | More long ones | **Ripple:** a wave from back to front |
 
+## Repairing a misread hand
+
+Three tools sit beside Pen and Eraser, and a line on the board says what the chosen one does. Each
+repair is one step to undo. A drag or a tap that changes nothing makes no step, and a miss gets a hint.
+A tap counts where it's let go, and a touch that the browser interrupts repairs nothing.
+
+**Snip** cuts along the straight line from press to release, to the nearest unit.
+
+- A stroke that's crossed once becomes two unlabelled ones.
+- One that's crossed twice becomes the piece between the crossings, and the rest, joined straight
+  across the gap. The one with less ink, counting that join, is labelled Finger, and the other is
+  unlabelled. In a tie, the piece between is the Finger.
+- If any stroke is crossed more often, nothing changes, and the page says to snip one finger at a time.
+- The piece with the stroke's start keeps its place in the drawing order, and the other comes next.
+- Touching isn't crossing. So it doesn't count if the snip ends on a stroke, or a stroke ends on the
+  snip, even where a loop's two ends meet. A stroke that runs along the snip and leaves on the other
+  side is cut where it first meets it.
+
+**Tape** takes the nearest end, and the nearest end of another stroke, both within 26 of the tap. Ties
+go to the earlier stroke, then to its start. The two become one unlabelled stroke, joined straight
+between those ends, with the earlier one's place and direction.
+
+**Label** takes the nearest stroke within 14 of the tap, or the latest in a tie, and offers four
+choices. The board marks a labelled stroke with P, F or D. A label stays with its stroke on the board,
+on the crew and in a link.
+
+- **Palm** makes it the palm, and any other stroke labelled Palm loses its label. With no Palm label,
+  the palm is guessed among the unlabelled strokes, though labelled ones still count as attached to
+  them. If there are none, it's guessed among all, and the board says that a label was overruled.
+- **Finger** makes it a finger if it's attached and sticks out, however fat a loop it is. It's attached
+  if an end, or any part of a closed loop, is within 26 of the palm, and it sticks out if it gets 12
+  further away than that. A loop's bones go up its middle. Otherwise it's a decoration, and the board
+  says why. It keeps its label, and becomes a finger once it qualifies.
+- **Decoration** makes it ride or be towed, like any other.
+- **Guess** removes its label.
+
 ## The rules that it keeps
 
 Lengths here are in the board's units, and it's 720 wide. The proofs are about the plan and its poses.
