@@ -1,9 +1,10 @@
 // Packs a hand into the end of a link, so that it can be shared without a server. The parts are its
 // paint, its name in hex, and each stroke, with dots between them. Their size and a dash go in
-// front, so that a link that's been cut short can be told from a smaller hand's.
+// front, so that a link that's been cut short can be told from a smaller hand's. A labelled stroke
+// begins with its label and an underscore.
 import codec
 import ./lines
-import ./sketch { Across, Dot, Down, Stroke }
+import ./sketch { Across, Dot, Down, Label, Stroke }
 import ./worker { Paint, longest_name }
 
 // Anyone can write a link, so these keep one from freezing the page that opens it.
@@ -21,7 +22,8 @@ pub fn pack(gift: Gift) -> Text? {
 }
 
 fn pack_stroke(stroke: Stroke) -> Text {
-  stroke.dots.map(dot => "{dot.x.to_radix(36, 2)}{dot.y.to_radix(36, 2)}").join("")
+  ink = stroke.dots.map(dot => "{dot.x.to_radix(36, 2)}{dot.y.to_radix(36, 2)}").join("")
+  if stroke.label is some(label) { "{label.name}_{ink}" } else { ink }
 }
 
 // Links that were shared before they had a size still open.
@@ -38,11 +40,17 @@ fn unpack_parts(code: Str) -> Gift? {
   for part in parts[2..] { strokes.push(try unpack_stroke(part)) }
 
   if name.char_count() > longest_name { return none }
+  if strokes.count(stroke => stroke.label == some(:palm)) > 1 { return none }
   if strokes.sum(stroke => lines.length(stroke.points())) > most_ink { return none }
   Gift { name, paint: try Paint.from_name(parts[0]), strokes }
 }
 
-fn unpack_stroke(code: [u8]) -> Stroke? {
+fn unpack_stroke(code: Str) -> Stroke? {
+  (name, some(ink)) = code.cut('_') else return unpack_ink(code)
+  Stroke { ..try unpack_ink(ink), label: try Label.from_name(name) }
+}
+
+fn unpack_ink(code: [u8]) -> Stroke? {
   if code.is_empty() or code.size % 4 != 0 { return none }
   var dots = List<Dot>()
   for digits in code.chunks(4) {

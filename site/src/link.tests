@@ -1,4 +1,4 @@
-import ./scribbles { line, wild_strokes }
+import ./scribbles { labelled, line, wild_strokes }
 
 test "a hand comes out of its link as it went in" (
   paint: Paint,
@@ -26,6 +26,11 @@ test "a link that's cut short, off the board or garbled is refused" {
     "tan.41.0000",
     "red.4.0000",
     "red.41.éé",
+    "red.41.thumb_0000",
+    "red.41._0000",
+    "red.41.finger_",
+    "red.41.finger_palm_0000",
+    "red.41.palm_0000.palm_0a0a",
   )
   expect unpack(code) is none
 }
@@ -43,4 +48,18 @@ test "a link opens only if all of it is there" (seed: u32, paint: Paint) {
   for size in 0..=code.size {
     expect (unpack(code.first_bytes(size)) is not none) == (size == code.size)
   }
+}
+
+test "each label comes out of a link on its own stroke, unless the link is cut short" (
+  labels: [Label?; 4],
+) {
+  strokes = List.filled_by(4, i => labelled(line([(F64(i), 9.0), (700.0, 400.0)]), labels[i]))
+  gift = Gift { name: "Al", paint: :red, strokes }
+  code = pack(gift) else {
+    expect labels.count(label => label == some(:palm)) > 1
+    return
+  }
+
+  expect unpack(code) == gift
+  for size in 0..code.size { expect unpack(code.first_bytes(size)) is none }
 }

@@ -1,4 +1,4 @@
-import ./scribbles { leg }
+import ./scribbles { labelled, leg }
 
 // These names look like the starts and the ends of entries.
 fn awkward_crew() -> List<Design> {
@@ -17,6 +17,16 @@ test "a crew that's been cut short keeps every hand that's whole" {
     found = SavedCrew.read(text.first_bytes(size))
     expect found.designs == if whole.is_empty() { regulars() } else { whole }
     expect (found.unread == :whole_crew) == whole.is_empty()
+  }
+}
+
+test "a hand whose last stroke is labelled is kept, however little of the next is left" {
+  crew = awkward_crew()
+    .map(it => Design { ..it, strokes: it.strokes.map(stroke => labelled(stroke, :finger)) })
+  text = json.encode(crew)
+  for size in json.encode(crew[0]).size + 1..text.size {
+    whole = crew.filter(design => text.first_bytes(size).contains(json.encode(design)))
+    expect SavedCrew.read(text.first_bytes(size)).designs == whole
   }
 }
 

@@ -4,7 +4,7 @@ import random
 import ./crawler { Crawler }
 import ./geometry { Point }
 import ./hand { Hand }
-import ./sketch { Stroke }
+import ./sketch { Label, Stroke }
 
 pub fn line(corners: [(F64, F64)]) -> Stroke {
   Stroke.through(corners.map(((x, y)) => Point(x, y)))
@@ -21,6 +21,8 @@ pub fn blob() -> Stroke { ring(360.0, 200.0, 60.0) }
 
 // A straight finger that hangs from the blob.
 pub fn leg(x: F64, length: F64) -> Stroke { line([(x, 250.0), (x, 250.0 + length)]) }
+
+pub fn labelled(stroke: Stroke, label: Label?) -> Stroke { Stroke { ..stroke, label } }
 
 // A palm of any size, with lines that wander off it in any direction.
 pub fn wild_strokes(seed: Int) -> List<Stroke> {

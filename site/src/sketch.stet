@@ -21,8 +21,14 @@ pub fn Dot.near(point: Point) -> Dot {
 
 pub fn Dot.point(self) -> Point { Point(F64(@x), F64(@y)) }
 
-// All that's drawn between putting the pen down and picking it up.
-pub data Stroke { dots: List<Dot> } where dots.size >= 1
+// What a child says that a stroke is. The page guesses at one that has no label.
+pub type Label = palm | finger | decoration
+pub Label is Json
+
+// All that's drawn between putting the pen down and picking it up, or what a repair has made of
+// that. The dots come last, since saved_crew finds the end of a hand in damaged text by how they
+// close.
+pub data Stroke { label: Label? = none, dots: List<Dot> } where dots.size >= 1
 pub Stroke is Json
 
 pub fn Stroke.start(point: Point) -> Stroke { Stroke { dots: [Dot.near(point)] } }

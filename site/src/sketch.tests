@@ -10,3 +10,10 @@ test "a saved stroke is refused if it's empty or off the board" {
   expect json.try_decode<Stroke>(`{"dots":[{"x":721,"y":0}]}`) is none
   expect json.try_decode<Stroke>(`{"dots":[]}`) is none
 }
+
+test "a stroke is saved as it always was, unless it has a label" {
+  plain = Stroke.start(Point(1.0, 2.0))
+  expect json.encode(plain) == `{"dots":[{"x":1,"y":2}]}`
+  marked = Stroke { ..plain, label: Label.all[each(0..3)] }
+  expect json.try_decode<Stroke>(json.encode(marked)) == marked
+}
