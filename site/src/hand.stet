@@ -3,7 +3,7 @@ import ./finger { Finger }
 import ./geometry { Point }
 import ./lines
 import ./palm { Palm, find }
-import ./sketch { Stroke }
+import ./sketch { Label, Stroke }
 
 // A decoration sticks to a part that it comes this close to.
 const sticking_range = 14.0
@@ -51,8 +51,18 @@ pub fn Hand.of(strokes: [Stroke]) -> Hand? {
       and every part in hand.decorations { is_ink_of(part.stroke, part.ink, strokes) }
   }
 
+  // The palm is labelled Palm if any stroke is, and otherwise unlabelled if any stroke is.
+  claim if result is some(hand) { may_be_palm(strokes[hand.palm.stroke], strokes) }
+
+  // No stroke that's labelled Decoration is a finger.
+  claim if result is some(hand) {
+    every part in hand.fingers {
+      0 <= part.stroke < strokes.size and strokes[part.stroke].label != some(:decoration)
+    }
+  }
+
   inks = strokes.map(stroke => stroke.points())
-  body = try find(inks)
+  body = try find(inks, palm_candidates(strokes))
   var fingers = List<Finger>(), loose = List<Decoration>()
   for stroke, ink in inks {
     invariant every other in 0..inks.size {
@@ -63,7 +73,7 @@ pub fn Hand.of(strokes: [Stroke]) -> Hand? {
     invariant fingers.size + loose.size == if body.stroke < stroke { stroke - 1 } else { stroke }
 
     if stroke == body.stroke { continue }
-    if body.finger_line(ink) is some(line) {
+    if finger_line(body, ink, strokes[stroke].label) is some(line) {
       fingers.push(Finger(stroke, line))
     } else {
       loose.push(Decoration { stroke, ink, mount: :towed })
@@ -76,6 +86,30 @@ pub fn Hand.of(strokes: [Stroke]) -> Hand? {
     palm: body,
     fingers,
   }
+}
+
+spec fn may_be_palm(stroke: Stroke, strokes: [Stroke]) -> Bool {
+  if any other in strokes { other.label == some(:palm) } {
+    stroke.label == some(:palm)
+  } else if any other in strokes { other.label is none } {
+    stroke.label is none
+  }
+}
+
+// The positions of the strokes that the palm is chosen from.
+fn palm_candidates(strokes: [Stroke]) -> List<Int> {
+  claim result.is_empty() == strokes.is_empty()
+  claim every i in result { 0 <= i < strokes.size and may_be_palm(strokes[i], strokes) }
+
+  all = List.filled_by(strokes.size, i => i)
+  palms = all.filter(i => strokes[i].label == some(:palm))
+  if not palms.is_empty() { return palms }
+  unlabelled = all.filter(i => strokes[i].label is none)
+  if unlabelled.is_empty() { all } else { unlabelled }
+}
+
+fn finger_line(body: Palm, ink: [Point], label: Label?) -> List<Point>? {
+  if label == some(:decoration) { none } else { body.finger_line(ink) }
 }
 
 spec fn is_ink_of(stroke: Int, ink: [Point], strokes: [Stroke]) -> Bool {

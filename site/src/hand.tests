@@ -1,6 +1,6 @@
 import math { tau }
 import random
-import ./scribbles { blob, hand_of, leg, line, ring }
+import ./scribbles { blob, hand_of, labelled, leg, line, ring }
 
 expect Hand.of([]) is none
 
@@ -188,4 +188,32 @@ test "a string of beads rides on the palm as far as its first gap, in any order"
   beads = hand_of(strokes).decorations.sorted_by(bead => bead.ink[0].x)
   expect beads.map(it => it.mount)
     == List.filled_by(9, i => if i < missing { Mount.on_palm } else { :towed })
+}
+
+test "a stroke that's labelled Palm is the palm, and the others are read against it" {
+  (big, small) = (ring(150.0, 120.0, 90.0), ring(450.0, 200.0, 40.0))
+  stick = line([(450.0, 240.0), (450.0, 380.0)])
+  expect hand_of([big, small, stick]).palm.stroke == 0
+  hand = hand_of([big, labelled(small, :palm), stick])
+  expect hand.palm.stroke == 1 and hand.fingers.map(it => it.stroke) == [2]
+  expect hand.decorations.map(it => it.mount) == [:towed]
+  expect hand_of([big, small, labelled(stick, :palm)]).palm.stroke == 2
+}
+
+test "the palm is guessed among the unlabelled strokes, or among all if there are none" {
+  label = each(Label.finger, :decoration)
+  (big, small) = (ring(150.0, 120.0, 90.0), ring(450.0, 200.0, 40.0))
+  expect hand_of([labelled(big, label), small]).palm.stroke == 1
+  expect hand_of([labelled(small, label), labelled(big, label)]).palm.stroke == 1
+}
+
+test "a labelled loop isn't made the palm by the zigzag that hangs from it" {
+  zigzag = line([(360.0, 200.0), (310.0, 225.0), (410.0, 250.0), (310.0, 275.0), (410.0, 400.0)])
+  expect hand_of([labelled(ring(360.0, 160.0, 40.0), :decoration), zigzag]).palm.stroke == 1
+}
+
+test "a line that's labelled Decoration rides or is towed, and is no finger" {
+  near = line([(440.0, 200.0), (600.0, 200.0)])
+  hand = hand_of([blob(), labelled(leg(330.0, 150.0), :decoration), labelled(near, :decoration)])
+  expect hand.fingers.is_empty() and hand.decorations.map(it => it.mount) == [:on_palm, :towed]
 }

@@ -32,15 +32,17 @@ fn outline_of(ink: [Point]) -> List<Point> {
   if 0.35 * lines.area(band) < lines.area(ring) < 1.15 * lines.area(band) { ring } else { band }
 }
 
-// The palm is the most blob-like stroke. Having fingers counts too, so a big balloon beside a small
-// hand isn't mistaken for it.
-pub fn find(inks: [List<Point>]) -> Palm? {
-  claim (result is none) == inks.is_empty()
+// The palm is the most blob-like of the strokes at these positions. Having fingers counts too, so a
+// big balloon beside a small hand isn't mistaken for it.
+pub fn find(inks: [List<Point>], candidates: [Int]) -> Palm? {
+  proved require every i in candidates { 0 <= i < inks.size }
+
+  claim (result is none) == candidates.is_empty()
   claim if result is some(palm) {
-    0 <= palm.stroke < inks.size and identical(palm.ink, inks[palm.stroke])
+    candidates.has(palm.stroke) and identical(palm.ink, inks[palm.stroke])
   }
 
-  palms = List.filled_by(inks.size, i => Palm(i, inks[i]))
+  palms = candidates.map(i => Palm(i, inks[i]))
   best = try palms.max_by(palm => palm.score(inks))
   holders = palms.filter(palm => best.hangs_from(palm, inks))
   holders.max_by(palm => palm.score(inks)) else best
