@@ -51,7 +51,7 @@ fn height_of(crawler: Crawler, drawn: Point) -> F64 {
 }
 
 // The numbers here are README.md's, and not the code's constants.
-fn expect_fair_steps(crawler: Crawler) {
+pub fn expect_fair_steps(crawler: Crawler) {
   treaders = crawler.legs.filter(leg => leg.step is not none)
   longest = treaders.map(leg => leg.limb.finger.length()).max() else 0.0
   for i, finger in crawler.hand.fingers {

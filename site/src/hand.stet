@@ -61,6 +61,13 @@ pub fn Hand.of(strokes: [Stroke]) -> Hand? {
     }
   }
 
+  // One that's labelled Finger is a decoration only if there's a reason to give.
+  claim if result is some(hand) {
+    every part in hand.decorations {
+      if strokes[part.stroke].label == some(:finger) { hand.palm.misfit(part.ink) is not none }
+    }
+  }
+
   inks = strokes.map(stroke => stroke.points())
   body = try find(inks, palm_candidates(strokes))
   var fingers = List<Finger>(), loose = List<Decoration>()
@@ -109,7 +116,11 @@ fn palm_candidates(strokes: [Stroke]) -> List<Int> {
 }
 
 fn finger_line(body: Palm, ink: [Point], label: Label?) -> List<Point>? {
-  if label == some(:decoration) { none } else { body.finger_line(ink) }
+  match label {
+    some(:decoration) => none
+    some(:finger) => body.labelled_finger_line(ink)
+    some(:palm) | none => body.finger_line(ink)
+  }
 }
 
 spec fn is_ink_of(stroke: Int, ink: [Point], strokes: [Stroke]) -> Bool {

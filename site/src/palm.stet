@@ -9,6 +9,9 @@ const attaching_range = 26.0
 // A finger has to get at least this much further from the palm than it starts.
 const shortest_stub = 12.0
 
+// A loop is looked at in this many even steps.
+const loop_samples = 200
+
 // `outline` is the closed shape that's filled in, and `stroke` the position of its stroke.
 pub data Palm { stroke: Int, ink: List<Point>, outline: List<Point>, center: Point, radius: F64 }
   where 0.0 <= radius <= 1000.0
@@ -87,43 +90,119 @@ pub fn Palm.finger_line(self, ink: [Point]) -> List<Point>? {
   @middle_of_oval(ink) else @line_from_nearer_end(ink)
 }
 
-// A closed oval may have been begun anywhere, so it's read as if it was begun at the palm. One
-// that's joined by its side, like the brim of a hat, isn't a finger.
+// Whether a line's ends meet, or nearly, so that it may have been begun anywhere along it.
+fn is_closed(ink: [Point]) -> Bool {
+  ink[0].distance_to(lines.end(ink)) < 0.1 * lines.length(lines.hull(ink))
+}
+
+// A closed oval is read as if it was begun at the palm. One that's joined by its side, like the
+// brim of a hat, isn't a finger.
 fn Palm.middle_of_oval(self, ink: [Point]) -> List<Point>? {
-  perimeter = lines.length(lines.hull(ink))
-  if ink[0].distance_to(lines.end(ink)) >= 0.1 * perimeter { return none }
+  if not is_closed(ink) { return none }
   root = try List.filled_by(ink.size, i => i).min_by(i => ink[i].distance_to(@center))
 
   // One that really was begun there has its root between its two ends.
   if root == 0 or root == ink.size - 1 { return none }
-  middle = try @line_from_nearer_end(ink[root..].list() + ink[..=root])
+  middle = try @line_from_nearer_end(begun_at(ink, root))
+  perimeter = lines.length(lines.hull(ink))
   if middle[0].distance_to(lines.end(middle)) > 0.35 * perimeter { middle } else { none }
 }
 
+// The same loop, from the point at this position round to that point again.
+fn begun_at(ring: [Point], start: Int) -> List<Point> { ring[start..].list() + ring[..=start] }
+
 fn Palm.line_from_nearer_end(self, ink: [Point]) -> List<Point>? {
-  is_backward = @distance_to(lines.end(ink)) < @distance_to(ink[0])
-  line = if is_backward { ink.reversed() } else { ink.list() }
+  line = @nearer_end_first(ink)
   if not @is_near(line[0]) { return none }
 
-  reach = try line.map(point => @distance_to(point)).max()
+  reach = @reach_of(line)
   if reach < @distance_to(line[0]) + shortest_stub { return none }
 
   comes_back = @is_near(lines.end(line)) and reach >= @distance_to(lines.end(line)) + shortest_stub
   if comes_back { @middle_of_sausage(line, reach) } else { line }
 }
 
+fn Palm.nearer_end_first(self, ink: [Point]) -> List<Point> {
+  if @distance_to(lines.end(ink)) < @distance_to(ink[0]) { ink.reversed() } else { ink.list() }
+}
+
+// How far from the palm a line gets.
+fn Palm.reach_of(self, line: [Point]) -> F64 { @distance_to(line[@furthest(line)]) }
+
+fn Palm.furthest(self, line: [Point]) -> Int {
+  List.filled_by(line.size, i => i).max_by(i => @distance_to(line[i])) else panic("a line has ink")
+}
+
 // Children often draw round a finger. That gives the line up its middle, unless the loop is so fat
 // that it's more likely an ear or a hat.
 fn Palm.middle_of_sausage(self, line: [Point], reach: F64) -> List<Point>? {
-  // The tip is halfway round the far end, since a blunt finger's furthest point is a corner.
-  samples = lines.spaced_evenly(line, 200)
-  is_far = samples.map(point => @distance_to(point) > reach - shortest_stub)
-  tip = ((try is_far.find(true)) + (try is_far.find_last(true))) / 2
+  samples = lines.spaced_evenly(line, loop_samples)
+  middle = up_the_middle(samples, try @far_end(samples, reach))
+  width = lines.area(lines.closed(line)) / lines.length(middle)
+  if width < 0.45 * lines.length(middle) { middle } else { none }
+}
 
+// The tip is halfway round the far end, since a blunt finger's furthest point is a corner.
+fn Palm.far_end(self, samples: [Point], reach: F64) -> Int? {
+  halfway(samples.map(point => @distance_to(point) > reach - shortest_stub))
+}
+
+// The position that's halfway from the first of these that's true to the last.
+fn halfway(marks: [Bool]) -> Int? { ((try marks.find(true)) + (try marks.find_last(true))) / 2 }
+
+fn up_the_middle(samples: [Point], tip: Int) -> List<Point> {
   gaps = 40
   out = lines.spaced_evenly(samples[..=tip], gaps)
   back = lines.spaced_evenly(samples[tip..].reversed(), gaps)
-  middle = List.filled_by(gaps + 1, i => out[i].toward(back[i], 0.5))
-  width = lines.area(lines.closed(line)) / lines.length(middle)
-  if width < 0.45 * lines.length(middle) { middle } else { none }
+  List.filled_by(gaps + 1, i => out[i].toward(back[i], 0.5))
+}
+
+// Why a stroke can't be a finger, even if it's labelled as one.
+pub type Misfit = not_attached | not_sticking_out
+
+// A line is attached by one of its ends, and a closed loop by any part of it.
+pub fn Palm.misfit(self, ink: [Point]) -> Misfit? {
+  var holds: List<Point> = [ink[0], lines.end(ink)]
+  if is_closed(ink) { holds = ink.list() + lines.spaced_evenly(ink, loop_samples) }
+  gap = holds.map(point => @distance_to(point)).min() else panic("a line has ends")
+  if gap > attaching_range { return :not_attached }
+  if @reach_of(ink) < gap + shortest_stub { :not_sticking_out } else { none }
+}
+
+// Like `finger_line`, for a stroke that's labelled Finger, which may be a loop of any shape.
+pub fn Palm.labelled_finger_line(self, ink: [Point]) -> List<Point>? {
+  claim (result is none) == (@misfit(ink) is not none)
+
+  if @misfit(ink) is not none { return none }
+  if is_closed(ink) { return @middle_of_any_loop(@begun_at_base(ink)) }
+
+  // All that's left for the guess to refuse is a loop that's too fat.
+  @line_from_nearer_end(ink) else @middle_of_any_loop(@nearer_end_first(ink))
+}
+
+// A closed loop's root is halfway along the part that's nearest the palm. If it lies across the
+// palm, that may be out in the air, and the root is then as close to there as it can be attached.
+fn Palm.begun_at_base(self, ink: [Point]) -> List<Point> {
+  ring = lines.spaced_evenly(begun_at(ink, @furthest(ink)), loop_samples)
+  gaps = ring.map(point => @distance_to(point))
+  least = gaps.min() else panic("a loop has ink")
+  base = halfway(gaps.map(gap => gap < least + shortest_stub)) else panic("one gap is the least")
+  root =
+    List.filled_by(ring.size, i => i).min_by(i => (max(gaps[i], attaching_range), (i - base).abs()))
+  begun_at(ring, root else panic("a loop has ink"))
+}
+
+// Halfway between two lobes may be back at the palm, and the tip is then the end of the longer one.
+fn Palm.middle_of_any_loop(self, line: [Point]) -> List<Point> {
+  samples = lines.spaced_evenly(line, loop_samples)
+  root = line[0].toward(lines.end(line), 0.5)
+  if @far_end(samples, @reach_of(line)) is some(tip) and @is_beyond(samples[tip], root) {
+    return up_the_middle(samples, tip)
+  }
+
+  up_the_middle(samples, @furthest(samples))
+}
+
+fn Palm.is_beyond(self, tip: Point, root: Point) -> Bool {
+  @distance_to(tip) > @distance_to(root) and tip.distance_to(root) >= shortest_stub
 }

@@ -19,6 +19,9 @@ pub fn ring(x: F64, y: F64, radius: F64) -> Stroke {
 // It runs from 300 to 420 across, and from 140 to 260 down.
 pub fn blob() -> Stroke { ring(360.0, 200.0, 60.0) }
 
+// The ticket on repairs has its blob a little higher.
+pub fn high_blob() -> Stroke { ring(360.0, 180.0, 60.0) }
+
 // A straight finger that hangs from the blob.
 pub fn leg(x: F64, length: F64) -> Stroke { line([(x, 250.0), (x, 250.0 + length)]) }
 
