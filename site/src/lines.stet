@@ -1,6 +1,9 @@
 // Measures a line of ink, which is a list of one or more points.
 import ./geometry { Point }
 
+// Two lengths that differ by less than this are the same but for rounding, and so they tie.
+pub const rounding = 1e-9
+
 pub data Bounds { left: F64, top: F64, right: F64, bottom: F64 }
 
 pub fn Bounds.width(self) -> F64 { @right - @left }

@@ -27,6 +27,19 @@ pub fn leg(x: F64, length: F64) -> Stroke { line([(x, 250.0), (x, 250.0 + length
 
 pub fn labelled(stroke: Stroke, label: Label?) -> Stroke { Stroke { ..stroke, label } }
 
+// A hand with three fingers that's been traced in one line, from a corner or the middle fingertip.
+pub fn traced_hand(is_begun_at_tip: Bool = false) -> Stroke {
+  to_tip: List<(F64, F64)> = [
+    (270.0, 90.0), (450.0, 90.0), (450.0, 340.0), (414.0, 340.0), (414.0, 200.0), (378.0, 200.0),
+    (378.0, 350.0),
+  ]
+  from_tip: List<(F64, F64)> = [
+    (342.0, 350.0), (342.0, 200.0), (306.0, 200.0), (306.0, 340.0), (270.0, 340.0),
+  ]
+  if not is_begun_at_tip { return line(to_tip + from_tip + [to_tip[0]]) }
+  line([(360.0, 350.0)].list() + from_tip + to_tip + [(360.0, 350.0)])
+}
+
 // A palm of any size, with lines that wander off it in any direction.
 pub fn wild_strokes(seed: Int) -> List<Stroke> {
   var dice = random.new(seed)

@@ -49,3 +49,17 @@ pub fn Stroke.through(points: [Point]) -> Stroke {
 }
 
 pub fn Stroke.points(self) -> List<Point> { @dots.map(dot => dot.point()) }
+
+// One line of dots and then another, with a straight join unless they already meet.
+pub fn joined(first: [Dot], second: [Dot]) -> List<Dot> {
+  claim result.size >= max(first.size, second.size)
+  claim every dot: Dot { result.has(dot) == (first.has(dot) or second.has(dot)) }
+
+  if first.is_empty() or first.last() != second.first() { return first.list() + second }
+  first.list() + second[1..]
+}
+
+// Whether some stroke has this dot.
+pub spec fn is_inked(dot: Dot, strokes: [Stroke]) -> Bool {
+  any stroke in strokes { stroke.dots.has(dot) }
+}
