@@ -37,7 +37,7 @@ main { min-height: 100dvh; background: #f3e7d0; color: var(--ink) }
   align-items: start;
 
   /* In a short window the desk is narrower, so that the whole board shows below the parade. */
-  max-width: clamp(62rem, (100dvh - 395px) * 2.67 + 60px, 88rem);
+  max-width: clamp(62rem, (100dvh - 422px) * 2.67 + 60px, 88rem);
   margin: 0 auto;
   padding: 0.9rem 1.25rem 3rem;
 }

@@ -1,3 +1,11 @@
+/* Each tool has its name under its picture, so that they all fit in one row. */
+.segmented button { flex-direction: column; gap: 0; height: auto; min-width: 3.1rem; padding: 0.2rem 0.4rem; font-size: 0.78rem; line-height: 1.2 }
+header { padding-block: 0.25rem }
+
+/* This keeps to one line, so that a hint never moves the sheet under the pointer. */
+.coach { margin: 0; padding: 0.15rem 0.9rem; background: #143558; color: var(--chalk); font-size: min(0.9rem, 3.4vw); line-height: 1.3rem; text-align: center }
+.coach.missed { background: var(--brass); color: var(--ink) }
+
 .sheet {
   background: radial-gradient(circle at 50% 40%, #26598f, var(--blueprint));
   cursor: crosshair;
@@ -16,6 +24,9 @@
 
 .erasing { cursor: cell }
 .erasing .trail { stroke: rgb(255 150 170 / 0.5); stroke-width: 28 }
+
+.blade { stroke: #ff9482; stroke-width: 4; stroke-dasharray: 10 9 }
+.range { fill: rgb(255 255 255 / 0.2); stroke: var(--brass); stroke-width: 2 }
 
 .example path { stroke: rgb(255 255 255 / 0.4); stroke-width: 4; stroke-dasharray: 3 12 }
 .example text { fill: #d5e7fb; font-size: 25px }

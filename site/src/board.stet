@@ -1,11 +1,12 @@
 // The drawing board, which shows what the page has made of each stroke.
 import icons { Icon }
-import ./drawing
+import ./drawing { Gesture, Miss, Tool }
 import ./finger { Finger }
 import ./geometry { Point }
 import ./hand { Hand }
 import ./sketch { board_height, board_width }
 import ./svg
+import ./tape { taping_range }
 
 pub view Board() {
   <section id="board" class="panel" aria-labelledby="board-title">
@@ -13,6 +14,9 @@ pub view Board() {
       <h2 id="board-title">"Drawing board"</h2>
       <Tools/>
     </header>
+    <p class="coach" class.missed={drawing.miss is not none} role="status">
+      if drawing.miss is some(miss) { {hint(miss)} } else { {purpose(drawing.tool)} }
+    </p>
     <Sheet/>
     <footer class="bar">
       <p class="tally" role="status">
@@ -30,16 +34,10 @@ fn tally(hand: Hand) -> Text {
 
 view Tools() {
   <div class="segmented" role="group" aria-label="Tool">
-    <button aria-pressed={drawing.tool == :pen} on.click={drawing.pick_up(:pen)}>
-      <Icon name={icons.pencil}/>"Pen"
-    </button>
-    <button
-      aria-pressed={drawing.tool == :eraser}
-      disabled={drawing.strokes.is_empty()}
-      on.click={drawing.pick_up(:eraser)}
-    >
-      <Icon name={icons.eraser}/>"Eraser"
-    </button>
+    <ToolButton tool={:pen}><Icon name={icons.pencil}/>"Pen"</ToolButton>
+    <ToolButton tool={:eraser}><Icon name={icons.eraser}/>"Eraser"</ToolButton>
+    <ToolButton tool={:snip}><Icon name={icons.scissors}/>"Snip"</ToolButton>
+    <ToolButton tool={:tape}><Icon name={icons.bandage}/>"Tape"</ToolButton>
   </div>
   <button
     class="ghost icon"
@@ -64,6 +62,29 @@ view Tools() {
   </button>
 }
 
+view ToolButton(tool: Tool, children: view()) {
+  <button
+    aria-pressed={drawing.tool == tool}
+    disabled={tool != :pen and drawing.strokes.is_empty()}
+    on.click={drawing.pick_up(tool)}
+  >
+    children()
+  </button>
+}
+
+table purpose(tool: Tool) -> Str {
+  :pen    => "Draw a blob, and lines that stick out of it."
+  :eraser => "Rub a line to take it away."
+  :snip   => "Drag across a line or a finger to cut it."
+  :tape   => "Tap where two lines' ends meet to join them."
+}
+
+table hint(miss: Miss) -> Str {
+  :nothing_crossed    => "Missed! Drag right across a line to cut it."
+  :too_many_crossings => "Too many lines! Snip one finger at a time."
+  :no_two_ends        => "Missed! Tap where two different lines end."
+}
+
 fn on_board(event: PointerEvent) -> Point {
   Point(event.x, event.y) * (F64(board_width) / event.width)
 }
@@ -77,8 +98,8 @@ view Sheet() {
     aria-label="Your drawing"
     on.pointerdown={if event.button == 0 { drawing.press(event.id, on_board(event)) }}
     on.pointermove={drawing.drag(event.id, on_board(event))}
-    on.pointerup={drawing.release(event.id)}
-    on.pointercancel={drawing.release(event.id)}
+    on.pointerup={drawing.release(event.id, on_board(event))}
+    on.pointercancel={drawing.release(event.id, none)}
   >
     <pattern id="squares" width="30" height="30" patternUnits="userSpaceOnUse">
       <path class="squares" d="M 30 0 H 0 V 30"/>
@@ -89,10 +110,16 @@ view Sheet() {
     } else {
       <Example/>
     }
-    if drawing.gesture is some(gesture) {
-      <path class="trail" d={svg.path(gesture.trail.points())}/>
-    }
+    if drawing.gesture is some(gesture) { <Trail gesture={gesture}/> }
   </svg>
+}
+
+view Trail(gesture: Gesture) {
+  match gesture.tool {
+    :pen | :eraser => <path class="trail" d={svg.path(gesture.trail.points())}/>
+    :snip => <path class="blade" d={svg.path([gesture.from, gesture.to])}/>
+    :tape => <circle class="range" cx={gesture.to.x} cy={gesture.to.y} r={taping_range}/>
+  }
 }
 
 // A blank board has a faint hand to trace.

@@ -6,13 +6,19 @@ import ./doodle { Breed }
 import ./geometry { Point }
 import ./lines
 import ./sketch { Stroke }
+import ./snip { Blade }
+import ./tape { tape }
 
 const eraser_radius = 14.0
 
-pub type Tool = pen | eraser
+pub type Tool = pen | eraser | snip | tape
+
+// Why the last repair changed nothing.
+pub type Miss = nothing_crossed | too_many_crossings | no_two_ends
 
 // One pointer's press. Nothing changes until it's let go, so the whole of it is one step to undo.
-pub data Gesture { pointer: Int, tool: Tool, trail: Stroke }
+// The trail stops at the board's edge and ignores trembles, so a repair goes by `from` and `to`.
+pub data Gesture { pointer: Int, tool: Tool, trail: Stroke, from: Point, to: Point }
 
 // Each tab has a board of its own, which outlasts a reload.
 live saved = storage.slot("board", List<Stroke>(), area: :tab)
@@ -21,32 +27,59 @@ var scribbles_made = 0
 
 pub var tool = Tool.pen
 pub var gesture: Gesture? = none
+pub var miss: Miss? = none
 
 pub live strokes = @saved.value
 pub live plan = Crawler.of(@strokes).map(it => Frozen.of(it))
 pub live can_undo = @history.can_undo()
 pub live can_redo = @history.can_redo()
 
-pub fn pick_up(chosen: Tool) { @tool = chosen }
+pub fn pick_up(chosen: Tool) {
+  @tool = chosen
+  @miss = none
+}
 
 // A second pointer is ignored, since it's most likely the side of a hand on the screen.
 pub fn press(pointer: Int, point: Point) {
   if @gesture is some(held) and held.pointer != pointer { return }
-  @gesture = Gesture { pointer, tool: @tool, trail: Stroke.start(point) }
+  at = point.rounded()
+  @gesture = Gesture { pointer, tool: @tool, trail: Stroke.start(point), from: at, to: at }
+  @miss = none
 }
 
 pub fn drag(pointer: Int, point: Point) {
-  if edit @gesture is some(held) and held.pointer == pointer { held.trail.extend_to(point) }
+  if edit @gesture is some(held) and held.pointer == pointer {
+    held.trail.extend_to(point)
+    held.to = point.rounded()
+  }
 }
 
-pub fn release(pointer: Int) {
+// There's no point if the browser has interrupted a touch. That keeps what was drawn or rubbed out,
+// but repairs nothing.
+pub fn release(pointer: Int, point: Point?) {
   held = @gesture else return
   if held.pointer != pointer { return }
   @gesture = none
+  at = point?.rounded()
   match held.tool {
     :pen => change_to(@strokes + [held.trail])
     :eraser => change_to(after_erasing(@strokes, held.trail))
+    :snip => snip_along(Blade { from: held.from, to: at else return })
+    :tape => tape_at(at else return)
   }
+}
+
+fn snip_along(blade: Blade) {
+  cut = blade.snip(@strokes) catch refusal {
+    @miss = if refusal == :missed { :nothing_crossed } else { :too_many_crossings }
+    return
+  }
+
+  change_to(cut)
+}
+
+fn tape_at(tap: Point) {
+  if tape(@strokes, tap) is some(taped) { change_to(taped) } else { @miss = :no_two_ends }
 }
 
 fn after_erasing(before: [Stroke], trail: Stroke) -> List<Stroke> {
@@ -87,5 +120,6 @@ pub fn step_forward() {
 
 fn show(take next: List<Stroke>) {
   if next.is_empty() { @tool = :pen }
+  @miss = none
   @saved.set(next)
 }

@@ -13,6 +13,7 @@ pub fn Point.cross(self, other: Point) -> F64 { @x * other.y - @y * other.x }
 pub fn Point.length_squared(self) -> F64 { @x * @x + @y * @y }
 pub fn Point.length(self) -> F64 { @length_squared().sqrt() }
 pub fn Point.distance_to(self, other: Point) -> F64 { (other - self).length() }
+pub fn Point.rounded(self) -> Point { Point(@x.round(), @y.round()) }
 pub fn Point.toward(self, other: Point, share: F64) -> Point { self + (other - self) * share }
 
 // The angle from this direction to the other, from -pi to pi.

@@ -2,6 +2,7 @@
 import json
 import test_tabs { BrowserTab, css, open_blank_tab }
 import ./geometry { Point }
+import ./scribbles { line }
 import ./sketch { Stroke }
 import ./worker { Design }
 
@@ -27,6 +28,19 @@ pub fn draw(tab: BrowserTab, strokes: [Stroke]) {
     tab.pointer_up()
   }
 }
+
+pub fn snip(tab: BrowserTab, from: (F64, F64), to: (F64, F64)) {
+  tab.click("Snip")
+  draw(tab, [line([from, to])])
+}
+
+pub fn tap_with(tab: BrowserTab, tool: Str, at: (F64, F64)) {
+  tab.click(tool)
+  draw(tab, [line([at])])
+}
+
+pub fn coach(tab: BrowserTab) -> Text { tab.texts(css(".coach")).join("") }
+pub fn crawl(tab: BrowserTab) -> Text { tab.texts(css(".verdict strong")).join("").trim() }
 
 pub fn tally(tab: BrowserTab) -> Text { tab.texts(css(".tally")).join("") }
 
