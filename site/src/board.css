@@ -6,6 +6,9 @@ header { padding-block: 0.25rem }
 .coach { margin: 0; padding: 0.15rem 0.9rem; background: #143558; color: var(--chalk); font-size: min(0.9rem, 3.4vw); line-height: 1.3rem; text-align: center }
 .coach.missed { background: var(--brass); color: var(--ink) }
 
+.reading { flex: 1 1 19rem }
+.tally { margin: 0 }
+
 .sheet {
   background: radial-gradient(circle at 50% 40%, #26598f, var(--blueprint));
   cursor: crosshair;
@@ -52,8 +55,17 @@ header { padding-block: 0.25rem }
   from { scale: 3; opacity: 0 }
 }
 
-/* A phone has room for the tools in one row, if the heading is left to screen readers. */
-@media (max-width: 34rem) {
+#board { container-type: inline-size }
+
+/* A narrow board has room for the tools in one row, if the heading is left to screen readers. */
+@container (27.5rem <= width < 37.5rem) {
   h2 { position: absolute; clip-path: inset(50%) }
   header { justify-content: space-between }
+}
+
+/* On a phone, they have a row to themselves. */
+@container (width < 27.5rem) {
+  header { row-gap: 0.1rem; padding-bottom: 0.4rem }
+  .segmented { order: 1; width: 100% }
+  .segmented button { flex: 1 }
 }

@@ -4,6 +4,8 @@ import ./drawing { Gesture, Miss, Tool }
 import ./finger { Finger }
 import ./geometry { Point }
 import ./hand { Hand }
+import ./labels { labelling_range }
+import ./marks { Highlight, LabelMenu, Marks, Objections }
 import ./sketch { board_height, board_width }
 import ./svg
 import ./tape { taping_range }
@@ -18,10 +20,14 @@ pub view Board() {
       if drawing.miss is some(miss) { {hint(miss)} } else { {purpose(drawing.tool)} }
     </p>
     <Sheet/>
+    if drawing.choice is some(choice) { <LabelMenu choice={choice}/> }
     <footer class="bar">
-      <p class="tally" role="status">
-        if drawing.plan is some(plan) { {tally(plan.hand)} } else { "Nothing drawn yet." }
-      </p>
+      <div class="reading">
+        <p class="tally" role="status">
+          if drawing.plan is some(plan) { {tally(plan.hand)} } else { "Nothing drawn yet." }
+        </p>
+        <Objections/>
+      </div>
       <button on.click={drawing.scribble()}><Icon name={icons.dices}/>"Scribble one for me"</button>
     </footer>
   </section>
@@ -38,6 +44,7 @@ view Tools() {
     <ToolButton tool={:eraser}><Icon name={icons.eraser}/>"Eraser"</ToolButton>
     <ToolButton tool={:snip}><Icon name={icons.scissors}/>"Snip"</ToolButton>
     <ToolButton tool={:tape}><Icon name={icons.bandage}/>"Tape"</ToolButton>
+    <ToolButton tool={:label}><Icon name={icons.tag}/>"Label"</ToolButton>
   </div>
   <button
     class="ghost icon"
@@ -77,12 +84,14 @@ table purpose(tool: Tool) -> Str {
   :eraser => "Rub a line to take it away."
   :snip   => "Drag across a line or a finger to cut it."
   :tape   => "Tap where two lines' ends meet to join them."
+  :label  => "Tap a line to say what it is."
 }
 
 table hint(miss: Miss) -> Str {
   :nothing_crossed    => "Missed! Drag right across a line to cut it."
   :too_many_crossings => "Too many lines! Snip one finger at a time."
   :no_two_ends        => "Missed! Tap where two different lines end."
+  :no_stroke          => "Missed! Tap right on a line to label it."
 }
 
 fn on_board(event: PointerEvent) -> Point {
@@ -100,13 +109,17 @@ view Sheet() {
     on.pointermove={drawing.drag(event.id, on_board(event))}
     on.pointerup={drawing.release(event.id, on_board(event))}
     on.pointercancel={drawing.release(event.id, none)}
+    // A touch is followed by a click, which would shut the choices that it has just opened.
+    on.touchend={if drawing.choice is not none { event.prevent_default() }}
   >
     <pattern id="squares" width="30" height="30" patternUnits="userSpaceOnUse">
       <path class="squares" d="M 30 0 H 0 V 30"/>
     </pattern>
     <rect width={board_width} height={board_height} fill="url(#squares)"/>
+    if drawing.choice is some(choice) { <Highlight choice={choice}/> }
     if drawing.plan is some(plan) {
       <Blueprint hand={plan.hand}/>
+      <Marks/>
     } else {
       <Example/>
     }
@@ -119,6 +132,7 @@ view Trail(gesture: Gesture) {
     :pen | :eraser => <path class="trail" d={svg.path(gesture.trail.points())}/>
     :snip => <path class="blade" d={svg.path([gesture.from, gesture.to])}/>
     :tape => <circle class="range" cx={gesture.to.x} cy={gesture.to.y} r={taping_range}/>
+    :label => <circle class="range" cx={gesture.to.x} cy={gesture.to.y} r={labelling_range}/>
   }
 }
 

@@ -4,17 +4,21 @@ import extra/undo
 import ./crawler { Crawler }
 import ./doodle { Breed }
 import ./geometry { Point }
+import ./labels { relabelled, stroke_at }
 import ./lines
-import ./sketch { Stroke }
+import ./sketch { Label, Stroke }
 import ./snip { Blade }
 import ./tape { tape }
 
 const eraser_radius = 14.0
 
-pub type Tool = pen | eraser | snip | tape
+pub type Tool = pen | eraser | snip | tape | label
 
 // Why the last repair changed nothing.
-pub type Miss = nothing_crossed | too_many_crossings | no_two_ends
+pub type Miss = nothing_crossed | too_many_crossings | no_two_ends | no_stroke
+
+// A stroke that's been tapped, and is waiting for its label.
+pub data Choice { position: Int, stroke: Stroke, tap: Point }
 
 // One pointer's press. Nothing changes until it's let go, so the whole of it is one step to undo.
 // The trail stops at the board's edge and ignores trembles, so a repair goes by `from` and `to`.
@@ -28,6 +32,7 @@ var scribbles_made = 0
 pub var tool = Tool.pen
 pub var gesture: Gesture? = none
 pub var miss: Miss? = none
+pub var choice: Choice? = none
 
 pub live strokes = @saved.value
 pub live plan = Crawler.of(@strokes).map(it => Frozen.of(it))
@@ -66,6 +71,7 @@ pub fn release(pointer: Int, point: Point?) {
     :eraser => change_to(after_erasing(@strokes, held.trail))
     :snip => snip_along(Blade { from: held.from, to: at else return })
     :tape => tape_at(at else return)
+    :label => offer_labels(at else return)
   }
 }
 
@@ -81,6 +87,20 @@ fn snip_along(blade: Blade) {
 fn tape_at(tap: Point) {
   if tape(@strokes, tap) is some(taped) { change_to(taped) } else { @miss = :no_two_ends }
 }
+
+fn offer_labels(tap: Point) {
+  if stroke_at(@strokes, tap) is some(position) {
+    @choice = Choice { position, stroke: @strokes[position], tap }
+  } else {
+    @miss = :no_stroke
+  }
+}
+
+pub fn choose(label: Label?) {
+  if @choice is some(made) { change_to(relabelled(@strokes, made.position, label)) }
+}
+
+pub fn stop_choosing() { @choice = none }
 
 fn after_erasing(before: [Stroke], trail: Stroke) -> List<Stroke> {
   gaps = (lines.length(trail.points()) / eraser_radius).ceil().to_int_clamped(low: 1)
@@ -121,5 +141,8 @@ pub fn step_forward() {
 fn show(take next: List<Stroke>) {
   if next.is_empty() { @tool = :pen }
   @miss = none
+
+  // Another stroke may now be where the tapped one was.
+  @choice = none
   @saved.set(next)
 }
