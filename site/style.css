@@ -53,11 +53,15 @@ main { min-height: 100dvh; background: #f3e7d0; color: var(--ink) }
 .bar { display: flex; flex-wrap: wrap; align-items: center; gap: 0.4rem; min-height: 3.25rem; padding: 0.45rem 0.9rem }
 .bar > :first-child { margin: 0 auto 0 0 }
 
-/* In their usual corner, toasts would cover the Send button. */
-.toasts { --toasts-inset: auto auto 1rem 1rem }
+/* At the bottom, toasts would cover the tally or the Send button. */
+.toasts { --toasts-inset: 0.5rem 1rem auto auto }
 
 h2 { font-size: 1.1rem; font-weight: 800 }
 
 @media (max-width: 56rem) {
   .desk { grid-template-columns: minmax(0, 1fr); gap: 0.9rem; padding: 0.75rem 0.5rem 2rem }
+
+  /* In one column the tally scrolls past every corner, so toasts keep to the other half of the window. */
+  .toasts { max-height: min(50dvh - 2rem, 24rem) !important }
+  .tally-high .toasts { --toasts-inset: auto 1rem 1rem auto }
 }

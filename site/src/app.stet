@@ -1,6 +1,8 @@
 // Scribble a palm and some fingers, and the page turns them into a robot hand that crawls to work.
+import page
 import router
 import site
+import viewport
 import widgets/shortcuts { Command, Listener }
 import widgets/toasts
 import widgets/tooltips
@@ -35,11 +37,30 @@ task guard_unsaved_work {
   await router.ask_before_leaving("Leave, and lose the hand that isn't saved?")
 }
 
+// This is when style.css has the desk in one column, and moves toasts out of the tally's way.
+const single_column = "(max-width: 56rem)"
+
+// Whether the tally is above the middle of the window.
+var is_tally_high = false
+
+task watch_tally {
+  restart on viewport.width
+
+  while Window.matches_media(single_column) {
+    if page.rect(".tally") is some(box) {
+      @is_tally_high = box.y + box.height / 2.0 < F64(Window.size().1) / 2.0
+    }
+
+    await Window.wait_for(["scroll", "resize"])
+  }
+}
+
 view Page() {
   var listener = Listener()
 
   <main
     class="light"
+    class.tally-high={@is_tally_high}
     on.keydown={if @listener.press(event, commands) is some(shortcut) { run(shortcut) }}
   >
     <Workshop/>

@@ -15,6 +15,25 @@ test "a laptop shows the parade, the whole board and the Send button at once" {
   }
 }
 
+test "no message covers the tally, however the page is scrolled" {
+  set_time_limit(120s)
+  (width, height) = each((1280, 800), (390, 800), (800, 400))
+  tab = open_tab("/")
+  tab.resize(width, height)
+  tab.set_frame_rate(10)
+  for name in ["Ratchet", "Boing", "Old Clank", "Skitter", "Grabs"] {
+    tab.press_in("Retire {name}", "enter")
+  }
+
+  tab.scroll_by(css("html"), 0.0, -5000.0)
+  for _ in 0..12 {
+    wait(300ms)
+    expect tab.count(css(".toast")) == 5
+    expect not tab.bounding_box(css(".toasts")).overlaps(tab.bounding_box(css(".tally")))
+    tab.scroll_by(css("html"), 0.0, 70.0)
+  }
+}
+
 test "clicking about at random breaks nothing" {
   set_time_limit(120s)
   tab = open_tab("/")
