@@ -46,6 +46,13 @@ spec fn is_cut_at(dot: Dot, cuts: [Cut]) -> Bool {
 
 // The piece with the stroke's start comes first.
 fn pieces(stroke: Stroke, cuts: [Cut]) -> List<Stroke> {
+  claim every dot in stroke.dots { is_inked(dot, result) }
+  claim every piece in result {
+    every dot in piece.dots { stroke.dots.has(dot) or is_cut_at(dot, cuts) }
+  }
+
+  claim if cuts.is_empty() { result == [stroke] }
+
   (first, last) = (cuts.first() else return [stroke], cuts[cuts.size - 1])
   head = joined(stroke.dots[..first.at], [first.dot])
   tail = joined([last.dot], stroke.dots[last.at..])

@@ -28,6 +28,7 @@ pub fn tape(strokes: [Stroke], tap: Point) -> List<Stroke>? {
   taped[earlier.stroke] =
     join(strokes[earlier.stroke], earlier.is_start, strokes[later.stroke], later.is_start)
   taped.remove(later.stroke)
+  prove is_merged(taped, strokes, earlier.stroke, later.stroke)
   taped
 }
 
