@@ -1,4 +1,4 @@
-import ./scribbles { labelled, line, wild_strokes }
+import ./scribbles { labelled, line, repaired, wild_strokes }
 
 test "a hand comes out of its link as it went in" (
   paint: Paint,
@@ -62,4 +62,9 @@ test "each label comes out of a link on its own stroke, unless the link is cut s
 
   expect unpack(code) == gift
   for size in 0..code.size { expect unpack(code.first_bytes(size)) is none }
+}
+
+test "a hand fits in a link, however it's been repaired" (seed: u32) {
+  gift = Gift { name: "", paint: :red, strokes: repaired(wild_strokes(seed), seed) }
+  expect unpack(pack(gift) else "") == gift
 }

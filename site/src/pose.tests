@@ -1,6 +1,9 @@
+import ./crawler { expect_fair_steps }
 import ./gait { Style }
 import ./rhythm { cycle }
-import ./scribbles { crawler_with, crooked_strokes, hand_of, leg, line, ring, wild_strokes }
+import ./scribbles {
+  crawler_with, crooked_strokes, hand_of, leg, line, repaired, ring, wild_strokes,
+}
 import ./sketch { Stroke }
 
 // Watches two cycles, going by where each bone is drawn and not by the joints that are proved.
@@ -174,4 +177,12 @@ test "a knuckle may go all but 10 below the floor, and not a hair further" {
 
   // With no remedy, this would go 10.03 under.
   expect deepest_joint(Crawler(hand_of(crooked_strokes(6043))), 1) <= 10.0
+}
+
+test "a hand keeps the rules of a crawl, however it's been repaired" (seed: u32) {
+  crawler = Crawler(hand_of(repaired(each(wild_strokes(seed), crooked_strokes(seed)), seed)))
+  expect deepest_joint(crawler, 37) <= 10.0
+  expect_knuckles_keep_their_sides(crawler)
+  expect_fair_steps(crawler)
+  expect_a_sound_crawl(crawler)
 }

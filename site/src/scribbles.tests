@@ -4,7 +4,11 @@ import random
 import ./crawler { Crawler }
 import ./geometry { Point }
 import ./hand { Hand }
+import ./labels { relabelled }
+import ./lines
 import ./sketch { Label, Stroke }
+import ./snip { Blade }
+import ./tape { tape }
 
 pub fn line(corners: [(F64, F64)]) -> Stroke {
   Stroke.through(corners.map(((x, y)) => Point(x, y)))
@@ -76,6 +80,24 @@ pub fn crooked_strokes(seed: Int) -> List<Stroke> {
     }
 
     strokes.push(Stroke.through(points))
+  }
+
+  strokes
+}
+
+// A drawing after a dozen tries with Snip, Tape and Label, each aimed at a stroke.
+pub fn repaired(drawn: [Stroke], seed: Int) -> List<Stroke> {
+  var dice = random.new(seed), strokes = drawn.list()
+  for _ in 0..12 {
+    at = dice.below(strokes.size)
+    ink = lines.spaced_evenly(strokes[at].points(), 10)
+    (aim, swing) = (ink[dice.below(11)], Point.at_angle(tau * dice.float()) * 90.0 * dice.float())
+    blade = Blade { from: (aim - swing).rounded(), to: (aim + swing).rounded() }
+    strokes = match dice.below(3) {
+      0 => blade.snip(strokes) catch _ { continue }
+      1 => tape(strokes, ink[10 * dice.below(2)].rounded()) else continue
+      else => relabelled(strokes, at, Label.all.get(dice.below(4)))
+    }
   }
 
   strokes
