@@ -54,7 +54,12 @@ test "a stroke that crosses at a drawn dot, or runs along the blade first, is cu
 }
 
 test "three snips free a traced hand's fingers, wherever it was begun" {
-  var strokes: List<Stroke> = [traced_hand(is_begun_at_tip: each(false, true))]
+  corners = traced_hand(is_begun_at_tip: each(false, true))
+
+  // A slow pen leaves a dot every few units.
+  var strokes: List<Stroke> = [
+    each(corners, Stroke.through(lines.spaced_evenly(corners.points(), 400))),
+  ]
   for (from, to) in [(405.0, 460.0), (330.0, 390.0), (260.0, 315.0)] {
     strokes = level(from, to, 215.0).snip(strokes)
   }
