@@ -5,6 +5,7 @@ palm, puts knuckles at the fingers' sharpest bends, and works out a crawl, which
 treadmill as you draw. Paint it, name it and press **Send to work**, and it joins the parade to the
 workbench.
 
+- If the page misreads a hand, **Snip**, **Tape** and **Label** repair it.
 - **Scribble one for me** draws a hand for you, and works from the keyboard.
 - The crew is kept in your browser. From a hand's card you can remix it, retire it, or copy a link
   that holds the whole drawing. A link has room for 200 strokes and a good deal of ink, and one
@@ -27,8 +28,9 @@ in Chromium.
 
 ## What a drawing becomes
 
-The most blob-like stroke is the **palm**. A line that starts or ends near it and sticks out is a
-**finger**. So is a thin loop that sticks out, wherever it was begun, and its bones go up its middle.
+Unless a label says otherwise, the most blob-like stroke is the **palm**. A line that starts or ends
+near it and sticks out is a **finger**. So is a thin loop that sticks out, wherever it was begun, and
+its bones go up its middle.
 A finger has a knuckle at each of up to four sharp bends, and one more if it would otherwise be too
 stiff. Anything else is a **decoration**. That rides on the palm if it touches the palm, or any
 decoration that rides there, whatever order they were drawn in. Otherwise it rides on a finger that it
@@ -58,8 +60,9 @@ first of these that fits, and the others trail along. The one with the least roo
 ## Repairing a misread hand
 
 Three tools sit beside Pen and Eraser, and a line on the board says what the chosen one does. Each
-repair is one step to undo. A drag or a tap that changes nothing makes no step, and a miss gets a hint.
-A tap counts where it's let go, and a touch that the browser interrupts repairs nothing.
+repair is one step to undo. A drag or a tap that changes nothing makes no step, and a miss gets a hint
+in that line. A tap counts where it's let go, and a touch that the browser interrupts repairs nothing.
+The page's other messages keep clear of the tally.
 
 **Snip** cuts along the straight line from press to release, to the nearest unit.
 
@@ -78,16 +81,17 @@ go to the earlier stroke, then to its start. The two become one unlabelled strok
 between those ends, with the earlier one's place and direction.
 
 **Label** takes the nearest stroke within 14 of the tap, or the latest in a tie, and offers four
-choices. The board marks a labelled stroke with P, F or D. A label stays with its stroke on the board,
-on the crew and in a link.
+choices. The board marks a labelled stroke with P, F or D, in red if the label can't be obeyed. A label
+stays with its stroke on the board, on the crew and in a link. A link with two Palms is refused.
 
 - **Palm** makes it the palm, and any other stroke labelled Palm loses its label. With no Palm label,
   the palm is guessed among the unlabelled strokes, though labelled ones still count as attached to
   them. If there are none, it's guessed among all, and the board says that a label was overruled.
 - **Finger** makes it a finger if it's attached and sticks out, however fat a loop it is. It's attached
   if an end, or any part of a closed loop, is within 26 of the palm, and it sticks out if it gets 12
-  further away than that. A loop's bones go up its middle. Otherwise it's a decoration, and the board
-  says why. It keeps its label, and becomes a finger once it qualifies.
+  further away than that. Otherwise it's a decoration, and the board says why. It keeps its label, and
+  becomes a finger once it qualifies. A loop's bones go up its middle. A loop is closed if the gap
+  between its ends is under a tenth of the way round it.
 - **Decoration** makes it ride or be towed, like any other.
 - **Guess** removes its label.
 
@@ -99,8 +103,26 @@ They stop short of the SVG, and say nothing of a call that panics.
 **Every stroke becomes exactly one body, finger or decoration.** This is proved for any drawing that
 isn't blank, and so is that there are no other parts. It's also proved that the palm and the
 decorations keep their strokes' ink, and that no decoration rides on a bone that isn't there. Which
-kind a stroke becomes is only tested, as are where a decoration rides, and that a finger uses all of
-its stroke.
+kind an unlabelled stroke becomes is only tested, as are where a decoration rides, and that a finger
+uses all of its stroke.
+
+**Snip and Tape never lose or move ink.** It's proved that every drawn point is still in some stroke
+afterward. Tape is proved to add no point, to leave one unlabelled stroke in place of two, and to keep
+the others as they were and in order. Snip is proved to add only the cut points that it found, and to
+keep each stroke in which it found none. Finding the crossings and the ends is only tested, as are the
+order of a stroke's points, the joins, and the places and labels of Snip's pieces.
+
+**A label stays with its own stroke, and is obeyed.** It's proved that choosing a label changes no ink,
+and no other stroke's label, except that a new Palm leaves no other. It's also proved that:
+
+- The palm is a stroke labelled Palm if there is one, and otherwise an unlabelled one if there is one.
+- A stroke labelled Decoration is never a finger.
+- A stroke labelled Finger is a decoration only if it was found not to be attached, or not to stick out.
+
+Measuring that is only tested. So are where a loop's bones go, which stroke a tap picks, and that labels
+outlast erasing, undo, a reload, the crew and links.
+
+The rules below hold for a repaired hand as for any other.
 
 **A finger too short to reach the floor is never given a step.** This is proved, where too short
 means that its bones add up to less than the height of its root when the hand is at rest. Two other
@@ -161,11 +183,14 @@ These are only tested:
   it's jumping.
 - The parade loses nobody, and hands in a lane don't run into each other.
 - Drawing, erasing, undo, saving and links.
+- The board's marks, hints and reasons, that its tools fit a phone, and that no message covers the tally.
 
 ## Limits
 
-- The choice of palm is a guess, which is sometimes wrong.
-- A line right through the palm is a decoration, since one stroke can't be two fingers.
+- With no Palm label, the choice of palm is a guess, which is sometimes wrong.
+- A line right through the palm is a decoration until it's snipped, since one stroke can't be two
+  fingers.
+- Tape can't join a stroke to itself, so it can't close a loop that was left open.
 - There's no physics. A hand can balance where a real one would topple, and its fingers can cross. A
   nub that's pressed against the floor may flop from side to side.
 - What rides on a finger, such as a shoe, may dip into the floor.
@@ -173,7 +198,7 @@ These are only tested:
   doesn't restore a name or a paint that a remix or a link replaced. A killed browser may lose the
   last minute's hands.
 - If damage breaks the saved crew's JSON, the number of hands that couldn't be read is an estimate.
-- Drawing and erasing need a pointer.
+- Drawing, erasing and repairing need a pointer.
 
 ## The code
 
@@ -183,6 +208,7 @@ except that planning a crawl also poses it, to rehearse it.
 | Files | What they do |
 |-|-|
 | geometry, lines, sketch | Points, rigid turns and strokes |
+| snip, tape, labels | Repair a drawing's strokes |
 | palm, finger, hand | Sort the strokes into parts, and find the knuckles |
 | hinge, limb | Bend a finger to reach a point |
 | stance, rhythm, gait, crawler | Plan a crawl |
@@ -194,6 +220,6 @@ except that planning a crawl also poses it, to rehearse it.
 The longer lemmas are in site/src/proofs. The page's state is mostly in drawing, crew and clock, and
 app leads to its views.
 
-It uses Stet's look, icons, toasts, tooltips, shortcuts and undo. It leaves out extra/data_table, since
+It uses Stet's look, icons, menus, toasts, tooltips, shortcuts and undo. It leaves out extra/data_table, since
 the step chart is a diagram and the crew is a gallery of pictures, with nothing to sort or filter. It
 also leaves out extra/gestures, which pans and zooms, where the board needs every point of a stroke.
