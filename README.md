@@ -5,7 +5,7 @@ palm, puts knuckles at the fingers' sharpest bends, and works out a crawl, which
 treadmill as you draw. Paint it, name it and press **Send to work**, and it joins the parade to the
 workbench.
 
-- If the page misreads a hand, **Snip**, **Tape** and **Label** repair it.
+- If the page misreads a hand, **Snip**, **Tape**, **Label** and **Move** repair it.
 - **Scribble one for me** draws a hand for you, and works from the keyboard.
 - The crew is kept in your browser. From a hand's card you can remix it, retire it, or copy a link
   that holds the whole drawing. A link has room for 200 strokes and a good deal of ink, and one
@@ -59,10 +59,11 @@ first of these that fits, and the others trail along. The one with the least roo
 
 ## Repairing a misread hand
 
-Three tools sit beside Pen and Eraser, and a line on the board says what the chosen one does. Each
+Four tools sit beside Pen and Eraser, and a line on the board says what the chosen one does. Each
 repair is one step to undo. A drag or a tap that changes nothing makes no step, and a miss gets a hint
 in that line. A tap counts where it's let go, and a touch that the browser interrupts repairs nothing.
-The page's other messages keep clear of the tally.
+The page's other messages keep clear of the tally. In a window that's over 1,180 wide, they also keep
+clear of the hand under the workbench's lamp.
 
 **Snip** cuts along the straight line from press to release, to the nearest unit.
 
@@ -94,6 +95,18 @@ stays with its stroke on the board, on the crew and in a link. A link with two P
   between its ends is under a tenth of the way round it.
 - **Decoration** makes it ride or be towed, like any other.
 - **Guess** removes its label.
+
+**Move** takes the nearest stroke within 14 of the press, or the latest in a tie. If none is that near,
+a press inside the palm takes the palm. What's taken follows the pointer, in whole units, until it's let
+go.
+
+- The palm takes the whole drawing along, towed parts and all. Any other stroke moves alone.
+- What's taken keeps its shape, and stays on the board. It stops when any of its ink reaches an edge,
+  and can still slide along that edge.
+- The board shows the move as it's dragged, and the hand is read afresh when it's let go. Labels and the
+  drawing order stay as they were.
+- A press that takes nothing gets its hint at once, and picks nothing up on its way.
+- If an undo or a redo changes the drawing during a drag, the move is dropped.
 
 ## The rules that it keeps
 
