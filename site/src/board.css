@@ -1,6 +1,7 @@
 /* Each tool has its name under its picture, so that they all fit in one row. */
-.segmented button { flex-direction: column; gap: 0; height: auto; min-width: 3.1rem; padding: 0.2rem 0.4rem; font-size: 0.78rem; line-height: 1.2 }
-header { padding-block: 0.25rem }
+.segmented button { flex-direction: column; gap: 0; height: auto; min-width: 2.75rem; padding: 0.2rem; font-size: 0.78rem; line-height: 1.2 }
+header { column-gap: 0.2rem; padding-block: 0.25rem }
+header > button { padding-inline: 0.5rem }
 
 /* This keeps to one line, so that a hint never moves the sheet under the pointer. */
 .coach { margin: 0; padding: 0.15rem 0.9rem; background: #143558; color: var(--chalk); font-size: min(0.9rem, 3.4vw); line-height: 1.3rem; text-align: center }
@@ -27,6 +28,8 @@ header { padding-block: 0.25rem }
 
 .erasing { cursor: cell }
 .erasing .trail { stroke: rgb(255 150 170 / 0.5); stroke-width: 28 }
+
+.moving { cursor: move }
 
 .blade { stroke: #ff9482; stroke-width: 4; stroke-dasharray: 10 9 }
 .range { fill: rgb(255 255 255 / 0.2); stroke: var(--brass); stroke-width: 2 }
@@ -58,13 +61,13 @@ header { padding-block: 0.25rem }
 #board { container-type: inline-size }
 
 /* A narrow board has room for the tools in one row, if the heading is left to screen readers. */
-@container (27.5rem <= width < 37.5rem) {
+@container (28rem <= width < 37.5rem) {
   h2 { position: absolute; clip-path: inset(50%) }
   header { justify-content: space-between }
 }
 
 /* On a phone, they have a row to themselves. */
-@container (width < 27.5rem) {
+@container (width < 28rem) {
   header { row-gap: 0.1rem; padding-bottom: 0.4rem }
   .segmented { order: 1; width: 100% }
   .segmented button { flex: 1 }

@@ -45,6 +45,7 @@ view Tools() {
     <ToolButton tool={:snip}><Icon name={icons.scissors}/>"Snip"</ToolButton>
     <ToolButton tool={:tape}><Icon name={icons.bandage}/>"Tape"</ToolButton>
     <ToolButton tool={:label}><Icon name={icons.tag}/>"Label"</ToolButton>
+    <ToolButton tool={:move}><Icon name={icons.move}/>"Move"</ToolButton>
   </div>
   <button
     class="ghost icon"
@@ -85,6 +86,7 @@ table purpose(tool: Tool) -> Str {
   :snip   => "Drag across a line or a finger to cut it."
   :tape   => "Tap where two lines' ends meet to join them."
   :label  => "Tap a line to say what it is."
+  :move   => "Drag a line, or drag the palm to move it all."
 }
 
 table hint(miss: Miss) -> Str {
@@ -92,6 +94,7 @@ table hint(miss: Miss) -> Str {
   :too_many_crossings => "Too many lines! Snip one finger at a time."
   :no_two_ends        => "Missed! Tap where two different lines end."
   :no_stroke          => "Missed! Tap right on a line to label it."
+  :nothing_taken      => "Missed! Press on a line, or inside the palm."
 }
 
 fn on_board(event: PointerEvent) -> Point {
@@ -102,6 +105,7 @@ view Sheet() {
   <svg
     class="picture sheet"
     class.erasing={drawing.tool == :eraser}
+    class.moving={drawing.tool == :move}
     viewBox="0 0 {board_width} {board_height}"
     role="img"
     aria-label="Your drawing"
@@ -133,6 +137,7 @@ view Trail(gesture: Gesture) {
     :snip => <path class="blade" d={svg.path([gesture.from, gesture.to])}/>
     :tape => <circle class="range" cx={gesture.to.x} cy={gesture.to.y} r={taping_range}/>
     :label => <circle class="range" cx={gesture.to.x} cy={gesture.to.y} r={labelling_range}/>
+    :move => {}
   }
 }
 

@@ -6,23 +6,25 @@ import ./doodle { Breed }
 import ./geometry { Point }
 import ./labels { relabelled, stroke_at }
 import ./lines
+import ./move { Grip, Shift }
 import ./sketch { Label, Stroke }
 import ./snip { Blade }
 import ./tape { tape }
 
 const eraser_radius = 14.0
 
-pub type Tool = pen | eraser | snip | tape | label
+pub type Tool = pen | eraser | snip | tape | label | move
 
 // Why the last repair changed nothing.
-pub type Miss = nothing_crossed | too_many_crossings | no_two_ends | no_stroke
+pub type Miss = nothing_crossed | too_many_crossings | no_two_ends | no_stroke | nothing_taken
 
 // A stroke that's been tapped, and is waiting for its label.
 pub data Choice { position: Int, stroke: Stroke, tap: Point }
 
 // One pointer's press. Nothing changes until it's let go, so the whole of it is one step to undo.
 // The trail stops at the board's edge and ignores trembles, so a repair goes by `from` and `to`.
-pub data Gesture { pointer: Int, tool: Tool, trail: Stroke, from: Point, to: Point }
+// Only Move has a grip, and only if its press took something.
+pub data Gesture { pointer: Int, tool: Tool, trail: Stroke, from: Point, to: Point, grip: Grip? }
 
 // Each tab has a board of its own, which outlasts a reload.
 live saved = storage.slot("board", List<Stroke>(), area: :tab)
@@ -48,8 +50,14 @@ pub fn pick_up(chosen: Tool) {
 pub fn press(pointer: Int, point: Point) {
   if @gesture is some(held) and held.pointer != pointer { return }
   at = point.rounded()
-  @gesture = Gesture { pointer, tool: @tool, trail: Stroke.start(point), from: at, to: at }
-  @miss = none
+  grip = if @tool == :move and @plan is some(plan) {
+    Grip.at(at, @strokes, plan.hand.palm)
+  } else {
+    none
+  }
+
+  @gesture = Gesture { pointer, tool: @tool, trail: Stroke.start(point), from: at, to: at, grip }
+  @miss = if @tool == :move and grip is none { :nothing_taken } else { none }
 }
 
 pub fn drag(pointer: Int, point: Point) {
@@ -72,6 +80,7 @@ pub fn release(pointer: Int, point: Point?) {
     :snip => snip_along(Blade { from: held.from, to: at else return })
     :tape => tape_at(at else return)
     :label => offer_labels(at else return)
+    :move => move_by(held.grip else return, Shift.between(held.from, at else return))
   }
 }
 
@@ -95,6 +104,8 @@ fn offer_labels(tap: Point) {
     @miss = :no_stroke
   }
 }
+
+fn move_by(grip: Grip, wanted: Shift) { change_to(grip.moved(@strokes, wanted)) }
 
 pub fn choose(label: Label?) {
   if @choice is some(made) { change_to(relabelled(@strokes, made.position, label)) }
@@ -142,7 +153,8 @@ fn show(take next: List<Stroke>) {
   if next.is_empty() { @tool = :pen }
   @miss = none
 
-  // Another stroke may now be where the tapped one was.
+  // Another stroke may now be where the tapped one was, or the one that's being moved.
   @choice = none
+  if @gesture is some(held) and held.tool == :move and next != @strokes { @gesture = none }
   @saved.set(next)
 }

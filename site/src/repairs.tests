@@ -4,20 +4,12 @@ import test_tabs { BrowserTab, css, open_blank_tab, open_tab, role }
 import ./geometry { Point }
 import ./scribbles { hand_of, high_blob, labelled, line, ring, traced_hand }
 import ./sketch { Stroke }
-import ./visitor { center_of, coach, crawl, draw, numbers, return_to, sheet, snip, tally, tap_with }
+import ./visitor {
+  board_with, center_of, coach, crawl, draw, label, marks, numbers, objections, on_the_board,
+  return_to, sheet, snip, tally, tap_with,
+}
 
 with test_tabs
-
-fn board_with(strokes: [Stroke]) -> BrowserTab {
-  tab = return_to([])
-  tab.click("Pause")
-  draw(tab, strokes)
-  tab
-}
-
-fn on_the_board(tab: BrowserTab) -> List<Stroke> {
-  json.decode<List<Stroke>>(tab.stored(:tab, "board") else panic("no board is saved"))
-}
 
 fn finger_lengths(tab: BrowserTab) -> List<F64> {
   hand_of(on_the_board(tab)).fingers.map(finger => finger.length())
@@ -121,7 +113,7 @@ test "a snip that misses or is interrupted makes no step" {
   expect tally(tab) == "Nothing drawn yet."
 }
 
-const repair_tools: List<Text> = ["Snip", "Tape", "Label"]
+const repair_tools: List<Text> = ["Snip", "Tape", "Label", "Move"]
 
 test "the tools are off on a blank board, and each says what it does" {
   tab = board_with([])
@@ -134,17 +126,6 @@ test "the tools are off on a blank board, and each says what it does" {
   }
 
   expect Set.of(said).size == repair_tools.size + 2
-}
-
-fn label(tab: BrowserTab, at: (F64, F64), choice: Str) {
-  tap_with(tab, "Label", at)
-  tab.click(role(:menuitemradio, choice))
-}
-
-fn marks(tab: BrowserTab) -> Text { tab.texts(css(".sheet .mark")).join("") }
-
-fn objections(tab: BrowserTab) -> Text {
-  tab.texts(css(".objection")).join("").replace("!", "").trim()
 }
 
 test "a line through the palm can't be labelled into a finger, but can be snipped into two" {
@@ -333,6 +314,7 @@ test "on a phone, the tools and the choices fit, and a touch leaves the choices 
     expect coach(tab).starts_with("Missed!") and tab.bounding_box(sheet()).y == top
   }
 
+  tab.click("Label")
   tab.finger_down(sheet(), x, 440.0)
   tab.finger_up()
   boxes = tab.bounding_boxes(css("#board button, [role=menuitemradio]"))

@@ -1,6 +1,6 @@
 // What a visitor does on the page, and ways to read its drawings back, for the page tests.
 import json
-import test_tabs { BrowserTab, css, open_blank_tab }
+import test_tabs { BrowserTab, css, open_blank_tab, role }
 import ./geometry { Point }
 import ./scribbles { line }
 import ./sketch { Stroke }
@@ -43,6 +43,28 @@ pub fn coach(tab: BrowserTab) -> Text { tab.texts(css(".coach")).join("") }
 pub fn crawl(tab: BrowserTab) -> Text { tab.texts(css(".verdict strong")).join("").trim() }
 
 pub fn tally(tab: BrowserTab) -> Text { tab.texts(css(".tally")).join("") }
+
+pub fn board_with(strokes: [Stroke]) -> BrowserTab {
+  tab = return_to([])
+  tab.click("Pause")
+  draw(tab, strokes)
+  tab
+}
+
+pub fn on_the_board(tab: BrowserTab) -> List<Stroke> {
+  json.decode<List<Stroke>>(tab.stored(:tab, "board") else panic("no board is saved"))
+}
+
+pub fn label(tab: BrowserTab, at: (F64, F64), choice: Str) {
+  tap_with(tab, "Label", at)
+  tab.click(role(:menuitemradio, choice))
+}
+
+pub fn marks(tab: BrowserTab) -> Text { tab.texts(css(".sheet .mark")).join("") }
+
+pub fn objections(tab: BrowserTab) -> Text {
+  tab.texts(css(".objection")).join("").replace("!", "").trim()
+}
 
 // The numbers in an attribute, such as a path or a transform.
 pub fn numbers(tab: BrowserTab, selector: Str, attribute: Str) -> List<F64> {

@@ -1,0 +1,194 @@
+// Moves, as a child makes them on the page.
+import test_tabs { BrowserTab, css, open_blank_tab, open_tab }
+import ./geometry { Point }
+import ./scribbles { high_blob, labelled, line, ring }
+import ./sketch { Stroke }
+import ./visitor {
+  board_with, center_of, coach, crawl, draw, label, marks, objections, on_the_board, sheet, tally,
+}
+
+with test_tabs
+
+fn hold(tab: BrowserTab, from: (F64, F64), to: (F64, F64)) {
+  tab.click("Move")
+  tab.point_at(sheet(), from.0, from.1)
+  tab.pointer_down()
+  tab.point_at(sheet(), to.0, to.1)
+}
+
+fn move(tab: BrowserTab, from: (F64, F64), to: (F64, F64)) {
+  hold(tab, from, to)
+  tab.pointer_up()
+}
+
+fn stick(top: F64) -> Stroke { line([(360.0, top), (360.0, top + 110.0)]) }
+fn left_leg() -> Stroke { line([(330.0, 232.0), (300.0, 370.0)]) }
+fn right_leg() -> Stroke { line([(390.0, 232.0), (420.0, 370.0)]) }
+fn strutter() -> List<Stroke> { [high_blob(), left_leg(), right_leg()] }
+
+test "a line that's moved up to the palm becomes a finger, in one step" {
+  set_time_limit(120s)
+  tab = board_with([high_blob(), stick(290.0)])
+  expect crawl(tab) == "Skate." and tab.count(css(".treadmill .trailer")) == 1
+  move(tab, (360.0, 350.0), (360.0, 300.0))
+  expect on_the_board(tab) == [high_blob(), stick(240.0)]
+  expect tally(tab) == "2 strokes: 1 palm, 1 finger, 0 decorations" and crawl(tab) == "Heave."
+  expect tab.count(css(".treadmill .finger")) == 1
+  tab.click("Undo")
+  expect on_the_board(tab) == [high_blob(), stick(290.0)] and crawl(tab) == "Skate."
+  tab.click("Redo")
+  expect on_the_board(tab) == [high_blob(), stick(240.0)] and crawl(tab) == "Heave."
+}
+
+fn expect_an_obeyed_finger(tab: BrowserTab) {
+  expect on_the_board(tab) == [high_blob(), labelled(stick(240.0), :finger)]
+  expect marks(tab) == "F" and tab.count(css(".mark.refused")) == 0
+  expect objections(tab) == "" and crawl(tab) == "Heave."
+}
+
+test "a Finger is obeyed once it's moved, and after a reload and in a link" {
+  set_time_limit(120s)
+  tab = board_with([high_blob(), stick(290.0)])
+  label(tab, (360.0, 350.0), "Finger")
+  expect tab.count(css(".mark.refused")) == 1
+  expect objections(tab) == "Not a finger: it doesn't start at the palm."
+  move(tab, (370.0, 350.0), (370.0, 300.0))
+  expect_an_obeyed_finger(tab)
+  tab.reload()
+  expect_an_obeyed_finger(tab)
+
+  tab.click("Send to work")
+  tab.click("Copy a link to Sprocket")
+  expect_an_obeyed_finger(
+    open_tab("/#{(tab.copied() else "").cut('#').1 else ""}", browser: "friend")
+  )
+}
+
+test "the palm takes everything along, by its inside or its ink, and one undo puts it all back" {
+  set_time_limit(120s)
+  drawn = strutter() + [ring(150.0, 200.0, 30.0)]
+  tab = board_with(drawn)
+  for y in [180.0, 120.0] {
+    move(tab, (360.0, y), (460.0, y - 60.0))
+    expect on_the_board(tab) == [
+      ring(460.0, 120.0, 60.0),
+      line([(430.0, 172.0), (400.0, 310.0)]),
+      line([(490.0, 172.0), (520.0, 310.0)]),
+      ring(250.0, 140.0, 30.0),
+    ]
+    expect crawl(tab) == "Strut." and tab.count(css(".treadmill .trailer")) == 1
+    tab.click("Undo")
+    expect on_the_board(tab) == drawn
+  }
+}
+
+test "a circle that's moved onto the palm is an eye, and still moves alone" {
+  set_time_limit(120s)
+  tab = board_with(strutter() + [ring(150.0, 100.0, 12.0)])
+  expect tab.count(css(".treadmill .eye")) == 0
+  move(tab, (162.0, 100.0), (352.0, 170.0))
+  expect on_the_board(tab) == strutter() + [ring(340.0, 170.0, 12.0)]
+  expect tab.count(css(".treadmill .body .eye")) == 1
+  move(tab, (340.0, 170.0), (380.0, 170.0))
+  expect on_the_board(tab) == strutter() + [ring(380.0, 170.0, 12.0)]
+  expect tab.count(css(".treadmill .body .eye")) == 1
+}
+
+test "of two lines in one place, the later one moves" {
+  set_time_limit(120s)
+  tab = board_with([high_blob(), left_leg(), left_leg()])
+  move(tab, (315.0, 301.0), (375.0, 301.0))
+  expect on_the_board(tab) == [high_blob(), left_leg(), line([(390.0, 232.0), (360.0, 370.0)])]
+  expect center_of(tab, ".sheet .tint-0 .tip") == Point(300.0, 370.0)
+  expect center_of(tab, ".sheet .tint-1 .tip") == Point(360.0, 370.0)
+}
+
+test "a leg that's moved away is towed, unless the browser interrupts the touch" {
+  set_time_limit(120s)
+  tab = open_blank_tab()
+  tab.add_touch_screen()
+  tab.visit("/")
+  tab.click("Pause")
+  draw(tab, strutter())
+  hold(tab, (405.0, 301.0), (555.0, 301.0))
+  expect crawl(tab) == "Strut."
+  tab.pointer_up()
+  expect on_the_board(tab) == [high_blob(), left_leg(), line([(540.0, 232.0), (570.0, 370.0)])]
+  expect crawl(tab) == "Heave." and tab.count(css(".treadmill .trailer")) == 1
+
+  tab.click("Undo")
+  tab.finger_down(sheet(), 405.0, 301.0)
+  tab.finger_move(sheet(), 555.0, 301.0)
+  tab.cancel_touch()
+  expect on_the_board(tab) == strutter() and crawl(tab) == "Strut."
+  expect tab.is_enabled("Redo")
+}
+
+test "a press that takes nothing gets a hint, and neither it nor a round trip is a step" {
+  set_time_limit(120s)
+  tab = board_with(strutter())
+  move(tab, (100.0, 400.0), (300.0, 370.0))
+  expect on_the_board(tab) == strutter()
+  expect coach(tab) == "Missed! Press on a line, or inside the palm."
+
+  hold(tab, (405.0, 301.0), (450.0, 301.0))
+  expect coach(tab) == "Drag a line, or drag the palm to move it all."
+  tab.point_at(sheet(), 405.0, 301.0)
+  tab.pointer_up()
+  expect on_the_board(tab) == strutter()
+  tab.click("Undo")
+  expect on_the_board(tab) == [high_blob(), left_leg()]
+}
+
+test "a line that's dragged off the board stops at its edge, and pushing it there is no step" {
+  set_time_limit(120s)
+  tab = board_with(strutter())
+  move(tab, (405.0, 301.0), (900.0, 291.0))
+  move(tab, (705.0, 291.0), (900.0, 291.0))
+  expect on_the_board(tab) == [high_blob(), left_leg(), line([(690.0, 222.0), (720.0, 360.0)])]
+  tab.click("Undo")
+  expect on_the_board(tab) == strutter()
+}
+
+test "an undo during a drag drops the move, so that no other stroke is taken" {
+  set_time_limit(120s)
+  tab = board_with(strutter())
+  tab.click("Eraser")
+  draw(tab, [line([(315.0, 301.0)])])
+  hold(tab, (405.0, 301.0), (555.0, 301.0))
+  tab.press("ctrl+z")
+  tab.point_at(sheet(), 565.0, 301.0)
+  tab.pointer_up()
+  expect on_the_board(tab) == strutter()
+}
+
+test "neither a second touch nor an idle redo spoils a move" {
+  set_time_limit(120s)
+  tab = open_blank_tab()
+  tab.add_touch_screen()
+  tab.visit("/")
+  tab.click("Pause")
+  draw(tab, [high_blob(), stick(290.0)])
+  tab.click("Move")
+  tab.finger_down(sheet(), 360.0, 350.0)
+  tab.finger_down(sheet(), 360.0, 180.0, finger: 2)
+  tab.finger_move(sheet(), 460.0, 120.0, finger: 2)
+  tab.finger_move(sheet(), 360.0, 300.0)
+  tab.finger_up(finger: 2)
+  tab.press("ctrl+shift+z")
+  tab.finger_up()
+  expect on_the_board(tab) == [high_blob(), stick(240.0)]
+}
+
+test "all six tools show in one row, on a phone and on a laptop" {
+  set_time_limit(120s)
+  width = each(390, 1280)
+  tab = open_tab("/")
+  tab.resize(width, 800)
+  tools = css("#board .segmented button")
+  expect tab.texts(tools) == ["Pen", "Eraser", "Snip", "Tape", "Label", "Move"]
+  (boxes, board) = (tab.bounding_boxes(tools), tab.bounding_box(css("#board")))
+  expect boxes.all(box => box.y == boxes[0].y and box.width >= 44.0)
+  expect boxes.all(box => board.x <= box.x and box.x + box.width <= board.x + board.width)
+  expect not tab.overflows_horizontally(css("html, #board header, #board .segmented"))
+}
