@@ -3,7 +3,7 @@ import icons { Icon }
 import ./drawing { Gesture, Miss, Tool }
 import ./finger { Finger }
 import ./geometry { Point }
-import ./hand { Hand }
+import ./hand { Decoration, Hand }
 import ./labels { labelling_range }
 import ./marks { Highlight, LabelMenu, Marks, Objections }
 import ./sketch { board_height, board_width }
@@ -137,7 +137,7 @@ view Trail(gesture: Gesture) {
     :snip => <path class="blade" d={svg.path([gesture.from, gesture.to])}/>
     :tape => <circle class="range" cx={gesture.to.x} cy={gesture.to.y} r={taping_range}/>
     :label => <circle class="range" cx={gesture.to.x} cy={gesture.to.y} r={labelling_range}/>
-    :move => {}
+    :move => {}  // The blueprint itself moves.
   }
 }
 
@@ -152,20 +152,31 @@ view Example() {
   </g>
 }
 
+// During a move, the parts slide as they were last read, since reading a hand can be slow.
 view Blueprint(hand: Hand) {
-  <path class="palm-fill" d={svg.path(hand.palm.outline)}/>
-  <path class="palm" d={svg.path(hand.palm.ink)}/>
+  live offset = drawing.offsets[hand.palm.stroke]
+
+  <path class="palm-fill" d={svg.path(hand.palm.outline)} transform={svg.translation(@offset)}/>
+  <path class="palm" d={svg.path(hand.palm.ink)} transform={svg.translation(@offset)}/>
   for i, decoration in hand.decorations key i {
-    if decoration.mount == :towed {
-      <path class="string" d={svg.path([hand.palm.center, decoration.ink[0]])}/>
-    }
-    <path class="decoration" d={svg.path(decoration.ink)}/>
+    <DecorationPlan decoration={decoration} hitch={hand.palm.center + @offset}/>
   }
   for i, finger in hand.fingers key i { <FingerPlan finger={finger} position={i}/> }
 }
 
+view DecorationPlan(decoration: Decoration, hitch: Point) {
+  live offset = drawing.offsets[decoration.stroke]
+
+  if decoration.mount == :towed {
+    <path class="string" d={svg.path([hitch, decoration.ink[0] + @offset])}/>
+  }
+  <path class="decoration" d={svg.path(decoration.ink)} transform={svg.translation(@offset)}/>
+}
+
 view FingerPlan(finger: Finger, position: Int) {
-  <g class="finger tint-{svg.tint(position)}">
+  live offset = drawing.offsets[finger.stroke]
+
+  <g class="finger tint-{svg.tint(position)}" transform={svg.translation(@offset)}>
     // This differs from the bones only if the finger was drawn as an outline.
     if drawing.strokes.get(finger.stroke) is some(stroke) {
       <path class="as-drawn" d={svg.path(stroke.points())}/>

@@ -41,6 +41,13 @@ pub live plan = Crawler.of(@strokes).map(it => Frozen.of(it))
 pub live can_undo = @history.can_undo()
 pub live can_redo = @history.can_redo()
 
+// How far each stroke is shown from its place, while a move is being dragged.
+pub live offsets = if @gesture is some(held) and held.grip is some(grip) {
+  grip.offsets(@strokes, Shift.between(held.from, held.to))
+} else {
+  List.filled(@strokes.size, Point(0.0, 0.0))
+}
+
 pub fn pick_up(chosen: Tool) {
   @tool = chosen
   @miss = none

@@ -49,8 +49,8 @@ pub view Objections() {
 
 // A mark is three quarters of the way along its stroke, clear of a middle knuckle and of the tip,
 // and all on the board.
-fn place_of_mark(stroke: Stroke) -> Point {
-  at = lines.spaced_evenly(stroke.points(), 4)[3]
+fn place_of_mark(stroke: Stroke, offset: Point) -> Point {
+  at = lines.spaced_evenly(stroke.points(), 4)[3] + offset
   Point(at.x.clamp(13.0, F64(board_width - 13)), at.y.clamp(13.0, F64(board_height - 13)))
 }
 
@@ -60,7 +60,7 @@ pub view Marks() {
     <g
       class="mark"
       class.refused={@objections[i] is not none}
-      transform="translate({svg.pair(place_of_mark(stroke))})"
+      transform="translate({svg.pair(place_of_mark(stroke, drawing.offsets[i]))})"
     >
       <rect x="-12" y="-12" width="24" height="24" rx="5"/>
       <text y="6.5">{initial(label)}</text>

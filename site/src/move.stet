@@ -15,7 +15,7 @@ pub fn Grip.at(press: Point, strokes: [Stroke], body: Palm) -> Grip? {
   if body.distance_to(press) == 0.0 { :everything } else { none }
 }
 
-pub fn Grip.holds(self, position: Int) -> Bool { self == :everything or self == :alone(position) }
+fn Grip.holds(self, position: Int) -> Bool { self == :everything or self == :alone(position) }
 
 pub data Shift { across: Int, down: Int }
 
@@ -26,7 +26,7 @@ pub fn Shift.between(from: Point, to: Point) -> Shift {
 
 // As much of a shift as keeps all that's held on the board. Stopping each dot by itself would
 // squash the stroke against the edge.
-pub fn Grip.allowed(self, strokes: [Stroke], wanted: Shift) -> Shift {
+fn Grip.allowed(self, strokes: [Stroke], wanted: Shift) -> Shift {
   var shift = wanted
   for i, stroke in strokes {
     if not @holds(i) { continue }
@@ -42,6 +42,13 @@ pub fn Grip.allowed(self, strokes: [Stroke], wanted: Shift) -> Shift {
 pub fn Grip.moved(self, strokes: [Stroke], wanted: Shift) -> List<Stroke> {
   shift = @allowed(strokes, wanted)
   List.filled_by(strokes.size, i => if @holds(i) { shifted(strokes[i], shift) } else { strokes[i] })
+}
+
+// How far `moved` would take each stroke.
+pub fn Grip.offsets(self, strokes: [Stroke], wanted: Shift) -> List<Point> {
+  shift = @allowed(strokes, wanted)
+  offset = Point(F64(shift.across), F64(shift.down))
+  List.filled_by(strokes.size, i => if @holds(i) { offset } else { Point(0.0, 0.0) })
 }
 
 fn shifted(stroke: Stroke, shift: Shift) -> Stroke {

@@ -4,7 +4,8 @@ import ./geometry { Point }
 import ./scribbles { high_blob, labelled, line, ring }
 import ./sketch { Stroke }
 import ./visitor {
-  board_with, center_of, coach, crawl, draw, label, marks, objections, on_the_board, sheet, tally,
+  board_with, center_of, coach, crawl, draw, label, marks, middle, numbers, objections,
+  on_the_board, sheet, tally,
 }
 
 with test_tabs
@@ -19,6 +20,13 @@ fn hold(tab: BrowserTab, from: (F64, F64), to: (F64, F64)) {
 fn move(tab: BrowserTab, from: (F64, F64), to: (F64, F64)) {
   hold(tab, from, to)
   tab.pointer_up()
+}
+
+// Checks where the middle of something on the board really shows, in the board's units.
+fn expect_at(tab: BrowserTab, part: Str, at: (F64, F64)) {
+  board = tab.bounding_box(sheet())
+  shown = (middle(tab, css(".sheet {part}")) - Point(board.x, board.y)) * (720.0 / board.width)
+  expect shown.rounded() == Point(at.0, at.1)
 }
 
 fn stick(top: F64) -> Stroke { line([(360.0, top), (360.0, top + 110.0)]) }
@@ -103,7 +111,7 @@ test "of two lines in one place, the later one moves" {
   expect center_of(tab, ".sheet .tint-1 .tip") == Point(360.0, 370.0)
 }
 
-test "a leg that's moved away is towed, unless the browser interrupts the touch" {
+test "a leg is shown as it's dragged away, and is then towed, unless the touch is interrupted" {
   set_time_limit(120s)
   tab = open_blank_tab()
   tab.add_touch_screen()
@@ -111,17 +119,47 @@ test "a leg that's moved away is towed, unless the browser interrupts the touch"
   tab.click("Pause")
   draw(tab, strutter())
   hold(tab, (405.0, 301.0), (555.0, 301.0))
+  expect_at(tab, ".tint-1 .root", (540.0, 232.0))
+  expect_at(tab, ".tint-1 .tip", (570.0, 370.0))
+  expect_at(tab, ".tint-0 .tip", (300.0, 370.0))
+  expect_at(tab, ".palm", (360.0, 180.0))
   expect crawl(tab) == "Strut."
   tab.pointer_up()
+  expect_at(tab, ".decoration", (555.0, 301.0))
   expect on_the_board(tab) == [high_blob(), left_leg(), line([(540.0, 232.0), (570.0, 370.0)])]
   expect crawl(tab) == "Heave." and tab.count(css(".treadmill .trailer")) == 1
 
   tab.click("Undo")
   tab.finger_down(sheet(), 405.0, 301.0)
   tab.finger_move(sheet(), 555.0, 301.0)
+  expect_at(tab, ".tint-1 .tip", (570.0, 370.0))
   tab.cancel_touch()
+  expect_at(tab, ".tint-1 .tip", (420.0, 370.0))
   expect on_the_board(tab) == strutter() and crawl(tab) == "Strut."
   expect tab.is_enabled("Redo")
+}
+
+test "marks and strings follow a drag, which is shown just where it would end" {
+  set_time_limit(120s)
+  tab = board_with(strutter() + [line([(150.0, 100.0), (150.0, 200.0)])])
+  label(tab, (150.0, 150.0), "Decoration")
+  hold(tab, (150.0, 150.0), (190.0, 130.0))
+  expect_at(tab, ".decoration", (190.0, 130.0))
+  expect_at(tab, ".mark rect", (190.0, 155.0))
+  expect numbers(tab, ".sheet .string", "d")[2..] == [360.0, 180.0, 190.0, 80.0]
+  tab.pointer_up()
+
+  // The towed line reaches the top after 80.
+  hold(tab, (360.0, 180.0), (460.0, 20.0))
+  for is_held in [true, false] {
+    expect_at(tab, ".palm", (460.0, 100.0))
+    expect_at(tab, ".palm-fill", (460.0, 100.0))
+    expect_at(tab, ".tint-0 .tip", (400.0, 290.0))
+    expect_at(tab, ".decoration", (290.0, 50.0))
+    expect_at(tab, ".mark rect", (290.0, 75.0))
+    expect numbers(tab, ".sheet .string", "d")[2..] == [460.0, 100.0, 290.0, 0.0]
+    if is_held { tab.pointer_up() }
+  }
 }
 
 test "a press that takes nothing gets a hint, and neither it nor a round trip is a step" {
@@ -158,6 +196,8 @@ test "an undo during a drag drops the move, so that no other stroke is taken" {
   hold(tab, (405.0, 301.0), (555.0, 301.0))
   tab.press("ctrl+z")
   tab.point_at(sheet(), 565.0, 301.0)
+  expect_at(tab, ".tint-0 .tip", (300.0, 370.0))
+  expect_at(tab, ".tint-1 .tip", (420.0, 370.0))
   tab.pointer_up()
   expect on_the_board(tab) == strutter()
 }

@@ -9,6 +9,8 @@ pub fn path(line: [Point]) -> Text { "M {pair(line[0])} L {line.map(pair).join("
 // Which of style.css's `tint-` classes the finger at this position has.
 pub fn tint(finger: Int) -> Int { finger % 6 }
 
+pub fn translation(offset: Point) -> Text { "translate({pair(offset)})" }
+
 // A `transform` that turns and moves a part, and never scales it.
 pub fn transform(placement: Placement) -> Text {
   (cos, sin) = (placement.turn.cos.round_to(5), placement.turn.sin.round_to(5))
