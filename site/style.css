@@ -56,6 +56,11 @@ main { min-height: 100dvh; background: #f3e7d0; color: var(--ink) }
 /* At the bottom, toasts would cover the tally or the Send button. */
 .toasts { --toasts-inset: 0.5rem 1rem auto auto }
 
+/* The lamp is in that corner too, so toasts stop short of it. In a narrower window, that would put them over the tally. */
+@media (width > 1180px) {
+  .toasts { --toasts-inset: 0.5rem max(230px, 11vw) auto auto }
+}
+
 h2 { font-size: 1.1rem; font-weight: 800 }
 
 @media (max-width: 56rem) {
