@@ -27,6 +27,31 @@ pub fn Shift.between(from: Point, to: Point) -> Shift {
 // As much of a shift as keeps all that's held on the board. Stopping each dot by itself would
 // squash the stroke against the edge.
 fn Grip.allowed(self, strokes: [Stroke], wanted: Shift) -> Shift {
+  claim every i, stroke in strokes {
+    if @holds(i) {
+      every dot in stroke.dots {
+        0 <= dot.x + result.across <= board_width and 0 <= dot.y + result.down <= board_height
+      }
+    }
+  }
+
+  // It never goes past the pointer, or the other way.
+  claim min(wanted.across, 0) <= result.across <= max(wanted.across, 0)
+  claim min(wanted.down, 0) <= result.down <= max(wanted.down, 0)
+
+  // It falls short only when some of what's held has reached the edge that it's heading for.
+  claim result.across == wanted.across or any i, stroke in strokes {
+    @holds(i) and any dot in stroke.dots {
+      dot.x + result.across == if wanted.across < 0 { 0 } else { board_width }
+    }
+  }
+
+  claim result.down == wanted.down or any i, stroke in strokes {
+    @holds(i) and any dot in stroke.dots {
+      dot.y + result.down == if wanted.down < 0 { 0 } else { board_height }
+    }
+  }
+
   var shift = wanted
   for i, stroke in strokes {
     if not @holds(i) { continue }
@@ -40,8 +65,33 @@ fn Grip.allowed(self, strokes: [Stroke], wanted: Shift) -> Shift {
 }
 
 pub fn Grip.moved(self, strokes: [Stroke], wanted: Shift) -> List<Stroke> {
+  // No stroke comes or goes, and each keeps its label and its place in the order.
+  claim result.size == strokes.size
+  claim every i, stroke in result { stroke.label == strokes[i].label }
+
+  // A stroke that wasn't taken stays just where it was.
+  claim if self is :alone(taken) {
+    every i, stroke in result { i == taken or stroke == strokes[i] }
+  }
+
+  // Every dot that was taken goes the same way, so nothing is squashed or left behind.
+  claim every i, stroke in result {
+    if self == :everything or self == :alone(i) {
+      is_shifted(stroke, strokes[i], @allowed(strokes, wanted))
+    }
+  }
+
+  // A move that ends where it began changes nothing.
+  claim if wanted.across == 0 and wanted.down == 0 { result[..] == strokes }
+
   shift = @allowed(strokes, wanted)
   List.filled_by(strokes.size, i => if @holds(i) { shifted(strokes[i], shift) } else { strokes[i] })
+}
+
+spec fn is_shifted(after: Stroke, before: Stroke, shift: Shift) -> Bool {
+  after.dots.size == before.dots.size and every i, dot in before.dots {
+    after.dots[i].x == dot.x + shift.across and after.dots[i].y == dot.y + shift.down
+  }
 }
 
 // How far `moved` would take each stroke.
