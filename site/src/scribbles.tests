@@ -6,6 +6,7 @@ import ./geometry { Point }
 import ./hand { Hand }
 import ./labels { relabelled }
 import ./lines
+import ./move { Grip, Shift }
 import ./sketch { Label, Stroke }
 import ./snip { Blade }
 import ./tape { tape }
@@ -85,7 +86,8 @@ pub fn crooked_strokes(seed: Int) -> List<Stroke> {
   strokes
 }
 
-// A drawing after a dozen tries with Snip, Tape and Label, each aimed at a stroke.
+// A drawing after a dozen tries with Snip, Tape and Label, each aimed at a stroke, and then up to
+// three moves.
 pub fn repaired(drawn: [Stroke], seed: Int) -> List<Stroke> {
   var dice = random.new(seed), strokes = drawn.list()
   for _ in 0..12 {
@@ -98,6 +100,12 @@ pub fn repaired(drawn: [Stroke], seed: Int) -> List<Stroke> {
       1 => tape(strokes, ink[10 * dice.below(2)].rounded()) else continue
       else => relabelled(strokes, at, Label.all.get(dice.below(4)))
     }
+  }
+
+  for _ in 0..dice.below(4) {
+    grip = if dice.below(4) == 0 { Grip.everything } else { Grip.alone(dice.below(strokes.size)) }
+    strokes =
+      grip.moved(strokes, Shift { across: dice.below(401) - 200, down: dice.below(401) - 200 })
   }
 
   strokes
