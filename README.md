@@ -135,6 +135,14 @@ and no other stroke's label, except that a new Palm leaves no other. It's also p
 Measuring that is only tested. So are where a loop's bones go, which stroke a tap picks, and that labels
 outlast erasing, undo, a reload, the crew and links.
 
+**A move leaves every stroke that it didn't take just where it was.** This is proved. So is that every
+point that was taken goes the same way by the same amount, and that labels and the drawing order don't
+change. It's proved that this is the whole amount asked for, across and down, unless something that was
+taken reaches the edge that it's heading for. What a press takes, measuring the drag, and what the board
+shows meanwhile are only tested.
+
+**One undo puts the drawing back exactly as it was before the move.** This is only tested.
+
 The rules below hold for a repaired hand as for any other.
 
 **A finger too short to reach the floor is never given a step.** This is proved, where too short
@@ -196,7 +204,8 @@ These are only tested:
   it's jumping.
 - The parade loses nobody, and hands in a lane don't run into each other.
 - Drawing, erasing, undo, saving and links.
-- The board's marks, hints and reasons, that its tools fit a phone, and that no message covers the tally.
+- The board's marks, hints and reasons, and that its tools fit a phone.
+- No message covers the tally or, at 1280 by 800, the hand under the lamp.
 
 ## Limits
 
@@ -204,6 +213,8 @@ These are only tested:
 - A line right through the palm is a decoration until it's snipped, since one stroke can't be two
   fingers.
 - Tape can't join a stroke to itself, so it can't close a loop that was left open.
+- Move can't take ink off the board. So a towed part at an edge stops the whole hand from going that
+  way, until it's moved itself.
 - There's no physics. A hand can balance where a real one would topple, and its fingers can cross. A
   nub that's pressed against the floor may flop from side to side.
 - What rides on a finger, such as a shoe, may dip into the floor.
@@ -216,12 +227,12 @@ These are only tested:
 ## The code
 
 It's all in site/src. The rules have no vars or views, and each builds on those before it,
-except that planning a crawl also poses it, to rehearse it.
+except that planning a crawl also poses it, to rehearse it, and that Move looks at the palm.
 
 | Files | What they do |
 |-|-|
 | geometry, lines, sketch | Points, rigid turns and strokes |
-| snip, tape, labels | Repair a drawing's strokes |
+| snip, tape, labels, move | Repair a drawing's strokes |
 | palm, finger, hand | Sort the strokes into parts, and find the knuckles |
 | hinge, limb | Bend a finger to reach a point |
 | stance, rhythm, gait, crawler | Plan a crawl |
