@@ -110,8 +110,10 @@ go.
 
 ## The rules that it keeps
 
-Lengths here are in the board's units, and it's 720 wide. The proofs are about the plan and its poses.
-They stop short of the SVG, and say nothing of a call that panics.
+The proofs cover what the page works out: a repaired drawing, its parts, its crawl, and each pose, which
+is where the parts are at one moment. Reading the pointer, drawing on the screen, undo and saving are
+only tested. So is that the working out always finishes without an error. Lengths here are in the
+board's units, and it's 720 wide.
 
 **Every stroke becomes exactly one body, finger or decoration.** This is proved for any drawing that
 isn't blank, and so is that there are no other parts. It's also proved that the palm and the
@@ -122,8 +124,9 @@ uses all of its stroke.
 **Snip and Tape never lose or move ink.** It's proved that every drawn point is still in some stroke
 afterward. Tape is proved to add no point, to leave one unlabelled stroke in place of two, and to keep
 the others as they were and in order. Snip is proved to add only the cut points that it found, and to
-keep each stroke in which it found none. Finding the crossings and the ends is only tested, as are the
-order of a stroke's points, the joins, and the places and labels of Snip's pieces.
+keep each stroke in which it found none. It's only tested that they cut and join when and where they
+should, that the line between the points stays the same, and that Snip's pieces get the right order and
+labels.
 
 **A label stays with its own stroke, and is obeyed.** It's proved that choosing a label changes no ink,
 and no other stroke's label, except that a new Palm leaves no other. It's also proved that:
@@ -132,46 +135,45 @@ and no other stroke's label, except that a new Palm leaves no other. It's also p
 - A stroke labelled Decoration is never a finger.
 - A stroke labelled Finger is a decoration only if it was found not to be attached, or not to stick out.
 
-Measuring that is only tested. So are where a loop's bones go, which stroke a tap picks, and that labels
-outlast erasing, undo, a reload, the crew and links.
+Judging whether a stroke is attached and sticks out is only tested. So are where a loop's bones go, which
+stroke a tap picks, and that labels outlast erasing, undo, a reload, the crew and links.
 
 **A move leaves every stroke that it didn't take just where it was.** This is proved. So is that every
 point that was taken goes the same way by the same amount, and that labels and the drawing order don't
-change. It's proved that this is the whole amount asked for, across and down, unless something that was
-taken reaches the edge that it's heading for. What a press takes, measuring the drag, and what the board
-shows meanwhile are only tested.
+change. It's also proved that a move goes as far as it's asked to, across and down, unless what was taken
+reaches an edge first. Which strokes a press takes is only tested.
 
 **One undo puts the drawing back exactly as it was before the move.** This is only tested.
 
 The rules below hold for a repaired hand as for any other.
 
 **A finger too short to reach the floor is never given a step.** This is proved, where too short
-means that its bones add up to less than the height of its root when the hand is at rest. Two other
-kinds get no step either, and the chart says which. One could only touch the floor on tiptoe. The other
-is a nub, which couldn't make a step of 8.
+means that its bones add up to less than the height of its root when the hand is at rest. It's only
+tested that two other kinds get no step either, and that the chart says which. One could only touch the
+floor on tiptoe. The other is a nub, which couldn't make a step of 8.
 
 **A finger that's less than a third as long as the longest that treads gets no step.** This is proved,
-to within a millionth, and one that's exactly a third still treads. It's only tested that it doesn't
-count in choosing the crawl, and that the chart says that it's too small to keep up, unless one of the
-reasons above applies. The hand may still crouch until that finger touches the floor.
+to within a millionth. It's only tested that such a finger doesn't count in choosing the crawl, and that
+the chart calls it too small to keep up, unless one of the reasons above applies. The hand may still
+crouch until that finger touches the floor.
 
-**Any other finger gets a step.** This is proved of every other finger that meets three conditions:
+**Any other finger gets a step.** This is proved for a finger that meets all of these conditions:
 
+- It's at least a third as long as the longest that treads.
 - It isn't on tiptoe. Its root's distance from the floor, plus the palm's sway of up to 12, is at most
   88% of its length. A skater is judged as if it had got off its board, and swayed by just over 12.
 - It's at least 30 long.
 - It has a knuckle at least a sixth of its length from each end. That every finger of 30 or more has
   one is only tested.
 
-Both proofs take the hand's tilt and height as they were chosen. That it's held at a sensible height,
-and working out a root's height from that, are only tested.
+These three rules about steps take the hand's tilt and height as the page chose them. That it's held at a
+sensible height, and working out a root's height from that, are only tested.
 
 **Bones keep their drawn lengths.** It's proved that in every pose, each bone's two joints are as far
-apart as the ends of its ink are on the board, and that its placement puts those ends on those joints.
-Both are up to rounding, for a fingertip within ten million units of the start. The squares of the two
-lengths differ by 0.001 at most. It's proved that each bone starts where the last one ends, but that
-they follow the stroke is only tested. The treadmill, the parade and the cards each scale a whole hand
-to fit.
+apart as they are on the board, and that its ink is placed to run from one to the other. That holds to
+within rounding, for the first ten million units of a crawl. It's proved that each bone starts where the
+last one ends, but that the bones follow the stroke is only tested. The treadmill, the parade and the
+cards each scale a whole hand to fit.
 
 **A planted fingertip stays put until it is lifted.** It's proved that if a finger isn't lifted
 between two poses, its tip is at the very same spot on the floor in both. The hand on the treadmill
@@ -179,17 +181,17 @@ starts over every 1,000 strides, and it's proved that this skips no part of any 
 and the belt hide it is only tested.
 
 **Every finger stays joined to the palm.** It's proved that in every pose of a hand's first 100,000
-strides, each finger starts at the spot where it was drawn, as the palm has carried it, to within 0.1
-across and down. That holds whether the finger is planted, lifted or trailing.
+strides, each finger's root moves with the palm, to within 0.1 across and down. That holds whether the
+finger is planted, lifted or trailing. That the root is at the palm to begin with is only tested.
 
 **No knuckle is ever more than 10 below the floor,** whether its finger is planted, lifted or trailing.
 This is only tested, on hands that are drawn at random. So is that a knuckle never changes sides.
 
-**A saved hand that can be read is never lost because another can't be.** It's proved that the crew
-that's salvaged from a list of entries has just the hands that can be read, in order, if there are
-any. Cutting the saved text into entries, and writing it back, are only tested.
+**A saved hand that can be read is never lost because another can't be.** Only one step of this is proved.
+Once a damaged crew has been split into entries, the hands that can be read, if there are any, are all
+kept, in order, and no others. Splitting it, reading each hand and saving the crew again are only tested.
 
-These are checked at run time, as a hand is planned, and the proofs rely on them:
+These are checked each time that a crawl is planned, and the proofs rely on them:
 
 - A finger has from two to six bones, and no bone or palm is far off the board.
 - The palm is held at most 10,000 high, and sways by at most 12.
