@@ -75,3 +75,84 @@ README.md names each of these limits. They were tried, and could hurt a child wh
 - **Size:** a link with 200 strokes, one with 14,000 points, and a crew of 200 each opened in seconds.
 - **Messages:** clear of the tally at 16 window sizes from 320 to 3440 wide, while scrolling. Apart from
   bug 4, they were clear of the lamp's hand at the seven that are over 1,180.
+
+## 2027-01-08, a second look (4c3db4a)
+
+This looked where the review above didn't, and found five more bugs, each seen on the page in Chromium.
+None loses saved work. The four above are still open. The blob and the legs are as above.
+
+### Bugs, worst first
+
+**5. On a phone that's held sideways, the board fills the screen, and a swipe can't scroll away from it.**
+
+- **Input:** open the page on a touch screen of 844 by 390, and flick up to reach the board, so that the
+  page stops between 436 and 561 down. One flick of 160 did it. Then swipe up or down.
+- **Right:** a child can get back to the tools, and on to Send to work, without spoiling the drawing.
+- **Seen:** the board is 824 by 515, and nothing else shows. Each swipe draws a line, with Undo out of
+  sight, and the page stays where it is. Only a strip 10 wide at each side scrolls it. The board is also
+  taller than the screen at 667 by 375, 740 by 360 and 896 by 414.
+
+**6. A finger that ends in a loop goes far through the floor.**
+
+- **Input:** draw the blob, and two legs with round feet, each in one stroke. One goes from (330,232) to
+  (290,320), and then once round the circle of radius 45 about (290,365). The other goes from (390,232)
+  to (430,320), and round the one about (430,365).
+- **Right:** the fingers stay on the floor, or about as near it as a knuckle must, which is 10.
+  README.md's limits let only what rides on a finger dip in. These loops are the fingers' own bones.
+- **Seen:** it scuttles on its ankles, and the feet swing through the belt, as far as 88 below the floor.
+  One leg from (360,240) to (360,300), with a foot of radius 70, goes 140 below and out of the picture.
+- An open curl does it too, though less. Three quarters of the circle of radius 90 about (360,330),
+  clockwise from (360,240), goes 31 below. Of 1,500 hands with smoothly curved fingers, 28 went over 20.
+- No knuckle or fingertip need sink for this, so README.md's rules about those don't catch it.
+
+**7. What rides on a raised finger is cut off, on the treadmill and on the card.**
+
+- **Input:** draw the blob, the legs, a neck (360,120) (360,85), and a head of radius 40 about (360,45).
+- **Right:** all of it shows. README.md says that the treadmill, the parade and the cards "each scale a
+  whole hand to fit".
+- **Seen:** half of the head or more is above the top of the treadmill's picture, all through the crawl.
+  The hand's card cuts it off too. A ball of radius 30 on the antenna (360,120) (360,70) also loses its
+  top on the treadmill.
+
+**8. A wide palm with one finger pointing up doesn't roll over.**
+
+- **Input:** draw an oval 240 wide and 140 high about (360,280), and the line (360,210) (360,100).
+- **Right:** it heaves. README.md says that "a hand that's drawn waving rolls over onto its fingers".
+  The same hand heaves if it's drawn upside down, and with two such fingers it rolls over and scuttles.
+- **Seen:** it skates with its finger in the air, and the chart calls the finger, which is 110 long, "too
+  short to reach the floor". So does a circle of radius 120 with a finger of 90 on top.
+
+**9. The message that saving failed covers the tally.**
+
+- **Input:** at 390 by 720, with the browser's storage full, send a hand to work and draw another.
+- **Right:** the tally shows. README.md says that no message covers it.
+- **Seen:** "Your changes couldn't be saved on this device" hides all of the tally, and doesn't go by
+  itself. At 1280 by 800, it covers the tally's last letter and part of the name field.
+
+**More on bug 2.** The outline needn't be hooked. On an oval palm 340 by 80 about (360,120), the straight
+loop (340,250) (355,235) (235,120) (220,135) (340,250) is a decoration. Begun at (220,135), it's a finger.
+
+### For the owner to decide
+
+- **Once the message that saving failed is dismissed, later hands go unsaved without a word.** The next
+  one is told only that it's "off to work!". All that's left is the browser's question on leaving, which
+  README.md says a phone may not ask.
+- **A hand that rests on the board shuts out a stylus.** If the side of the hand lands first, the stylus
+  draws nothing, and the resting hand leaves a dot.
+- **The brightest line of an outlined finger can't be picked.** With (342,235) (342,400) (378,400)
+  (378,235) on the blob, the board draws thick bones up the middle, and the outline faintly. Label and
+  Move say "Missed!" at (360,300), right on a bone, and Eraser does nothing. They go by the ink, as
+  README.md says.
+- **A shoe can do more than dip.** README.md allows it, but if bug 6's feet are drawn as strokes of their
+  own, they're almost wholly under the floor.
+
+### Tried, with nothing wrong
+
+- **Addresses:** links to a page in a subfolder, at index.html, and with a query added, then a reload.
+- **Saving:** storage that's blocked altogether, retiring a hand to make room for an unsaved one, a hand
+  that's in the saved crew twice, and retiring, sending and bringing back in two tabs by turns.
+- **Controls:** undo from the keyboard after typing a name. Label's choices, by mouse and by touch, when
+  tapped twice, tapped away from, or left for another tool.
+- **The parade:** sending while paused, and a minute of resizing between 400 and 1,900 wide. By their own
+  speeds, none of 4,500 random hands would need over 90 seconds to cross, and no palm sank over 6.
+- **Size:** with 191 crooked fingers, a stroke, a send or a retirement took about a second.
