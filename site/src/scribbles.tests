@@ -27,6 +27,11 @@ pub fn blob() -> Stroke { ring(360.0, 200.0, 60.0) }
 // The ticket on repairs has its blob a little higher.
 pub fn high_blob() -> Stroke { ring(360.0, 180.0, 60.0) }
 
+// The high blob, on the two legs that it struts on.
+pub fn strutter() -> List<Stroke> {
+  [high_blob(), line([(330.0, 232.0), (300.0, 370.0)]), line([(390.0, 232.0), (420.0, 370.0)])]
+}
+
 // A straight finger that hangs from the blob.
 pub fn leg(x: F64, length: F64) -> Stroke { line([(x, 250.0), (x, 250.0 + length)]) }
 

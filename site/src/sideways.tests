@@ -1,0 +1,67 @@
+// The board on a phone that's held sideways.
+import test_tabs { BrowserTab, css, open_blank_tab, wait }
+import ./scribbles { strutter }
+import ./sketch { Stroke }
+import ./visitor { crawl, on_the_board, sheet, tally }
+
+with test_tabs
+
+// Opens the page, and scrolls it until the top of the drawing board is at the top of the screen.
+fn phone_at_the_board(width: Int, height: Int) -> BrowserTab {
+  tab = open_blank_tab()
+  tab.add_touch_screen()
+  tab.set_reduced_motion(true)
+  tab.resize(width, height)
+  tab.visit("/")
+  tab.scroll_by(css("h1"), 0.0, board_top(tab).floor())
+  wait(1s)
+  tab
+}
+
+fn board_top(tab: BrowserTab) -> F64 { tab.bounding_box(css("#board")).y }
+
+fn expect_the_whole_board(tab: BrowserTab, width: Int, height: Int) {
+  boxes = tab.bounding_boxes(css(".sheet, #board .segmented button, [aria-label=Undo]"))
+  expect boxes.size == 8 and tab.bounding_box(sheet()).width >= 370.0
+  for box in boxes {
+    expect 0.0 <= box.x and box.x + box.width <= F64(width)
+    expect 0.0 <= box.y and box.y + box.height <= F64(height)
+  }
+}
+
+fn draw_by_touch(tab: BrowserTab, strokes: [Stroke]) {
+  for points in strokes.map(stroke => stroke.points()) {
+    tab.finger_down(sheet(), points[0].x, points[0].y)
+    for point in points[1..] { tab.finger_move(sheet(), point.x, point.y) }
+    tab.finger_up()
+  }
+}
+
+// Swipes up, this far to the left of the sheet, and gives how far the page scrolled.
+fn swipe_beside(tab: BrowserTab, gap: F64) -> F64 {
+  (page, box, top) = (tab.bounding_box(css("main")), tab.bounding_box(sheet()), board_top(tab))
+  (x, y) = (box.x - gap - page.x, box.y + 150.0 - page.y)
+  tab.finger_down(css("main"), x, y)
+  tab.finger_move(css("main"), x, y - 60.0)
+  tab.finger_up()
+  wait(1s)
+  top - board_top(tab)
+}
+
+test "a sideways phone shows the board with its tools, and a swipe beside it scrolls" {
+  set_time_limit(120s)
+  (width, height) = each((844, 390), (740, 360), (667, 375))
+  tab = phone_at_the_board(width, height)
+  expect_the_whole_board(tab, width, height)
+
+  top = board_top(tab)
+  draw_by_touch(tab, strutter())
+  expect crawl(tab) == "Strut." and board_top(tab) == top
+
+  drawn = on_the_board(tab)
+  expect swipe_beside(tab, 22.0) > 20.0
+  expect tally(tab) == "3 strokes: 1 palm, 2 fingers, 0 decorations"
+
+  tab.resize(height, width)
+  expect on_the_board(tab) == drawn and crawl(tab) == "Strut."
+}
