@@ -65,3 +65,25 @@ test "a sideways phone shows the board with its tools, and a swipe beside it scr
   tab.resize(height, width)
   expect on_the_board(tab) == drawn and crawl(tab) == "Strut."
 }
+
+// Phones run from the smallest, through those with the browser's bars showing, to ones that are
+// wide enough for the desk to have two columns.
+test "a sideways phone of any size has room for the board, its tools and a strip beside it" {
+  set_time_limit(120s)
+  height = each(320, 390, 480)
+  tab = phone_at_the_board(568, height)
+  for width in 568..=1000 by 13 {
+    tab.resize(width, height)
+    box = tab.bounding_box(sheet())
+    expect box.y + box.height - board_top(tab) <= F64(height)
+    expect box.width >= 370.0 and box.x >= 44.0 and not tab.overflows_horizontally(css("html"))
+  }
+}
+
+test "all 44 of that strip scroll and draw nothing, on the smallest phone and the largest" {
+  set_time_limit(120s)
+  (width, height) = each((568, 320), (1000, 480))
+  tab = phone_at_the_board(width, height)
+  expect_the_whole_board(tab, width, height)
+  expect swipe_beside(tab, each(1.0, 44.0)) > 20.0 and tally(tab) == "Nothing drawn yet."
+}
