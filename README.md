@@ -15,6 +15,8 @@ workbench.
   is damaged and no hand in it can be read, the page says so, and the regulars stand in.
 - A drawing that hasn't been sent outlasts a reload, but not its tab. So the browser is told to ask
   before it's left, as it is when the crew couldn't be saved. A phone may not ask.
+- A phone that's held sideways shows the whole board and its tools at once, if its window is at least
+  568 by 320. The board is at least 370 wide, and a swipe in the strip at either side scrolls the page.
 - The button on the workbench pauses everything. The page starts paused if you've asked your device
   for less motion.
 
@@ -206,7 +208,7 @@ These are only tested:
   it's jumping.
 - The parade loses nobody, and hands in a lane don't run into each other.
 - Drawing, erasing, undo, saving and links.
-- The board's marks, hints and reasons, and that its tools fit a phone.
+- The board's marks, hints and reasons, and that it fits a phone with its tools, upright or sideways.
 - No message covers the tally or, at 1280 by 800, the hand under the lamp.
 
 ## Limits

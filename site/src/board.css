@@ -72,3 +72,9 @@ header > button { padding-inline: 0.5rem }
   .segmented { order: 1; width: 100% }
   .segmented button { flex: 1 }
 }
+
+/* On a sideways phone, the sheet leaves room for the tools above it, and at each side for a swipe that scrolls. */
+@media (orientation: landscape) and (width >= 30rem) and ((width <= 56rem) or (height <= 30rem)) {
+  header.bar { flex-wrap: nowrap }
+  .sheet { max-width: max(370px, min((100svh - 6rem) * 1.6, 100% - 88px)); margin-inline: auto }
+}
