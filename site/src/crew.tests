@@ -1,5 +1,6 @@
 import json
 import test_tabs { BrowserTab, css, open_tab, wait }
+import ./link
 import ./saved_crew { Damage, as_kept, damaged }
 import ./scribbles { blob, leg }
 import ./visitor { draw, return_to, tally }
@@ -82,6 +83,41 @@ test "a browser that can't save still lets a hand be drawn and sent" {
   send_a_scribble(tab, "One")
   send_a_scribble(tab, "Two")
   expect names(tab) == ["Two", "One"] + regular_names
+}
+
+fn dismiss_messages(tab: BrowserTab) {
+  while tab.count(css(".toast")) > 0 {
+    tab.press_in(css(".toast:first-child [aria-label]"), "enter")
+  }
+
+  if tab.count("Dismiss") > 0 { tab.press_in("Dismiss", "enter") }
+}
+
+fn says_unsaved(tab: BrowserTab, name: Str) -> Bool { tab.screen().contains("{name} isn't saved") }
+
+test "each hand that can't be saved is named, and is saved with the next one that can be" {
+  set_time_limit(120s)
+  (width, height) = each((390, 720), (1280, 800))
+  tab = return_to([])
+  tab.resize(width, height)
+  tab.click("Pause")
+  tab.set_storage_full(true)
+  send_a_scribble(tab, "One")
+  dismiss_messages(tab)
+  send_a_scribble(tab, "Two")
+  wait(1s)
+  expect says_unsaved(tab, "Two")
+  warning = css(".toast", showing: "Two isn't saved, but its link will keep it.")
+  expect not tab.bounding_box(warning).overlaps(tab.bounding_box(css(".tally")))
+  expect names(tab) == ["Two", "One"]
+  tab.press_in("Copy a link to Two", "enter")
+  expect link.unpack((tab.copied() else "").cut('#').1 else "")?.name == "Two"
+
+  tab.set_storage_full(false)
+  send_a_scribble(tab, "Three")
+  expect not says_unsaved(tab, "Three")
+  tab.reload()
+  expect names(tab) == ["Three", "Two", "One"]
 }
 
 test "a saved crew that's been damaged gives way to the regulars" {
