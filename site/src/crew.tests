@@ -120,6 +120,56 @@ test "each hand that can't be saved is named, and is saved with the next one tha
   expect names(tab) == ["Three", "Two", "One"]
 }
 
+type Arrival = sent | brought_back
+
+fn is_saved(tab: BrowserTab, name: Str) -> Bool {
+  json.decode<List<Design>>(saved_text(tab)).any(design => design.name == name)
+}
+
+fn send_a_blob(tab: BrowserTab, name: Str) {
+  tab.type("Name", name)
+  tab.click("Send to work")
+  tab.click("Undo")
+}
+
+test "a hand that joins the crew is saved, or else the page says that it isn't" {
+  set_time_limit(120s)
+  tab = return_to([blob()])
+  for name in ["One", "Two"] {
+    (arrival, is_full) = (each(Arrival.all), each(false, true))
+    if arrival == :brought_back {
+      send_a_blob(tab, name)
+      tab.click("Retire {name}")
+    }
+
+    tab.set_storage_full(is_full)
+    if arrival == :sent { send_a_blob(tab, name) } else { tab.click("Bring back") }
+    expect names(tab)[0] == name and says_unsaved(tab, name) != is_saved(tab, name)
+    expect not names(tab).any(other => says_unsaved(tab, other) and is_saved(tab, other))
+    if name == "One" and each(false, true) { dismiss_messages(tab) }
+  }
+}
+
+test "what's said of full storage is all on the screen and clear of the tally, whatever the name" {
+  set_time_limit(120s)
+  (width, height) = each((390, 720), (844, 390), (1280, 800))
+  tab = return_to([])
+  tab.resize(width, height)
+  tab.click("Pause")
+  tab.set_storage_full(true)
+  for name in ["One", "Two", "Three", "W".repeat(20)] {
+    send_a_scribble(tab, name)
+    wait(1s)
+    tally_box = tab.bounding_box(css(".tally"))
+    expect not tab.bounding_boxes(css(".toasts, #notices")).any(box => box.overlaps(tally_box))
+
+    list = tab.bounding_box(css(".toasts"))
+    warning = tab.bounding_box(css(".toast", showing: "{name} isn't saved"))
+    expect list.y <= warning.y and warning.y + warning.height <= list.y + list.height
+    expect not tab.overflows_horizontally(css(".toast", showing: "{name} isn't saved"))
+  }
+}
+
 test "a saved crew that's been damaged gives way to the regulars" {
   tab = open_tab("/")
   tab.store(:local, "crew", `[{"id":"a","name":"Ghost","paint":"red","strokes":[]}]`)
