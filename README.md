@@ -10,6 +10,10 @@ workbench.
 - The crew is kept in your browser. From a hand's card you can remix it, retire it, or copy a link
   that holds the whole drawing. A link has room for 200 strokes and a good deal of ink, and one
   that's been cut short is refused.
+- Each time that a hand is sent or brought back and can't be saved, a message names it, and offers the
+  link that will keep it, or says that it's too big for one. The message stays until it's answered, or
+  the hand is saved or retires. The hand still joins the crew, and is saved with the next change that
+  can be.
 - A saved hand that can't be read costs no other. The page says how many there are, until the crew is
   next changed, and their text stays in the saved crew for good, under `set_aside`. If the saved crew
   is damaged and no hand in it can be read, the page says so, and the regulars stand in.

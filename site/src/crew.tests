@@ -150,6 +150,24 @@ test "a hand that joins the crew is saved, or else the page says that it isn't" 
   }
 }
 
+test "the warning copies the hand's link, and goes if the hand retires" {
+  tab = return_to([])
+  tab.set_storage_full(true)
+  for name in ["One", "Two"] { send_a_scribble(tab, name) }
+  wait(60s)
+  tab.click("Retire Two")
+  expect says_unsaved(tab, "One") and not says_unsaved(tab, "Two")
+  tab.click("Copy link")
+  expect link.unpack((tab.copied() else "").cut('#').1 else "")?.name == "One"
+}
+
+test "an unsaved hand that's too big for a link isn't promised one" {
+  tab = return_to([blob()] + List.filled(200, leg(10.0, 0.0)))
+  tab.set_storage_full(true)
+  tab.click("Send to work")
+  expect tab.is_visible("Sprocket isn't saved, and has too much ink to fit in a link.")
+}
+
 test "what's said of full storage is all on the screen and clear of the tally, whatever the name" {
   set_time_limit(120s)
   (width, height) = each((390, 720), (844, 390), (1280, 800))

@@ -26,8 +26,8 @@ pub fn put_on_board(gift: Gift) {
 fn send_to_work() {
   if drawing.strokes.is_empty() { return }
   called: Text = if @name.is_blank() { @spare_name } else { @name.trim() }
-  crew.hire(Design { id: page.uuid(), name: called, paint: @paint, strokes: drawing.strokes })
   toasts.show("{called} is off to work!", kind: :success, duration: 3s)
+  crew.hire(Design { id: page.uuid(), name: called, paint: @paint, strokes: drawing.strokes })
   Window.scroll_into_view("workshop")
 
   drawing.start_from([])

@@ -5,20 +5,21 @@ import widgets/toasts
 import ./crew
 import ./finishing
 import ./link { Gift }
+import ./worker { Design }
 
-fn gift_of(id: Str) -> Gift? {
-  design = try crew.design_of(id)
+pub fn gift_of(design: Design) -> Gift {
   Gift { name: design.name, paint: design.paint, strokes: design.strokes }
 }
 
 pub fn remix(id: Str) {
-  if gift_of(id) is some(gift) { finishing.put_on_board(Gift { ..gift, name: "" }) }
+  design = crew.design_of(id) else return
+  finishing.put_on_board(Gift { ..gift_of(design), name: "" })
 }
 
 pub action copy_link(id: Text) {
   overlap if running
 
-  gift = gift_of(id) else return
+  gift = gift_of(crew.design_of(id) else return)
   code = link.pack(gift) else {
     toasts.show("{gift.name} has too much ink to fit in a link.", kind: :warning)
     return
