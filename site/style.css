@@ -56,6 +56,9 @@ main { min-height: 100dvh; background: #f3e7d0; color: var(--ink) }
 /* At the bottom, toasts would cover the tally or the Send button. */
 .toasts { --toasts-inset: 0.5rem 1rem auto auto }
 
+/* A wide name breaks, or it would push its message's buttons out. */
+.toast > :not(button) { overflow-wrap: anywhere }
+
 /* The lamp is in that corner too, so toasts stop short of it. In a narrower window, that would put them over the tally. */
 @media (width > 1180px) {
   .toasts { --toasts-inset: 0.5rem max(230px, 11vw) auto auto }
@@ -67,6 +70,6 @@ h2 { font-size: 1.1rem; font-weight: 800 }
   .desk { grid-template-columns: minmax(0, 1fr); gap: 0.9rem; padding: 0.75rem 0.5rem 2rem }
 
   /* In one column the tally scrolls past every corner, so toasts keep to the other half of the window. */
-  .toasts { max-height: min(50dvh - 2rem, 24rem) !important }
+  .toasts { max-height: min(50dvh - 2rem, 24rem) !important; overflow-y: auto !important }
   .tally-high .toasts { --toasts-inset: auto 1rem 1rem auto }
 }

@@ -9,6 +9,7 @@ import widgets/tooltips
 import ./board { Board }
 import ./crew
 import ./drawing
+import ./finishing
 import ./roster { Roster }
 import ./track { Track }
 import ./workshop { Workshop }
@@ -35,6 +36,14 @@ task guard_unsaved_work {
   run while not drawing.strokes.is_empty() or crew.is_unsaved
 
   await router.ask_before_leaving("Leave, and lose the hand that isn't saved?")
+}
+
+// This stands in for the slots' own notice, which would cover the tally.
+task warn_of_failed_save {
+  run while crew.is_unsaved or drawing.is_unsaved or finishing.is_unsaved
+
+  words = "Your changes couldn't be saved on this device."
+  _ = await toasts.show_with_button(words, "OK", kind: :warning, duration: 0s)
 }
 
 // This is when style.css has the desk in one column, and moves toasts out of the tally's way.

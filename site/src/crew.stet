@@ -8,8 +8,13 @@ import ./sharing
 import ./worker { Design, Worker, enlist, regulars }
 
 // The slot holds the text as it's stored, since it would give up on a list with one bad entry.
-live saved =
-  storage.slot<Text>("crew", json.encode(regulars()), from_text: it => it, to_text: it => it)
+live saved = storage.slot<Text>(
+  "crew",
+  json.encode(regulars()),
+  from_text: it => it,
+  to_text: it => it,
+  shows_notice: false,
+)
 
 live current = SavedCrew.read(@saved.value)
 

@@ -89,8 +89,6 @@ fn dismiss_messages(tab: BrowserTab) {
   while tab.count(css(".toast")) > 0 {
     tab.press_in(css(".toast:first-child [aria-label]"), "enter")
   }
-
-  if tab.count("Dismiss") > 0 { tab.press_in("Dismiss", "enter") }
 }
 
 fn says_unsaved(tab: BrowserTab, name: Str) -> Bool { tab.screen().contains("{name} isn't saved") }
@@ -150,6 +148,21 @@ test "a hand that joins the crew is saved, or else the page says that it isn't" 
   }
 }
 
+test "any other change that can't be saved is said not to be, until one is" {
+  tab = return_to([], crew: [Design { id: "a", name: "Al", paint: :red, strokes: [blob()] }])
+  change = each(
+    ["Scribble one for me", "Scribble one for me"],
+    ["Green", "Blue"],
+    ["Retire Al", "Bring back"],
+  )
+  tab.set_storage_full(true)
+  tab.click(change[0])
+  expect tab.is_visible("Your changes couldn't be saved on this device.")
+  tab.set_storage_full(false)
+  tab.click(change[1])
+  expect not tab.is_visible("Your changes couldn't be saved on this device.")
+}
+
 test "the warning copies the hand's link, and goes if the hand retires" {
   tab = return_to([])
   tab.set_storage_full(true)
@@ -185,6 +198,16 @@ test "what's said of full storage is all on the screen and clear of the tally, w
     warning = tab.bounding_box(css(".toast", showing: "{name} isn't saved"))
     expect list.y <= warning.y and warning.y + warning.height <= list.y + list.height
     expect not tab.overflows_horizontally(css(".toast", showing: "{name} isn't saved"))
+  }
+
+  // Messages could spill out of their list. Pointing at the tally fails if one of them covers it.
+  for _ in 0..12 {
+    tab.scroll_by(css("html"), 0.0, 70.0)
+    wait(300ms)
+    box = tab.bounding_box(css(".tally"))
+    if 0.0 <= box.y <= F64(height) - box.height {
+      tab.point_at(css(".tally"), box.width - 5.0, 10.0)
+    }
   }
 }
 

@@ -27,7 +27,7 @@ pub data Choice { position: Int, stroke: Stroke, tap: Point }
 pub data Gesture { pointer: Int, tool: Tool, trail: Stroke, from: Point, to: Point, grip: Grip? }
 
 // Each tab has a board of its own, which outlasts a reload.
-live saved = storage.slot("board", List<Stroke>(), area: :tab)
+live saved = storage.slot("board", List<Stroke>(), area: :tab, shows_notice: false)
 var history = undo.History<List<Stroke>>.new(max_steps: 200)
 var scribbles_made = 0
 
@@ -38,6 +38,7 @@ pub var choice: Choice? = none
 
 pub live strokes = @saved.value
 pub live plan = Crawler.of(@strokes).map(it => Frozen.of(it))
+pub live is_unsaved = @saved.has_failed
 pub live can_undo = @history.can_undo()
 pub live can_redo = @history.can_redo()
 

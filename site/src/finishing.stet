@@ -9,10 +9,11 @@ import ./link { Gift }
 import ./worker { Design, Paint, longest_name, unused_name }
 
 // These stay with the board, so they outlast a reload too.
-live saved_paint = storage.slot("paint", Paint.red, area: :tab)
-live saved_name = storage.slot<Text>("name", "", area: :tab)
+live saved_paint = storage.slot("paint", Paint.red, area: :tab, shows_notice: false)
+live saved_name = storage.slot<Text>("name", "", area: :tab, shows_notice: false)
 
 pub live paint = @saved_paint.value
+pub live is_unsaved = @saved_paint.has_failed or @saved_name.has_failed
 live name = @saved_name.value
 live spare_name = unused_name(crew.workers.map(hand => hand.name))
 
