@@ -1,10 +1,12 @@
 // Loops as a child draws them: begun anywhere, and often run on past their start.
 import math { tau }
+import random
 import ./crawler { Crawler }
 import ./finger { Finger }
 import ./geometry { Point }
-import ./scribbles { hand_of, high_blob, labelled, line, strutter }
-import ./sketch { Label, Stroke }
+import ./lines
+import ./scribbles { hand_of, high_blob, labelled, line, ring, strutter }
+import ./sketch { Dot, Label, Stroke }
 
 // An oval that's begun `start` turns round from its right, and goes on for `turns`.
 fn oval(center: Point, size: Point, start: F64, turns: F64) -> Stroke {
@@ -53,4 +55,82 @@ test "a blob that's drawn one and a half times round is still the palm" {
   blob = oval(Point(360.0, 180.0), Point(120.0, 120.0), F64(each(0..8)) / 8.0, 1.5)
   hand = hand_of([blob] + strutter()[1..])
   expect hand.palm.stroke == 0 and hand.fingers.size == 2 and Crawler(hand).style == :strut
+}
+
+// Goes round a closed outline from `start` of the way along it, and on for `over` of a turn. By its
+// first time round, the pen has drifted by `drift`.
+fn run_round(outline: [Point], start: F64, over: F64, drift: Point = Point(0.0, 0.0)) -> Stroke {
+  dots = lines.spaced_evenly(outline, 90)
+  (first, steps) = ((start * 90.0).to_int_clamped(), 90 + (over * 90.0).to_int_clamped())
+  Stroke {
+    dots: List.filled_by(steps + 1, i => Dot.near(dots[(first + i) % 90] + drift * F64(i) / 90.0)),
+  }
+}
+
+type Shape = oval | box | petal
+
+// The outline of a finger that's 1 long and 1 wide, and runs along the x axis from 0.
+fn Shape.outline(self) -> List<Point> {
+  match self {
+    :oval => List.filled_by(61, i => Point(0.5, 0.0) + Point.at_angle(tau * F64(i) / 60.0) / 2.0)
+    :box => lines.closed([Point(0.0, -0.5), Point(1.0, -0.5), Point(1.0, 0.5), Point(0.0, 0.5)])
+    :petal => lines.closed([Point(0.0, 0.0), Point(0.5, -0.5), Point(1.0, 0.0), Point(0.5, 0.5)])
+  }
+}
+
+test "any thin loop is a finger up its middle, wherever it's begun and up to half a turn over" (
+  seed: u32,
+) {
+  var dice = random.new(seed)
+  (out, length) = (Point.at_angle(tau * dice.float()), 80.0 + 70.0 * dice.float())
+  (center, width) = (Point(360.0, 225.0), length * (0.1 + 0.15 * dice.float()))
+  root = center + out * (50.0 + 20.0 * dice.float())
+  aside = Point(-out.y, out.x) * width * each(-1.0, 1.0)
+  outline = each(Shape.all).outline().map(at => root + out * length * at.x + aside * at.y)
+  drift = Point.at_angle(tau * dice.float()) * width * 0.2 * dice.float()
+  drawn = run_round(outline, dice.float(), min(0.6 * dice.float(), 0.5), drift: drift)
+
+  label = each(none, some(Label.finger))
+  fingers = hand_of([ring(center.x, center.y, 60.0), labelled(drawn, label)]).fingers
+  expect fingers.size == 1
+  tip = root + out * length
+  expect fingers[0].root().distance_to(root) < 10.0 + drift.length()
+  expect fingers[0].tip().distance_to(tip) < 10.0 + drift.length()
+  for point in fingers[0].bones.flat_map(bone => bone.ink) {
+    expect lines.distance_to_segment(point, root, tip) < width / 4.0 + 2.0 + drift.length()
+  }
+}
+
+// What each stroke became, with its length if it's a finger, and whether it's filled in if not.
+fn reading(strokes: [Stroke]) -> List<Text> {
+  hand = hand_of(strokes)
+  ["palm {hand.palm.stroke}, {lines.area(hand.palm.outline).round()} in area"]
+    + hand.fingers.map(it => "finger {it.stroke}, {it.length().round()} long")
+    + hand.decorations.map(it => "{it.stroke} {it.mount == :on_palm} {lines.is_loop(it.ink)}")
+}
+
+test "a palm, an eye, an ear or a finger is read the same with an overshoot as without" (
+  seed: u32,
+) {
+  var dice = random.new(seed)
+  bean = line([(310.0, 110.0), (360.0, 140.0), (410.0, 110.0), (410.0, 200.0), (310.0, 200.0)])
+  outlines = [
+    lines.closed(bean.points()),
+    ring(340.0, 170.0, 14.0).points(),
+    ring(440.0, 160.0, 35.0).points(),
+    oval(Point(235.0, 170.0), Point(150.0, 30.0), 0.0, 1.0).points(),
+  ]
+  zigzag = line(List.filled_by(9, i => {
+    (if i == 0 { 360.0 } else { 290.0 + 140.0 * F64(i % 2) }, 200.0 + 30.0 * F64(i))
+  }))
+
+  var exact: List<Stroke> = [zigzag], overshot: List<Stroke> = [zigzag]
+  for outline in outlines.first_items(each(1, 4)) {
+    (start, label) =
+      (dice.float(), if exact.size > 1 and dice.chance(0.3) { some(Label.finger) } else { none })
+    exact.push(labelled(run_round(outline, start, 0.0), label))
+    overshot.push(labelled(run_round(outline, start, min(0.6 * dice.float(), 0.5)), label))
+  }
+
+  expect reading(overshot) == reading(exact)
 }
