@@ -101,6 +101,31 @@ test "any thin loop is a finger up its middle, wherever it's begun and up to hal
   }
 }
 
+// Whether the bones run from one end of this line to the other, and stay near it.
+fn runs_along(finger: Finger, middle: [Point], within: F64) -> Bool {
+  finger.root().distance_to(middle[0]) < within
+    and finger.tip().distance_to(lines.end(middle)) < within
+    and finger.bones.all(bone => bone.ink.all(at => lines.distance_to_line(at, middle) < within))
+}
+
+test "so is a hooked outline, and one that slants under a wide palm" {
+  hook = line([
+    (475.0, 270.0), (455.0, 270.0), (455.0, 330.0), (365.0, 330.0), (365.0, 235.0), (345.0, 235.0),
+    (345.0, 350.0), (475.0, 350.0), (475.0, 270.0),
+  ])
+  slant = line([(340.0, 250.0), (355.0, 235.0), (235.0, 120.0), (220.0, 135.0), (340.0, 250.0)])
+  wide_palm = oval(Point(360.0, 120.0), Point(340.0, 80.0), 0.0, 1.0)
+  (palm, outline, middle) = if each(false, true) {
+    (wide_palm, slant, line([(227.0, 127.0), (347.0, 242.0)]))
+  } else {
+    (high_blob(), hook, line([(355.0, 235.0), (355.0, 340.0), (465.0, 340.0), (465.0, 270.0)]))
+  }
+
+  drawn = run_round(outline.points(), F64(each(0..18)) / 18.0, each(0.0, 0.25, 0.5))
+  finger = only_finger([palm, labelled(drawn, each(none, some(Label.finger)))])
+  expect runs_along(finger, middle.points(), 10.0)
+}
+
 // What each stroke became, with its length if it's a finger, and whether it's filled in if not.
 fn reading(strokes: [Stroke]) -> List<Text> {
   hand = hand_of(strokes)
