@@ -36,7 +36,10 @@ in Chromium.
 
 Unless a label says otherwise, the most blob-like stroke is the **palm**. A line that starts or ends
 near it and sticks out is a **finger**. So is a thin loop that sticks out, wherever it was begun, and
-its bones go up its middle.
+its bones go up its middle. A loop that runs on past its start by up to half a turn, within 14 of its
+first lap, is closed there. It's read as it would be without the overshoot, whether it's a finger, a
+palm or an eye, and whatever its label.
+
 A finger has a knuckle at each of up to four sharp bends, and one more if it would otherwise be too
 stiff. Anything else is a **decoration**. That rides on the palm if it touches the palm, or any
 decoration that rides there, whatever order they were drawn in. Otherwise it rides on a finger that it
@@ -98,7 +101,7 @@ stays with its stroke on the board, on the crew and in a link. A link with two P
   if an end, or any part of a closed loop, is within 26 of the palm, and it sticks out if it gets 12
   further away than that. Otherwise it's a decoration, and the board says why. It keeps its label, and
   becomes a finger once it qualifies. A loop's bones go up its middle. A loop is closed if the gap
-  between its ends is under a tenth of the way round it.
+  between its ends is under a tenth of the way round it, once any overshoot is left out.
 - **Decoration** makes it ride or be towed, like any other.
 - **Guess** removes its label.
 
@@ -218,6 +221,8 @@ These are only tested:
 ## Limits
 
 - With no Palm label, the choice of palm is a guess, which is sometimes wrong.
+- A loop that runs on by more than about two thirds of a turn, or strays more than 14 from its first
+  lap, is read as a line. So it may be a decoration, or a finger that goes all round its outline.
 - A line right through the palm is a decoration until it's snipped, since one stroke can't be two
   fingers.
 - Tape can't join a stroke to itself, so it can't close a loop that was left open.

@@ -23,7 +23,7 @@ fn Palm.new(stroke: Int, ink: [Point]) -> Palm {
   Palm {
     stroke,
     ink: ink.list(),
-    outline: outline_of(ink),
+    outline: outline_of(lines.without_overshoot(ink)),
     center: box.center(),
     radius: box.longer_side() / 2.0,
   }
@@ -46,9 +46,10 @@ pub fn find(inks: [List<Point>], candidates: [Int]) -> Palm? {
   }
 
   palms = candidates.map(i => Palm(i, inks[i]))
-  best = try palms.max_by(palm => palm.score(inks))
+  shapes = inks.map(ink => lines.without_overshoot(ink))
+  best = try palms.max_by(palm => palm.score(shapes))
   holders = palms.filter(palm => best.hangs_from(palm, inks))
-  holders.max_by(palm => palm.score(inks)) else best
+  holders.max_by(palm => palm.score(shapes)) else best
 }
 
 fn Palm.score(self, inks: [List<Point>]) -> F64 {
@@ -62,10 +63,12 @@ fn Palm.hangs_from(self, other: Palm, inks: [List<Point>]) -> Bool {
     return false
   }
 
-  is_on_face = other.ink.count(point => @distance_to(point) == 0.0) * 2 > other.ink.size
+  ring = lines.without_overshoot(other.ink)
+  is_on_face = ring.count(point => @distance_to(point) == 0.0) * 2 > ring.size
   if is_on_face or @finger_line(other.ink) is not none { return false }
 
-  rest = inks.filter(ink => ink != @ink and ink != other.ink)
+  rest =
+    inks.filter(ink => ink != @ink and ink != other.ink).map(ink => lines.without_overshoot(ink))
   rest.count(ink => other.holds_an_end(ink)) >= rest.count(ink => @holds_an_end(ink))
 }
 
@@ -86,7 +89,8 @@ fn Palm.has_spoke(self, ink: [Point]) -> Bool { @is_near(ink[0]) != @is_near(lin
 fn Palm.holds_an_end(self, ink: [Point]) -> Bool { @is_near(ink[0]) or @is_near(lines.end(ink)) }
 
 // If a stroke is a finger of this palm, gives the line from its root to its tip.
-pub fn Palm.finger_line(self, ink: [Point]) -> List<Point>? {
+pub fn Palm.finger_line(self, drawn: [Point]) -> List<Point>? {
+  ink = lines.without_overshoot(drawn)
   @middle_of_oval(ink) else @line_from_nearer_end(ink)
 }
 
@@ -161,19 +165,21 @@ fn up_the_middle(samples: [Point], tip: Int) -> List<Point> {
 pub type Misfit = not_attached | not_sticking_out
 
 // A line is attached by one of its ends, and a closed loop by any part of it.
-pub fn Palm.misfit(self, ink: [Point]) -> Misfit? {
+pub fn Palm.misfit(self, drawn: [Point]) -> Misfit? {
+  ink = lines.without_overshoot(drawn)
   var holds: List<Point> = [ink[0], lines.end(ink)]
-  if is_closed(ink) { holds = ink.list() + lines.spaced_evenly(ink, loop_samples) }
+  if is_closed(ink) { holds = ink + lines.spaced_evenly(ink, loop_samples) }
   gap = holds.map(point => @distance_to(point)).min() else panic("a line has ends")
   if gap > attaching_range { return :not_attached }
   if @reach_of(ink) < gap + shortest_stub { :not_sticking_out } else { none }
 }
 
 // Like `finger_line`, for a stroke that's labelled Finger, which may be a loop of any shape.
-pub fn Palm.labelled_finger_line(self, ink: [Point]) -> List<Point>? {
-  claim (result is none) == (@misfit(ink) is not none)
+pub fn Palm.labelled_finger_line(self, drawn: [Point]) -> List<Point>? {
+  claim (result is none) == (@misfit(drawn) is not none)
 
-  if @misfit(ink) is not none { return none }
+  if @misfit(drawn) is not none { return none }
+  ink = lines.without_overshoot(drawn)
   if is_closed(ink) { return @middle_of_any_loop(@begun_at_base(ink)) }
 
   // All that's left for the guess to refuse is a loop that's too fat.

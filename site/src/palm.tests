@@ -72,7 +72,9 @@ fn expect_fingers_kept(strokes: [Stroke]) {
   for ink in strokes[1..].map(stroke => stroke.points()) {
     guessed = palm.finger_line(ink) else continue
     expect palm.misfit(ink) is none
-    if not is_closed(ink) { expect palm.labelled_finger_line(ink) == guessed }
+    if not is_closed(lines.without_overshoot(ink)) {
+      expect palm.labelled_finger_line(ink) == guessed
+    }
   }
 }
 
