@@ -44,7 +44,7 @@ test "a thin loop is a finger up its middle, and a fat one is an ear" {
   sausage = line([(418.0, 188.0), (540.0, 188.0), (552.0, 200.0), (540.0, 212.0), (418.0, 212.0)])
   ear = line([(330.0, 150.0), (330.0, 110.0), (360.0, 100.0), (390.0, 110.0), (390.0, 150.0)])
   hand = hand_of([blob(), sausage, ear])
-  expect hand.fingers.map(it => (it.root(), it.tip()))
+  expect hand.fingers.map(it => (it.root().rounded(), it.tip().rounded()))
     == [(Point(418.0, 200.0), Point(552.0, 200.0))]
   expect hand.decorations.map(it => it.mount) == [:on_palm]
 }

@@ -93,11 +93,13 @@ test "any thin loop is a finger up its middle, wherever it's begun and up to hal
   label = each(none, some(Label.finger))
   fingers = hand_of([ring(center.x, center.y, 60.0), labelled(drawn, label)]).fingers
   expect fingers.size == 1
-  tip = root + out * length
-  expect fingers[0].root().distance_to(root) < 10.0 + drift.length()
-  expect fingers[0].tip().distance_to(tip) < 10.0 + drift.length()
+
+  // Where the laps cross at an end, the drift can move that end along the outline as well as aside.
+  (tip, blur) = (root + out * length, 2.0 * drift.length())
+  expect fingers[0].root().distance_to(root) < 10.0 + blur
+  expect fingers[0].tip().distance_to(tip) < 10.0 + blur
   for point in fingers[0].bones.flat_map(bone => bone.ink) {
-    expect lines.distance_to_segment(point, root, tip) < width / 4.0 + 2.0 + drift.length()
+    expect lines.distance_to_segment(point, root, tip) < width / 4.0 + 2.0 + blur
   }
 }
 

@@ -91,7 +91,7 @@ fn Palm.holds_an_end(self, ink: [Point]) -> Bool { @is_near(ink[0]) or @is_near(
 // If a stroke is a finger of this palm, gives the line from its root to its tip.
 pub fn Palm.finger_line(self, drawn: [Point]) -> List<Point>? {
   ink = lines.without_overshoot(drawn)
-  @middle_of_oval(ink) else @line_from_nearer_end(ink)
+  @middle_of_thin_loop(ink) else @middle_of_oval(ink) else @line_from_nearer_end(ink)
 }
 
 // Whether a line's ends meet, or nearly, so that it may have been begun anywhere along it.
@@ -99,8 +99,31 @@ fn is_closed(ink: [Point]) -> Bool {
   ink[0].distance_to(lines.end(ink)) < 0.1 * lines.length(lines.hull(ink))
 }
 
-// A closed oval is read as if it was begun at the palm. One that's joined by its side, like the
-// brim of a hat, isn't a finger.
+// A thin loop that leads well away from the palm is read from end to end, however it bends or
+// slants.
+fn Palm.middle_of_thin_loop(self, ink: [Point]) -> List<Point>? {
+  if not is_closed(ink) { return none }
+  ring = lines.spaced_evenly(lines.closed(ink), loop_samples)
+  from_end = begun_at(ring[..loop_samples], sharpest_turn(ring, 0, loop_samples))
+  other_end = sharpest_turn(from_end, loop_samples / 4, loop_samples * 3 / 4)
+  middle = @nearer_end_first(up_the_middle(from_end, other_end))
+
+  length = lines.length(middle)
+  is_thin = ring.all(point => lines.distance_to_line(point, middle) < length / 6.0)
+  leads_away = @is_near(middle[0]) and @reach_of(middle) >= @distance_to(middle[0]) + length / 3.0
+  if is_thin and leads_away and @misfit(ink) is none { middle } else { none }
+}
+
+// Where in this stretch of its samples a loop comes nearest to doubling back.
+fn sharpest_turn(ring: [Point], from: Int, to: Int) -> Int {
+  aside = loop_samples / 10
+  List.filled_by(to - from, i => from + i).min_by(at => {
+    ring[(at - aside).floor_mod(loop_samples)].distance_to(ring[(at + aside) % loop_samples])
+  }) else panic("the stretch has samples")
+}
+
+// Any other closed oval is read as if it was begun at the palm. One that's joined by its side, like
+// the brim of a hat, isn't a finger.
 fn Palm.middle_of_oval(self, ink: [Point]) -> List<Point>? {
   if not is_closed(ink) { return none }
   root = try List.filled_by(ink.size, i => i).min_by(i => ink[i].distance_to(@center))
@@ -180,7 +203,9 @@ pub fn Palm.labelled_finger_line(self, drawn: [Point]) -> List<Point>? {
 
   if @misfit(drawn) is not none { return none }
   ink = lines.without_overshoot(drawn)
-  if is_closed(ink) { return @middle_of_any_loop(@begun_at_base(ink)) }
+  if is_closed(ink) {
+    return @middle_of_thin_loop(ink) else @middle_of_any_loop(@begun_at_base(ink))
+  }
 
   // All that's left for the guess to refuse is a loop that's too fat.
   @line_from_nearer_end(ink) else @middle_of_any_loop(@nearer_end_first(ink))
