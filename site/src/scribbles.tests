@@ -32,6 +32,11 @@ pub fn strutter() -> List<Stroke> {
   [high_blob(), line([(330.0, 232.0), (300.0, 370.0)]), line([(390.0, 232.0), (420.0, 370.0)])]
 }
 
+// Points round a circle, clockwise from `start` turns past its right, for this many turns.
+pub fn arc(center: Point, radius: F64, start: F64, turns: F64) -> List<Point> {
+  List.filled_by(49, i => center + Point.at_angle(tau * (start + turns * F64(i) / 48.0)) * radius)
+}
+
 // A straight finger that hangs from the blob.
 pub fn leg(x: F64, length: F64) -> Stroke { line([(x, 250.0), (x, 250.0 + length)]) }
 
