@@ -41,15 +41,18 @@ first lap, is closed there. It's read as it would be without the overshoot, whet
 palm or an eye, and whatever its label.
 
 A finger has a knuckle at each of up to four sharp bends, and one more if it would otherwise be too
-stiff. Anything else is a **decoration**. That rides on the palm if it touches the palm, or any
+stiff. One with a loop or a curl, where its line turns a bit more than half way round, may get up to five
+others instead, so that its bones are nearly straight. It then uncoils as it crawls.
+
+Anything else is a **decoration**. That rides on the palm if it touches the palm, or any
 decoration that rides there, whatever order they were drawn in. Otherwise it rides on a finger that it
 touches, if it's small, or else is towed on a string.
 
 A finger curls all of its knuckles together. If that would hardly shorten it, as with a long line that
 has a small kink, it hinges at the knuckle nearest its middle instead.
 
-Each crawl is rehearsed before it's shown. If a knuckle would go more than 10 below the floor, its
-finger curls the other way, keeps to one end of its step, or arches at its middle knuckle alone, and
+Each crawl is rehearsed before it's shown. If a knuckle would go more than 10 below the floor, or the
+line between more than 20, its finger curls the other way, keeps to one end of its step, or arches at its middle knuckle alone, and
 one that trails is swept back. It does so for the whole crawl, and keeps its step.
 
 A hand that's drawn waving rolls over onto its fingers. Those that can tread decide the crawl, by the
@@ -196,6 +199,9 @@ finger is planted, lifted or trailing. That the root is at the palm to begin wit
 **No knuckle is ever more than 10 below the floor,** whether its finger is planted, lifted or trailing.
 This is only tested, on hands that are drawn at random. So is that a knuckle never changes sides.
 
+**No part of a finger that ends in one loop, or is one curl, is ever more than 20 below the floor.** This is
+only tested too, on fingers that are drawn at random.
+
 **A saved hand that can be read is never lost because another can't be.** Only one step of this is proved.
 Once a damaged crew has been split into entries, the hands that can be read, if there are any, are all
 kept, in order, and no others. Splitting it, reading each hand and saving the crew again are only tested.
@@ -230,7 +236,9 @@ These are only tested:
   way, until it's moved itself.
 - There's no physics. A hand can balance where a real one would topple, and its fingers can cross. A
   nub that's pressed against the floor may flop from side to side.
-- What rides on a finger, such as a shoe, may dip into the floor.
+- A spiral, a tangle, or a zigzag with more corners than knuckles may go more than 20 below the floor, if
+  nothing that its finger tries keeps it up. Its knuckles still go no more than 10 below.
+- What rides on a finger may dip into the floor, and a big shoe may be almost wholly under it.
 - A retired hand can be brought back for ten seconds, and no longer. Undo forgets at a reload, and
   doesn't restore a name or a paint that a remix or a link replaced. A killed browser may lose the
   last minute's hands.

@@ -4,7 +4,7 @@ import ./geometry { Point }
 import ./hand { Hand }
 import ./limb { Limb, has_same_reach }
 import ./rehearsal { digs_in }
-import ./remedy { Remedy, for_trailing, for_treading }
+import ./remedy { Remedy, for_bulging, for_trailing, for_treading }
 import ./rhythm { Rhythm, cycle, phase, plantings_repeat }
 import ./sketch { Stroke }
 import ./stance { Footing, Stance, choose, deserves_step, keeps_up }
@@ -95,16 +95,18 @@ pub fn Crawler.new(hand: Hand) -> Crawler {
 
   all = List.filled_by(hand.fingers.size, i => i)
   var remedies = List<Remedy?>.filled(all.size, none), tries = List.filled(all.size, 0)
-  var watched = all
+  var watched = all, minds_ink = hand.fingers.map(finger => finger.bones.any(bone => bone.bulges()))
   loop {
     plan = Crawler.planned(hand, remedies)
     var changed = List<Int>()
     for i in watched {
-      // A finger that has come to its last remedy keeps it.
-      next = plan.legs[i].remedies().get(tries[i]) else continue
-      if not digs_in(plan, plan.legs[i]) { continue }
+      // If no remedy keeps a finger's ink clear, it starts again and minds just its knuckles. Then
+      // if it comes to its last remedy, it keeps it.
+      next = plan.legs[i].remedies(minds_ink: minds_ink[i]).get(tries[i])
+      if next is none and not minds_ink[i] { continue }
+      if not digs_in(plan, plan.legs[i], minds_ink[i]) { continue }
       remedies[i] = next
-      tries[i] += 1
+      if next is none { (tries[i], minds_ink[i]) = (0, false) } else { tries[i] += 1 }
       changed.push(i)
     }
 
@@ -115,8 +117,8 @@ pub fn Crawler.new(hand: Hand) -> Crawler {
   }
 }
 
-fn Leg.remedies(self) -> [Remedy] {
-  if @step is none { for_trailing } else { for_treading }
+fn Leg.remedies(self, minds_ink: Bool = false) -> [Remedy] {
+  if @step is none { for_trailing } else if minds_ink { for_bulging } else { for_treading }
 }
 
 fn Crawler.planned(take hand: Hand, remedies: [Remedy?]) -> Crawler {

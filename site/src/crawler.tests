@@ -1,5 +1,5 @@
 import ./lines
-import ./pose { deepest_joint, expect_a_sound_crawl }
+import ./pose { deepest_ink, deepest_joint, expect_a_sound_crawl }
 import ./scribbles { crawler_with, crooked_strokes, hand_of, leg, line, wild_strokes }
 
 test "the order of steps names fingers as they were drawn, and leaves out a stub" {
@@ -149,5 +149,7 @@ test "a hand that keeps clear gets no remedy, and one that doesn't keeps its cra
   (first, last) =
     (Crawler.planned(hand, List<Remedy?>.filled(hand.fingers.size, none)), Crawler(hand))
   expect last.style == first.style and treads(last) == treads(first)
-  if last.legs != first.legs { expect deepest_joint(first, 1) > 9.999 }
+  if last.legs != first.legs {
+    expect deepest_joint(first, 1) > 9.999 or deepest_ink(first, 1) > 19.999
+  }
 }

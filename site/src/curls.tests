@@ -5,25 +5,9 @@ import ./crawler { Crawler, expect_fair_steps }
 import ./finger { Finger }
 import ./geometry { Point }
 import ./lines
-import ./pose { Pose, deepest_joint, expect_a_sound_crawl }
-import ./rhythm { cycle }
-import ./scribbles { arc, hand_of, high_blob, labelled, ring }
+import ./pose { deepest_ink, deepest_joint, expect_a_sound_crawl, expect_knuckles_keep_their_sides }
+import ./scribbles { arc, hand_of, high_blob, labelled, line, ring }
 import ./sketch { Stroke }
-
-// How far below the floor any finger's ink is drawn in a cycle, looking once in this many ticks.
-fn deepest_ink(crawler: Crawler, ticks: Int) -> F64 {
-  var deepest = 0.0
-  for tick in 0..cycle by ticks {
-    for f, chain in Pose.of(crawler, tick).fingers {
-      for b, bone in crawler.hand.fingers[f].bones {
-        placement = chain.placement(b, bone)
-        for point in bone.ink { deepest = max(deepest, placement.apply(point).y) }
-      }
-    }
-  }
-
-  deepest
-}
 
 // A leg, and then once round a foot that hangs below its ankle.
 fn footed_leg(root: Point, ankle: Point, radius: F64, turns: F64) -> Stroke {
@@ -99,8 +83,35 @@ pub fn curly_strokes(seed: Int) -> List<Stroke> {
 test "no loop or curl goes more than 20 below the floor, or costs its finger a step" (seed: u32) {
   crawler = Crawler(hand_of(curly_strokes(seed)))
   expect deepest_ink(crawler, 37) <= 20.0 and deepest_joint(crawler, 37) <= 10.0
+  expect_knuckles_keep_their_sides(crawler)
   expect_fair_steps(crawler)
   expect_a_sound_crawl(crawler)
+}
+
+test "nor does a foot on a leg that has too many corners for each to get a knuckle" {
+  (corners, width) = (each(3..=6), each(40.0, 70.0, 100.0))
+  out = Point.at_angle(each(0.6, 1.1, 1.6))
+  (root, aside) = (Point(360.0, 90.0) + out * 50.0, Point(-out.y, out.x) * width)
+  var points = [root].list()
+  for i in 1..=corners {
+    points.push(root + out * 25.0 * F64(i) + aside * (F64(i % 2) - 0.5))
+  }
+
+  radius = each(25.0, 70.0)
+  points += arc(lines.end(points) + Point(0.0, radius), radius, 0.75, each(-1.0, 1.0))
+  crawler = Crawler(hand_of([labelled(ring(360.0, 90.0, 50.0), :palm), Stroke.through(points)]))
+  expect crawler.style == :heave and deepest_ink(crawler, 37) <= 20.0
+}
+
+test "a spiral that no remedy can lift keeps its knuckles up, and its stride" {
+  center = Point(500.0, 180.0)
+  coil = List.filled_by(150, i => {
+    center + Point.at_angle(tau * (0.5 + F64(i) / 50.0)) * 80.0 * (1.0 - F64(i) / 170.0)
+  })
+
+  crawler = Crawler(hand_of([labelled(high_blob(), :palm), Stroke.through(coil)]))
+  expect deepest_ink(crawler, 37) > 20.0 and deepest_joint(crawler, 37) <= 10.0
+  expect crawler.style == :heave and crawler.stride > 50.0
 }
 
 test "a long zigzag, a wave and a bow have no curl, and keep their knuckles" {

@@ -1,4 +1,5 @@
-// Cuts a line into bones, with a knuckle at each of its sharpest bends.
+// Cuts a line into bones, with a knuckle at each of its sharpest bends, or at steps round a curl.
+import ./curl
 import ./geometry { Point, Turn, turning_keeps_length }
 import ./lines
 
@@ -20,6 +21,9 @@ const sharp_bend = 0.55
 // A finger can hardly curl if one bone is more than this share of it.
 const longest_bone_share = 0.62
 
+// A bone whose ink is this close to straight can't take it much deeper than its joints go.
+const slight_bulge = 10.0
+
 // A rigid piece of a finger, where it was drawn on the board.
 pub type Bone { pub readonly from: Point, pub readonly to: Point, pub readonly ink: List<Point> }
   where from.is_within(1000.0) and to.is_within(1000.0) and (to - from).is_within(1000.0)
@@ -29,6 +33,8 @@ pub type Bone { pub readonly from: Point, pub readonly to: Point, pub readonly i
 fn Bone.along(ink: [Point]) -> Bone { Bone { from: ink[0], to: lines.end(ink), ink: ink.list() } }
 
 pub fn Bone.span(self) -> Point { @to - @from }
+
+pub fn Bone.bulges(self) -> Bool { lines.bulge(@ink) > slight_bulge }
 
 pub fn Bone.length(self) -> F64 {
   claim 0.0 <= result <= 1420.0
@@ -114,6 +120,27 @@ pub fn Finger.is_crooked(self) -> Bool { @bends().sum(bend => bend.abs()) > 2.2 
 
 // The positions of the samples at which bones end, in order, including the first and the last.
 fn find_joints(samples: [Point]) -> List<Int> {
+  var joints = joints_at_bends(samples)
+  if is_straight_between(samples, joints) or not curl.is_curled(samples) { return joints }
+
+  // A curl has no corners to go by, and would swing through the floor if it were all one bone.
+  for straightest in curl.straightest_cuts(samples, most_bends + 2) {
+    var cuts = copy straightest
+    split_stiff_bone(samples, edit cuts)
+    if cuts.size - 1 <= most_bends + 2 { joints = cuts }
+    if is_straight_between(samples, joints) { break }
+  }
+
+  joints
+}
+
+fn is_straight_between(samples: [Point], joints: [Int]) -> Bool {
+  List
+    .filled_by(joints.size - 1, i => lines.bulge(samples[joints[i]..=joints[i + 1]]))
+    .all(bulge => bulge <= slight_bulge)
+}
+
+fn joints_at_bends(samples: [Point]) -> List<Int> {
   last = samples.size - 1
   var joints: List<Int> = [0, last]
   for at in List.filled_by(samples.size, i => i).sorted_by(i => -sharpness(samples, i)) {

@@ -135,6 +135,16 @@ pub fn distance_to_line(point: Point, line: [Point]) -> F64 {
   nearest
 }
 
+// How far a line gets from the straight way between its ends.
+pub fn bulge(line: [Point]) -> F64 {
+  var furthest = 0.0
+  for point in line {
+    furthest = max(furthest, distance_to_segment(point, line[0], end(line)))
+  }
+
+  furthest
+}
+
 // How close the nearest of the points comes to the line.
 pub fn gap(points: [Point], line: [Point]) -> F64 {
   points.map(point => distance_to_line(point, line)).min() else F64.infinity()

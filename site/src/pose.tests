@@ -86,6 +86,21 @@ pub fn deepest_joint(crawler: Crawler, ticks: Int) -> F64 {
   deepest
 }
 
+// How far below the floor any finger's ink is drawn in a cycle, looking once in this many ticks.
+pub fn deepest_ink(crawler: Crawler, ticks: Int) -> F64 {
+  var deepest = 0.0
+  for tick in 0..cycle by ticks {
+    for f, chain in Pose.of(crawler, tick).fingers {
+      for b, bone in crawler.hand.fingers[f].bones {
+        placement = chain.placement(b, bone)
+        for point in bone.ink { deepest = max(deepest, placement.apply(point).y) }
+      }
+    }
+  }
+
+  deepest
+}
+
 fn expect_clear_on_all_fingers(strokes: [Stroke], style: Style) {
   crawler = Crawler(hand_of(strokes))
   expect crawler.style == style
@@ -126,7 +141,7 @@ test "fingers with two bends bounce with their knuckles out of the floor" {
 }
 
 // A knuckle may straighten, but it never bends to both sides.
-fn expect_knuckles_keep_their_sides(crawler: Crawler) {
+pub fn expect_knuckles_keep_their_sides(crawler: Crawler) {
   poses = List.filled_by(100, i => Pose.of(crawler, i * cycle / 100))
   for f, finger in crawler.hand.fingers {
     for k in 1..finger.bones.size {

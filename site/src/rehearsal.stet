@@ -5,8 +5,9 @@ import ./lines
 import ./pose
 import ./rhythm { cycle }
 
-// How far a knuckle may go below the floor, less a little for rounding.
+// How far a knuckle may go below the floor, and how far ink may, less a little for rounding.
 const deepest_dip = 9.999
+const deepest_ink = 19.999
 
 // Posing a finger at every tick would be slow. So it's looked at this often, and then more closely
 // wherever it might go wrong.
@@ -16,36 +17,51 @@ const ticks_between_looks = 250
 // finger's length for each tick.
 const unseen_drift = 2e-4
 
-// `depth` is how far the lowest knuckle is below the floor, and `shape` is measured from the root.
-data Look { tick: Size, depth: F64, shape: List<Point> }
+// `room` is how much further the finger could sink, and `shape` is measured from the root.
+data Look { tick: Size, room: F64, shape: List<Point> }
 
-fn Look.at(plan: Crawler, leg: Leg, tick: Size) -> Look {
-  joints = pose.place_finger(plan, leg, pose.place_body(plan, tick), tick).joints
-  depth = lines.bounds(joints[1..joints.size - 1]).bottom
-  Look { tick, depth, shape: lines.relative_to(joints, joints[0]) }
+// Each outline goes round the ink of the bone at its position, or is empty if that isn't watched.
+data Rehearsal { plan: read Crawler, leg: read Leg, outlines: List<List<Point>> }
+
+fn Rehearsal.look(self, tick: Size) -> Look {
+  chain = pose.place_finger(@plan, @leg, pose.place_body(@plan, tick), tick)
+  var shape = copy chain.joints
+  var room = deepest_dip - lines.bounds(shape[1..shape.size - 1]).bottom
+  for i, outline in @outlines {
+    placement = chain.placement(i, @leg.limb.finger.bones[i])
+    for point in outline {
+      shape.push(placement.apply(point))
+      room = min(room, deepest_ink - lines.end(shape).y)
+    }
+  }
+
+  Look { tick, room, shape: lines.relative_to(shape, shape[0]) }
 }
 
-// Whether a knuckle ever goes too far below the floor.
-pub fn digs_in(plan: Crawler, leg: Leg) -> Bool {
-  var last = Look.at(plan, leg, 0)
+// Whether a knuckle ever goes too far below the floor, or the ink does if that's minded.
+pub fn digs_in(plan: Crawler, leg: Leg, minds_ink: Bool) -> Bool {
+  bones = if minds_ink { leg.limb.finger.bones[..] } else { [] }
+  outlines = bones.map(bone => if bone.bulges() { lines.hull(bone.ink) } else { [] })
+  rehearsal = Rehearsal { plan, leg, outlines }
+  var last = rehearsal.look(0)
   for tick in ticks_between_looks..=cycle by ticks_between_looks {
-    next = Look.at(plan, leg, tick)
-    if digs_in_between(plan, leg, last, next) { return true }
+    next = rehearsal.look(tick)
+    if rehearsal.digs_in_between(last, next) { return true }
     last = next
   }
 
   false
 }
 
-fn digs_in_between(plan: Crawler, leg: Leg, from: Look, to: Look) -> Bool {
-  (ticks, room) = (to.tick - from.tick, deepest_dip - max(from.depth, to.depth))
+fn Rehearsal.digs_in_between(self, from: Look, to: Look) -> Bool {
+  (ticks, room) = (to.tick - from.tick, min(from.room, to.room))
   if room < 0.0 { return true }
 
-  could_sink = furthest_move(from.shape, to.shape) + leg.limb.longest * unseen_drift * F64(ticks)
+  could_sink = furthest_move(from.shape, to.shape) + @leg.limb.longest * unseen_drift * F64(ticks)
   if ticks == 1 or could_sink <= room { return false }
 
-  middle = Look.at(plan, leg, from.tick + ticks / 2)
-  digs_in_between(plan, leg, from, middle) or digs_in_between(plan, leg, middle, to)
+  middle = @look(from.tick + ticks / 2)
+  @digs_in_between(from, middle) or @digs_in_between(middle, to)
 }
 
 fn furthest_move(from: [Point], to: [Point]) -> F64 {

@@ -12,6 +12,12 @@ pub data Remedy { bend: Bend, share: F64 = 1.0, is_near: Bool = false } where 0.
 pub const for_treading: List<Remedy> =
   curls([1.0, 0.8, 0.6]) + arches([1.0, 0.8, 0.6, 0.45, 0.3, 0.15, 0.05])
 
+// A bone that bulges is steepest when its tip is near the root, so its finger tries arching there
+// too.
+pub const for_bulging: List<Remedy> = (
+  for_treading + [0.6, 0.3].map(share => Remedy { bend: :arched, share, is_near: true })
+).sorted_by(remedy => (remedy.bend == :arched, -remedy.share))
+
 // A finger that trails has no footing. With any of these, it's swept back.
 pub const for_trailing: List<Remedy> = Bend.all.map(bend => Remedy { bend })
 
