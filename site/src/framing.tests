@@ -1,7 +1,15 @@
 // Wherever a hand is scaled to fit, all of it that's above the floor shows.
+import random
 import test_tabs { BrowserTab, css, wait }
-import ./scribbles { line, ring, strutter }
+import ./crawler { Crawler }
+import ./curls { curly_strokes }
+import ./geometry { Point }
+import ./lines
+import ./pose { Pose }
+import ./rhythm { cycle }
+import ./scribbles { crooked_strokes, hand_of, high_blob, line, ring, strutter, wild_strokes }
 import ./sketch { Stroke }
+import ./towing { room_for, trailers }
 import ./visitor { crawl, return_to, tally }
 
 fn with_a_head() -> List<Stroke> {
@@ -35,5 +43,70 @@ test "a head is all on the treadmill and on its card, and under its name" with t
     wait(100ms)
     name = tab.bounding_box(css(".marcher .name"))
     expect name.y + name.height < tab.bounding_box(css(".marcher .ornament")).y
+  }
+}
+
+// The drawing, with a ball of any size on about half of its lines' ends.
+pub fn with_trinkets(strokes: [Stroke], seed: Int) -> List<Stroke> {
+  var dice = random.new(seed), all = strokes.list()
+  for tip in strokes[1..].map(stroke => lines.end(stroke.points())) {
+    radius = 5.0 + 39.0 * dice.float()
+    center = tip + Point.at_angle(7.0 * dice.float()) * radius
+    if dice.chance(0.5) { all.push(ring(center.x, center.y, radius)) }
+  }
+
+  all
+}
+
+// Where all of a hand's ink is drawn.
+pub fn ink_at(crawler: Crawler, tick: Size) -> List<Point> {
+  (hand, posed) = (crawler.hand, Pose.of(crawler, tick))
+  var points = hand.palm.ink.map(point => posed.body.apply(point)), towed = trailers(crawler, tick)
+  for f, finger in hand.fingers {
+    for b, bone in finger.bones {
+      points += bone.ink.map(point => posed.fingers[f].placement(b, bone).apply(point))
+    }
+  }
+
+  for part in hand.decorations {
+    placement = match part.mount {
+      :on_palm => posed.body
+      :on_bone(f, b) => posed.fingers[f].placement(b, hand.fingers[f].bones[b])
+      :towed => towed.remove(0).placement
+    }
+
+    points += part.ink.map(point => placement.apply(point))
+  }
+
+  points
+}
+
+// Every picture leaves more than a twentieth of the hand's height to spare.
+test "all of any hand's ink that's above the floor stays in the room that it's given" (seed: u32) {
+  strokes = each(wild_strokes(seed), crooked_strokes(seed), curly_strokes(seed))
+  crawler = Crawler(hand_of(with_trinkets(strokes, seed)))
+  room = room_for(crawler)
+  slack = max(room.height(), 200.0) / 20.0
+  for tick in 0..cycle by 131 {
+    above = ink_at(crawler, tick).filter(point => point.y <= 1.0)
+    box = lines.bounds(lines.relative_to(above, Point(crawler.travel(tick), 0.0)))
+    expect room.top - slack <= box.top
+    expect room.left - slack <= box.left and box.right <= room.right + slack
+  }
+}
+
+// Each of these is as wide as the treadmill allows.
+test "a hand that lurches, or rides a long skateboard, stays on the treadmill" with test_tabs {
+  set_time_limit(120s)
+  pillar = line([(340.0, 10.0), (380.0, 10.0), (380.0, 410.0), (340.0, 410.0), (340.0, 10.0)])
+  (heaver, clawer) = (crooked_strokes(39), curly_strokes(64))
+  skater: List<Stroke> = [pillar, line([(0.0, 449.0), (720.0, 449.0)])]
+  tab = return_to(each(heaver, clawer, skater))
+  frame = tab.bounding_box(css(".treadmill"))
+  for _ in 0..20 {
+    wait(200ms)
+    for box in tab.bounding_boxes(css(".treadmill :is(.ink, .rivet, .pad, .deck)")) {
+      expect frame.x < box.x and box.x + box.width < frame.x + frame.width and frame.y < box.y
+    }
   }
 }
