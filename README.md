@@ -202,6 +202,10 @@ This is only tested, on hands that are drawn at random. So is that a knuckle nev
 **No part of a finger that ends in one loop, or is one curl, is ever more than 20 below the floor.** This is
 only tested too, on fingers that are drawn at random.
 
+**No part of a hand that's above the floor is cut off** on the treadmill or on its card, at any point of its
+crawl. That includes all that rides on its fingers, and its name in the parade is clear above all of it.
+This is only tested.
+
 **A saved hand that can be read is never lost because another can't be.** Only one step of this is proved.
 Once a damaged crew has been split into entries, the hands that can be read, if there are any, are all
 kept, in order, and no others. Splitting it, reading each hand and saving the crew again are only tested.
@@ -254,11 +258,12 @@ except that planning a crawl also poses it, to rehearse it, and that Move looks 
 |-|-|
 | geometry, lines, sketch | Points, rigid turns and strokes |
 | snip, tape, labels, move | Repair a drawing's strokes |
-| palm, finger, hand | Sort the strokes into parts, and find the knuckles |
+| palm, curl, finger, hand | Sort the strokes into parts, and find the knuckles |
 | hinge, limb | Bend a finger to reach a point |
 | stance, rhythm, gait, crawler | Plan a crawl |
 | pose, towing, laps | Place every part at any moment, and start the treadmill over |
-| rehearsal, remedy | Find a knuckle that a plan would sink, and list what its finger can try |
+| rehearsal, remedy | Find a finger that a plan would sink, and list what it can try |
+| room | Measure a crawling hand, so that a picture can fit it |
 | worker, parade, link, doodle | Finished hands, their parade, their links, and made-up ones |
 | saved_crew | Read and write the crew, however it's been damaged |
 

@@ -7,9 +7,10 @@ import ./geometry { Point }
 import ./lines
 import ./pose { Pose }
 import ./rhythm { cycle }
+import ./room { Origin, room_for }
 import ./scribbles { crooked_strokes, hand_of, high_blob, line, ring, strutter, wild_strokes }
 import ./sketch { Stroke }
-import ./towing { room_for, trailers }
+import ./towing { trailers }
 import ./visitor { crawl, return_to, tally }
 
 fn with_a_head() -> List<Stroke> {
@@ -38,7 +39,7 @@ test "a head is all on the treadmill and on its card, and under its name" with t
   }
 
   tab.click("Send to work")
-  expect_inside(tab, ".member svg")
+  expect_inside(tab, ".member .picture")
   for _ in 0..14 {
     wait(100ms)
     name = tab.bounding_box(css(".marcher .name"))
@@ -85,11 +86,13 @@ pub fn ink_at(crawler: Crawler, tick: Size) -> List<Point> {
 test "all of any hand's ink that's above the floor stays in the room that it's given" (seed: u32) {
   strokes = each(wild_strokes(seed), crooked_strokes(seed), curly_strokes(seed))
   crawler = Crawler(hand_of(with_trinkets(strokes, seed)))
-  room = room_for(crawler)
+  origin = each(Origin.all)
+  room = room_for(crawler, origin: origin)
   slack = max(room.height(), 200.0) / 20.0
   for tick in 0..cycle by 131 {
     above = ink_at(crawler, tick).filter(point => point.y <= 1.0)
-    box = lines.bounds(lines.relative_to(above, Point(crawler.travel(tick), 0.0)))
+    x = if origin == :palm { crawler.travel(tick) } else { crawler.stride * F64(tick) / F64(cycle) }
+    box = lines.bounds(lines.relative_to(above, Point(x, 0.0)))
     expect room.top - slack <= box.top
     expect room.left - slack <= box.left and box.right <= room.right + slack
   }

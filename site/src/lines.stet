@@ -41,6 +41,13 @@ pub fn relative_to(line: [Point], origin: Point) -> List<Point> {
   line.map(point => point - origin)
 }
 
+// The furthest that any point is from its place in another version of the same line.
+pub fn furthest_move(from: [Point], to: [Point]) -> F64 {
+  var furthest = 0.0
+  for i, point in from { furthest = max(furthest, point.distance_to(to[i])) }
+  furthest
+}
+
 pub fn closed(line: [Point]) -> List<Point> { line.list() + [line[0]] }
 
 // Whether a line ends close to where it began, for its size, or has run on from there.

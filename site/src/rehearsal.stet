@@ -57,15 +57,10 @@ fn Rehearsal.digs_in_between(self, from: Look, to: Look) -> Bool {
   (ticks, room) = (to.tick - from.tick, min(from.room, to.room))
   if room < 0.0 { return true }
 
-  could_sink = furthest_move(from.shape, to.shape) + @leg.limb.longest * unseen_drift * F64(ticks)
+  could_sink =
+    lines.furthest_move(from.shape, to.shape) + @leg.limb.longest * unseen_drift * F64(ticks)
   if ticks == 1 or could_sink <= room { return false }
 
   middle = @look(from.tick + ticks / 2)
   @digs_in_between(from, middle) or @digs_in_between(middle, to)
-}
-
-fn furthest_move(from: [Point], to: [Point]) -> F64 {
-  var furthest = 0.0
-  for i, joint in from { furthest = max(furthest, joint.distance_to(to[i])) }
-  furthest
 }

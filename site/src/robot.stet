@@ -5,7 +5,7 @@ import ./geometry { Point, Turn }
 import ./hand { Decoration, Hand }
 import ./lines
 import ./pose { Pose }
-import ./stance { skateboard_height }
+import ./stance { skateboard_height, skateboard_nose, skateboard_reach }
 import ./svg
 import ./towing
 
@@ -15,7 +15,7 @@ pub view Robot(crawler: Frozen<Crawler>, tick: Size) {
   <g class="robot">
     <Trailers crawler={crawler} tick={tick} hitch={@posed.body.apply(crawler.hand.palm.center)}/>
     if crawler.style == :skate {
-      <Skateboard x={crawler.travel(tick)} reach={max(crawler.hand.palm.radius * 0.8, 40.0)}/>
+      <Skateboard x={crawler.travel(tick)} reach={skateboard_reach(crawler.hand)}/>
     }
     <g class="body" transform={svg.transform(@posed.body)}>
       <Body crawler={crawler}/>
@@ -126,7 +126,8 @@ view Trailers(crawler: Frozen<Crawler>, tick: Size, hitch: Point) {
 
 view Skateboard(x: F64, reach: F64) {
   live deck = 6.0 - skateboard_height
-  live shape = "M {-reach - 16.0} {@deck - 9.0} L {-reach} {@deck} H {reach} l 16 -9"
+  live shape =
+    "M {-reach - skateboard_nose} {@deck - 9.0} L {-reach} {@deck} H {reach} l {skateboard_nose} -9"
 
   <g class="skateboard" transform="translate({x} 0)">
     <path class="bone-edge" d={@shape}/>

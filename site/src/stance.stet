@@ -10,6 +10,10 @@ part proofs/stance
 
 pub const skateboard_height = 34.0
 
+// A skateboard's deck is flat this far each way from its middle, and then turns up for a nose.
+pub fn skateboard_reach(hand: Hand) -> F64 { max(hand.palm.radius * 0.8, 40.0) }
+pub const skateboard_nose = 16.0
+
 // A hand that can't lift its palm this far lies on it.
 const least_clearance = 14.0
 

@@ -1,9 +1,7 @@
 // Loose decorations are dragged behind a hand on a string, like cans behind a wedding car.
 import ./crawler { Crawler }
 import ./geometry { Placement, Point, Turn }
-import ./lines { Bounds }
-import ./pose { Pose }
-import ./rhythm { cycle }
+import ./lines
 
 const string_length = 26.0
 
@@ -46,25 +44,4 @@ fn resting_angle(ink: [Point]) -> F64 {
 fn heel(crawler: Crawler) -> F64 {
   footings = crawler.legs.filter_map(leg => leg.step?.footing)
   min(footings.map(it => it.middle - it.width / 2.0).min() else 0.0, -crawler.hand.palm.radius)
-}
-
-// The room that a hand and all that it tows take up, measured from the floor below its palm.
-pub fn room_for(crawler: Crawler) -> Bounds {
-  shell = crawler.hand.shell()
-  towed = crawler.hand.decorations_at(:towed)
-
-  // Even a dot needs room for a skateboard.
-  var seen: List<Point> = [Point(-60.0, 0.0), Point(60.0, -60.0)]
-  for tick in 0..cycle by cycle / 8 {
-    posed = Pose.of(crawler, tick)
-    var points =
-      shell.map(point => posed.body.apply(point)) + posed.fingers.flat_map(it => it.joints)
-    for i, trailer in trailers(crawler, tick) {
-      points += towed[i].ink.map(point => trailer.placement.apply(point))
-    }
-
-    seen += lines.relative_to(points, Point(crawler.travel(tick), 0.0))
-  }
-
-  lines.bounds(seen)
 }

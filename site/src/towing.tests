@@ -1,3 +1,5 @@
+import ./pose { Pose }
+import ./room { room_for }
 import ./scribbles { crawler_with, leg, line, ring }
 
 test "loose parts bump along the floor in a line behind the fingertips" (tick: u16) {

@@ -3,14 +3,14 @@ import ./crawler { Crawler }
 import ./laps { tick_in_run }
 import ./rhythm { cycle }
 import ./robot { Robot }
-import ./towing
+import ./room { room_for }
 
 const belt_top = 200.0
 const tread_spacing = 28.0
 
 pub view Treadmill(crawler: Frozen<Crawler>, elapsed: Size) {
   live tick = tick_in_run(elapsed)
-  live room = towing.room_for(crawler.value)
+  live room = room_for(crawler.value, origin: :camera)
   live scale = @room.scale_to_fit(410.0, 175.0, 0.75)
 
   // The belt runs evenly, so a hand that lurches is seen to.

@@ -3,8 +3,8 @@ import json { Json }
 import ./crawler { Crawler }
 import ./doodle { Breed }
 import ./lines { Bounds }
+import ./room { room_for }
 import ./sketch { Stroke }
-import ./towing
 
 pub table Paint | label: Str | color: Literal {
   red           | "Red"      | "#ef6f4b"
@@ -42,7 +42,7 @@ pub data Worker { key id: Text, name: Text, paint: Paint, crawler: Frozen<Crawle
 
 pub fn Worker.new(design: Design) -> Worker {
   plan = Crawler.of(design.strokes) else panic("a design has at least one stroke")
-  room = towing.room_for(plan)
+  room = room_for(plan)
   Worker { id: design.id, name: design.name, paint: design.paint, crawler: Frozen.of(plan), room }
 }
 

@@ -7,6 +7,9 @@ import ./robot { Robot }
 import ./scenery
 import ./worker { Worker }
 
+// A hand's room is measured to the middle of its lines, and a fingertip is drawn this far beyond.
+const fingertip_radius = 12.0
+
 var width = floor_width()
 var procession = Parade(crew.workers, @width)
 
@@ -80,7 +83,11 @@ view OnTheFloor(marcher: Marcher) {
     <g class="place" transform="translate({marcher.start} {@floor}) scale({@scale})">
       <Robot crawler={@hand.crawler} tick={marcher.tick}/>
     </g>
-    <text class="name" x={marcher.x()} y={@floor + @hand.room.top * @scale - 8.0}>
+    <text
+      class="name"
+      x={marcher.x()}
+      y={@floor + (@hand.room.top - fingertip_radius) * @scale - 8.0}
+    >
       {@hand.name}
     </text>
   </g>
