@@ -131,7 +131,7 @@ test "the tools are off on a blank board, and each says what it does" {
 test "a line through the palm can't be labelled into a finger, but can be snipped into two" {
   set_time_limit(120s)
   tab = board_with([high_blob(), line([(200.0, 300.0), (360.0, 200.0), (520.0, 300.0)])])
-  expect crawl(tab) == "Skate." and tab.has_text(css(".verdict"), "Snip, Tape or Label")
+  expect crawl(tab) == "Skate." and tab.has_text(css(".verdict"), "Snip, Tape, Label or Move")
   label(tab, (200.0, 300.0), "Finger")
   expect tally(tab) == "2 strokes: 1 palm, 0 fingers, 1 decoration" and marks(tab) == "F"
   expect objections(tab) == "Not a finger: it doesn't start at the palm."

@@ -7,7 +7,7 @@ import ./stance { Stance }
 import ./svg
 
 table reason(style: Style) -> Str {
-  :skate   => "With no finger to walk on, it hitches a ride. Add a long one, or try Snip, Tape or Label."
+  :skate   => "With no finger to walk on, it hitches a ride. Add a long one, or try Snip, Tape, Label or Move."
   :heave   => "One finger does all the work, and the palm scrapes along."
   :claw    => "It can't stand up, so its fingers take turns to haul it."
   :bounce  => "Crooked fingers work like springs, and all push off at once."

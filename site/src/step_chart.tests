@@ -1,5 +1,5 @@
 import test_tabs { BrowserTab, css, open_tab, wait }
-import ./scribbles { blob, leg, line }
+import ./scribbles { blob, high_blob, leg, line }
 import ./sketch { Stroke }
 import ./visitor { draw, numbers, return_to }
 
@@ -62,4 +62,9 @@ test "a finger that's on the floor beside much longer ones is too small to keep 
   arms = [line([(420.0, 200.0), (620.0, 240.0)]), line([(412.0, 230.0), (600.0, 300.0)])]
   expect verdicts(arms.list() + [line([(360.0, 260.0), (360.0, each(285.0, 325.0))])])
     == ["long", "long", "too small to keep up"]
+}
+
+test "a bare blob skates, and the advice names every tool that repairs" {
+  advice = return_to([high_blob()]).texts(css(".verdict"))[0]
+  expect advice.starts_with("Skate.") and advice.ends_with("try Snip, Tape, Label or Move.")
 }
