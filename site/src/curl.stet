@@ -13,7 +13,7 @@ const most_winding = 4.0 * pi
 const heading_span = 15.0
 
 // Cuts are chosen among at most this many places along a line.
-const most_places = 72
+const most_places = 42
 
 pub fn is_curled(line: [Point]) -> Bool {
   gaps = (lines.length(line) / heading_span).ceil().to_int_clamped(low: 1)

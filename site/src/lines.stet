@@ -65,6 +65,11 @@ const widest_drift = 14.0
 
 // A loop that runs on past its start is closed there instead. Any other line stays as it is.
 pub fn without_overshoot(line: [Point]) -> List<Point> {
+  // Most lines can be let off at once, as they end just where they began or are too short to get
+  // back.
+  reach = line.map(point => point.distance_to(line[0])).max() else 0.0
+  if end(line) == line[0] or length(line) < 2.0 * reach - widest_drift { return line.list() }
+
   samples = spaced_evenly(line, overshoot_steps)
   gaps = samples.map(point => point.distance_to(line[0]))
 

@@ -102,16 +102,17 @@ fn is_closed(ink: [Point]) -> Bool {
 // A thin loop that leads well away from the palm is read from end to end, however it bends or
 // slants.
 fn Palm.middle_of_thin_loop(self, ink: [Point]) -> List<Point>? {
-  if not is_closed(ink) { return none }
+  if not is_closed(ink) or @reach_of(ink) < shortest_stub { return none }
   ring = lines.spaced_evenly(lines.closed(ink), loop_samples)
   from_end = begun_at(ring[..loop_samples], sharpest_turn(ring, 0, loop_samples))
   other_end = sharpest_turn(from_end, loop_samples / 4, loop_samples * 3 / 4)
   middle = @nearer_end_first(up_the_middle(from_end, other_end))
 
   length = lines.length(middle)
-  is_thin = ring.all(point => lines.distance_to_line(point, middle) < length / 6.0)
   leads_away = @is_near(middle[0]) and @reach_of(middle) >= @distance_to(middle[0]) + length / 3.0
-  if is_thin and leads_away and @misfit(ink) is none { middle } else { none }
+  if not leads_away or @misfit(ink) is not none { return none }
+  is_thin = ink.all(point => lines.distance_to_line(point, middle) < length / 6.0)
+  if is_thin { middle } else { none }
 }
 
 // Where in this stretch of its samples a loop comes nearest to doubling back.

@@ -25,7 +25,7 @@ pub fn room_for(crawler: Crawler, origin: Origin = :palm) -> Bounds {
 
   shell = crawler.hand.shell()
   towed = crawler.hand.decorations_at(:towed).map(decoration => lines.hull(decoration.ink))
-  seen += sweep(crawler, origin, 20.0, tick => {
+  seen += sweep(crawler, origin, 30.0, tick => {
     body = pose.place_body(crawler, tick)
     var points = shell.map(point => body.apply(point))
     for i, trailer in towing.trailers(crawler, tick) {
@@ -43,7 +43,7 @@ pub fn room_for(crawler: Crawler, origin: Origin = :palm) -> Bounds {
     })
 
     // A long finger is drawn smaller, so it can be followed less closely.
-    seen += sweep(crawler, origin, max(leg.limb.longest / 8.0, 20.0), tick => {
+    seen += sweep(crawler, origin, max(leg.limb.longest / 4.0, 30.0), tick => {
       chain = pose.place_finger(crawler, leg, pose.place_body(crawler, tick), tick)
       var points = List<Point>()
       for b, outline in outlines {
