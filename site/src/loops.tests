@@ -1,12 +1,14 @@
 // Loops as a child draws them: begun anywhere, and often run on past their start.
 import math { tau }
 import random
+import test_tabs { css }
 import ./crawler { Crawler }
 import ./finger { Finger }
 import ./geometry { Point }
 import ./lines
 import ./scribbles { hand_of, high_blob, labelled, line, ring, strutter }
 import ./sketch { Dot, Label, Stroke }
+import ./visitor { crawl, marks, return_to, tally }
 
 // An oval that's begun `start` turns round from its right, and goes on for `turns`.
 fn oval(center: Point, size: Point, start: F64, turns: F64) -> Stroke {
@@ -49,6 +51,13 @@ test "a thin oval is one finger from any of 24 starts, either way, and up to hal
   expect finger.root().distance_to(Point(360.0, 232.0)) <= 10.0
   expect finger.tip().distance_to(Point(360.0, 382.0)) <= 10.0
   expect 140.0 <= finger.length() <= 165.0
+}
+
+test "the board shows an overshot Finger as one, and its mark isn't red" with test_tabs {
+  drawn = oval(Point(360.0, 307.0), Point(30.0, 150.0), 0.25, 1.2)
+  tab = return_to([high_blob(), labelled(drawn, :finger)])
+  expect tally(tab) == "2 strokes: 1 palm, 1 finger, 0 decorations" and crawl(tab) == "Heave."
+  expect marks(tab) == "F" and tab.count(css(".mark.refused")) == 0
 }
 
 test "a blob that's drawn one and a half times round is still the palm" {
