@@ -13,7 +13,7 @@ workbench.
 - Each time that a hand is sent or brought back and can't be saved, a message names it, and offers the
   link that will keep it, or says that it's too big for one. The message stays until it's answered, or
   the hand is saved or retires. The hand still joins the crew, and is saved with the next change that
-  can be.
+  can be, unless another tab has changed the crew meanwhile.
 - A saved hand that can't be read costs no other. The page says how many there are, until the crew is
   next changed, and their text stays in the saved crew for good, under `set_aside`. If the saved crew
   is damaged and no hand in it can be read, the page says so, and the regulars stand in.
@@ -45,18 +45,19 @@ stiff. One with a loop or a curl, where its line turns a bit more than half way 
 others instead, so that its bones are nearly straight. It then uncoils as it crawls.
 
 Anything else is a **decoration**. That rides on the palm if it touches the palm, or any
-decoration that rides there, whatever order they were drawn in. Otherwise it rides on a finger that it
-touches, if it's small, or else is towed on a string.
+decoration that rides there, whatever order they were drawn in. Otherwise it rides on a finger whose
+bones it touches, if it's small, or else is towed on a string.
 
 A finger curls all of its knuckles together. If that would hardly shorten it, as with a long line that
 has a small kink, it hinges at the knuckle nearest its middle instead.
 
 Each crawl is rehearsed before it's shown. If a knuckle would go more than 10 below the floor, or the
-line between more than 20, its finger curls the other way, keeps to one end of its step, or arches at its middle knuckle alone, and
-one that trails is swept back. It does so for the whole crawl, and keeps its step.
+line between more than 20, its finger curls the other way, keeps to one end of its step, or arches at its
+middle knuckle alone, and one that trails is swept back. It does so for the whole crawl, and keeps its
+step.
 
-A hand that's drawn waving rolls over onto its fingers. Those that can tread decide the crawl, by the
-first of these that fits, and the others trail along. The one with the least room sets the stride.
+A hand that's drawn waving usually rolls over onto its fingers. Those that can tread decide the crawl, by
+the first of these that fits, and the others trail along. The one with the least room sets the stride.
 
 | Fingers that can tread | Crawl |
 |-|-|
@@ -133,6 +134,9 @@ decorations keep their strokes' ink, and that no decoration rides on a bone that
 kind an unlabelled stroke becomes is only tested, as are where a decoration rides, and that a finger
 uses all of its stroke.
 
+**A thin loop that sticks out is one finger with its bones up its middle,** wherever it was begun, and with
+an overshoot of up to half a turn. This is only tested.
+
 **Snip and Tape never lose or move ink.** It's proved that every drawn point is still in some stroke
 afterward. Tape is proved to add no point, to leave one unlabelled stroke in place of two, and to keep
 the others as they were and in order. Snip is proved to add only the cut points that it found, and to
@@ -206,6 +210,8 @@ only tested too, on fingers that are drawn at random.
 crawl. That includes all that rides on its fingers, and its name in the parade is clear above all of it.
 This is only tested.
 
+**A hand that's sent to work is saved, or the page says that it isn't.** This is only tested.
+
 **A saved hand that can be read is never lost because another can't be.** Only one step of this is proved.
 Once a damaged crew has been split into entries, the hands that can be read, if there are any, are all
 kept, in order, and no others. Splitting it, reading each hand and saving the crew again are only tested.
@@ -233,21 +239,28 @@ These are only tested:
 - With no Palm label, the choice of palm is a guess, which is sometimes wrong.
 - A loop that runs on by more than about two thirds of a turn, or strays more than 14 from its first
   lap, is read as a line. So it may be a decoration, or a finger that goes all round its outline.
+- An outline that's left well open, or that curls back to the palm, may have its bones cut a corner.
+- A wide outlined finger is touched by its bones, so a small decoration on its outline may be towed. But
+  it's picked by its outline, so Eraser, Label and Move miss its bones.
+- A wide palm with just one finger, which points up, may skate and not roll over.
 - A line right through the palm is a decoration until it's snipped, since one stroke can't be two
   fingers.
 - Tape can't join a stroke to itself, so it can't close a loop that was left open.
 - Move can't take ink off the board. So a towed part at an edge stops the whole hand from going that
-  way, until it's moved itself.
+  way until it's moved itself, even if it's only a dot, and nothing says why.
 - There's no physics. A hand can balance where a real one would topple, and its fingers can cross. A
   nub that's pressed against the floor may flop from side to side.
 - A spiral, a tangle, or a zigzag with more corners than knuckles may go more than 20 below the floor, if
   nothing that its finger tries keeps it up. Its knuckles still go no more than 10 below.
 - What rides on a finger may dip into the floor, and a big shoe may be almost wholly under it.
-- A retired hand can be brought back for ten seconds, and no longer. Undo forgets at a reload, and
-  doesn't restore a name or a paint that a remix or a link replaced. A killed browser may lose the
-  last minute's hands.
+- One press retires a hand. It can be brought back for ten seconds, but not after a reload.
+- A remix or a link replaces an unsent drawing without asking. Undo restores its strokes, but not its
+  name or its paint, and forgets at a reload.
+- A killed browser may lose the last minute's hands.
+- A hand of over 200 strokes can't be shared, and is said to have too much ink, however little it has.
 - If damage breaks the saved crew's JSON, the number of hands that couldn't be read is an estimate.
-- Drawing, erasing and repairing need a pointer.
+- Drawing, erasing and repairing need a pointer. Only the first to touch the board counts, so a resting
+  hand shuts out a stylus.
 
 ## The code
 
