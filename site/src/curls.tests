@@ -1,12 +1,11 @@
 // Fingers that end in a loop, or are one curl.
 import math { tau }
-import random { Rng }
 import ./crawler { Crawler, expect_fair_steps }
 import ./finger { Finger }
 import ./geometry { Point }
 import ./lines
 import ./pose { deepest_ink, deepest_joint, expect_a_sound_crawl, expect_knuckles_keep_their_sides }
-import ./scribbles { arc, hand_of, high_blob, labelled, line, ring }
+import ./scribbles { arc, curly_strokes, hand_of, high_blob, labelled, ring }
 import ./sketch { Stroke }
 
 // A leg, and then once round a foot that hangs below its ankle.
@@ -31,53 +30,6 @@ test "one leg with a big foot heaves above the floor, and so does a curl" {
   )
   crawler = Crawler(hand_of([high_blob(), finger]))
   expect crawler.style == :heave and deepest_ink(crawler, 7) <= 20.0
-}
-
-// Goes on from the end of a line, round an oval of about this radius, to either side.
-fn add_curl(edit points: List<Point>, heading: F64, radius: F64, turns: F64, edit dice: Rng) {
-  (ahead, start) = (Point.at_angle(heading), lines.end(points))
-  aside = Point(-ahead.y, ahead.x) * (0.6 + 0.4 * dice.float())
-    * if dice.chance(0.5) { 1.0 } else { -1.0 }
-  points += arc(Point(0.0, 1.0), 1.0, 0.75, turns)
-    .map(at => start + (ahead * at.x + aside * at.y) * radius)
-}
-
-// A palm with fingers that are one curl, or have up to three straight pieces and then a loop.
-pub fn curly_strokes(seed: Int) -> List<Stroke> {
-  var dice = random.new(seed)
-  (center, radius) = (Point(360.0, 150.0), 25.0 + 50.0 * dice.float())
-  var strokes: List<Stroke> = [labelled(ring(center.x, center.y, radius), :palm)]
-  for _ in 0..=dice.below(3) {
-    var heading = tau / 4.0 + 1.1 * dice.normal()
-    var points: List<Point> = [center + Point.at_angle(heading) * radius]
-    pieces = dice.below(4)
-    for _ in 0..pieces {
-      points.push(lines.end(points) + Point.at_angle(heading) * (30.0 + 70.0 * dice.float()))
-      heading += 3.0 * (dice.float() - 0.5)
-    }
-
-    if pieces == 0 {
-      add_curl(
-        edit points,
-        heading + dice.normal(),
-        20.0 + 160.0 * dice.float(),
-        0.4 + 0.55 * dice.float(),
-        edit dice,
-      )
-    } else {
-      add_curl(
-        edit points,
-        heading,
-        6.0 + 100.0 * dice.float(),
-        0.8 + 0.5 * dice.float(),
-        edit dice,
-      )
-    }
-
-    strokes.push(Stroke.through(if dice.chance(0.8) { points } else { points.reversed() }))
-  }
-
-  strokes
 }
 
 test "no loop or curl goes more than 20 below the floor, or costs its finger a step" (seed: u32) {

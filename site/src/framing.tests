@@ -1,14 +1,14 @@
 // Wherever a hand is scaled to fit, all of it that's above the floor shows.
-import random
 import test_tabs { BrowserTab, css, wait }
 import ./crawler { Crawler }
-import ./curls { curly_strokes }
 import ./geometry { Point }
 import ./lines
 import ./pose { Pose }
 import ./rhythm { cycle }
 import ./room { Origin, room_for }
-import ./scribbles { crooked_strokes, hand_of, high_blob, line, ring, strutter, wild_strokes }
+import ./scribbles {
+  crooked_strokes, curly_strokes, hand_of, line, ring, strutter, wild_strokes, with_trinkets,
+}
 import ./sketch { Stroke }
 import ./towing { trailers }
 import ./visitor { crawl, return_to, tally }
@@ -45,18 +45,6 @@ test "a head is all on the treadmill and on its card, and under its name" with t
     name = tab.bounding_box(css(".marcher .name"))
     expect name.y + name.height < tab.bounding_box(css(".marcher .ornament")).y
   }
-}
-
-// The drawing, with a ball of any size on about half of its lines' ends.
-pub fn with_trinkets(strokes: [Stroke], seed: Int) -> List<Stroke> {
-  var dice = random.new(seed), all = strokes.list()
-  for tip in strokes[1..].map(stroke => lines.end(stroke.points())) {
-    radius = 5.0 + 39.0 * dice.float()
-    center = tip + Point.at_angle(7.0 * dice.float()) * radius
-    if dice.chance(0.5) { all.push(ring(center.x, center.y, radius)) }
-  }
-
-  all
 }
 
 // Where all of a hand's ink is drawn.

@@ -1,6 +1,6 @@
 import math { tau }
 import random
-import ./scribbles { blob, hand_of, labelled, leg, line, ring }
+import ./scribbles { blob, hand_of, labelled, leg, line, ring, scrawl }
 
 expect Hand.of([]) is none
 
@@ -22,10 +22,7 @@ test "a bigger balloon isn't taken for a palm that has fingers" {
 }
 
 test "a palm that's scribbled to and fro is solid" {
-  scrawl = line([
-    (300.0, 150.0), (420.0, 150.0), (300.0, 200.0), (420.0, 200.0), (300.0, 250.0), (420.0, 250.0),
-  ])
-  hand = hand_of([scrawl, leg(330.0, 150.0)])
+  hand = hand_of([scrawl(), leg(330.0, 150.0)])
   expect hand.palm.stroke == 0 and hand.fingers.size == 1
   expect hand.palm.distance_to(Point(415.0, 180.0)) == 0.0
 }
@@ -102,14 +99,11 @@ test "a blob of any size is the palm, however the lines that leave it wiggle" (s
 }
 
 test "a scribbled palm isn't taken for a finger of its own eye, ear or outlined finger" {
-  scrawl = line([
-    (300.0, 150.0), (420.0, 150.0), (300.0, 200.0), (420.0, 200.0), (300.0, 250.0), (420.0, 250.0),
-  ])
   (eye, ear) = (ring(320.0, 170.0, 12.0), ring(285.0, 135.0, 20.0))
   outlined = line([(300.0, 150.0), (300.0, 30.0), (325.0, 30.0), (325.0, 150.0)])
-  expect hand_of([scrawl, eye]).palm.stroke == 0
-  expect hand_of([scrawl, outlined]).palm.stroke == 0
-  expect hand_of([scrawl, ear, leg(330.0, 150.0)]).palm.stroke == 0
+  expect hand_of([scrawl(), eye]).palm.stroke == 0
+  expect hand_of([scrawl(), outlined]).palm.stroke == 0
+  expect hand_of([scrawl(), ear, leg(330.0, 150.0)]).palm.stroke == 0
 }
 
 test "a thin loop is a finger even if the pen went round from its tip" {

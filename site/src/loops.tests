@@ -6,17 +6,9 @@ import ./crawler { Crawler }
 import ./finger { Finger }
 import ./geometry { Point }
 import ./lines
-import ./scribbles { hand_of, high_blob, labelled, line, ring, strutter }
+import ./scribbles { hand_of, high_blob, labelled, line, oval, ring, round_line, strutter }
 import ./sketch { Dot, Label, Stroke }
 import ./visitor { crawl, marks, return_to, tally }
-
-// An oval that's begun `start` turns round from its right, and goes on for `turns`.
-fn oval(center: Point, size: Point, start: F64, turns: F64) -> Stroke {
-  Stroke.through(List.filled_by(121, i => {
-    way = Point.at_angle(tau * (start + turns * F64(i) / 120.0))
-    center + Point(way.x * size.x, way.y * size.y) / 2.0
-  }))
-}
 
 // The one finger that a hand heaves on.
 fn only_finger(strokes: [Stroke]) -> Finger {
@@ -81,7 +73,7 @@ type Shape = oval | box | petal
 // The outline of a finger that's 1 long and 1 wide, and runs along the x axis from 0.
 fn Shape.outline(self) -> List<Point> {
   match self {
-    :oval => List.filled_by(61, i => Point(0.5, 0.0) + Point.at_angle(tau * F64(i) / 60.0) / 2.0)
+    :oval => round_line(Point(0.5, 0.0), Point(1.0, 1.0), 0.0, 1.0, 60)
     :box => lines.closed([Point(0.0, -0.5), Point(1.0, -0.5), Point(1.0, 0.5), Point(0.0, 0.5)])
     :petal => lines.closed([Point(0.0, 0.0), Point(0.5, -0.5), Point(1.0, 0.0), Point(0.5, 0.5)])
   }

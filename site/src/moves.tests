@@ -1,7 +1,7 @@
 // Moves, as a child makes them on the page.
 import test_tabs { BrowserTab, css, open_blank_tab, open_tab }
 import ./geometry { Point }
-import ./scribbles { high_blob, labelled, line, ring }
+import ./scribbles { high_blob, labelled, left_leg, line, ring, strutter }
 import ./sketch { Stroke }
 import ./visitor {
   board_with, center_of, coach, crawl, draw, label, marks, middle, numbers, objections,
@@ -30,9 +30,6 @@ fn expect_at(tab: BrowserTab, part: Str, at: (F64, F64)) {
 }
 
 fn stick(top: F64) -> Stroke { line([(360.0, top), (360.0, top + 110.0)]) }
-fn left_leg() -> Stroke { line([(330.0, 232.0), (300.0, 370.0)]) }
-fn right_leg() -> Stroke { line([(390.0, 232.0), (420.0, 370.0)]) }
-fn strutter() -> List<Stroke> { [high_blob(), left_leg(), right_leg()] }
 
 test "a line that's moved up to the palm becomes a finger, in one step" {
   set_time_limit(120s)

@@ -3,7 +3,7 @@ import random
 import ./crawler { Crawler, expect_fair_steps }
 import ./pose { deepest_joint, expect_a_sound_crawl }
 import ./scribbles {
-  blob, crooked_strokes, hand_of, high_blob, labelled, leg, line, ring, wild_strokes,
+  blob, crooked_strokes, hand_of, high_blob, labelled, leg, line, loopy_strokes, ring, wild_strokes,
 }
 import ./sketch { Stroke }
 
@@ -76,26 +76,6 @@ fn expect_fingers_kept(strokes: [Stroke]) {
       expect palm.labelled_finger_line(ink) == guessed
     }
   }
-}
-
-// A palm, with loops of any shape on it and around it that are labelled Finger.
-fn loopy_strokes(seed: Int) -> List<Stroke> {
-  var dice = random.new(seed)
-  radius = 10.0 + 90.0 * dice.float()
-  var strokes: List<Stroke> = [ring(360.0, 220.0, radius)]
-  for _ in 0..=dice.below(4) {
-    root = Point(360.0, 220.0) + Point.at_angle(tau * dice.float()) * radius * 1.3 * dice.float()
-    size = [20.0, 80.0, 200.0][dice.below(3)]
-    var points: List<Point> = [root]
-    for _ in 0..=dice.below(5) {
-      points.push(root + Point.at_angle(tau * dice.float()) * size * dice.float())
-    }
-
-    ink = if dice.chance(0.7) { begun_at(points, dice.below(points.size)) } else { points }
-    strokes.push(labelled(Stroke.through(ink), :finger))
-  }
-
-  strokes
 }
 
 test "a hand with labelled loops of any shape keeps the rules of a crawl" (seed: u32) {

@@ -2,7 +2,7 @@
 import json
 import test_tabs { BrowserTab, css, open_blank_tab, open_tab, role }
 import ./geometry { Point }
-import ./scribbles { hand_of, high_blob, labelled, line, ring, traced_hand }
+import ./scribbles { hand_of, high_blob, labelled, line, ring, strutter, traced_hand }
 import ./sketch { Stroke }
 import ./visitor {
   board_with, center_of, coach, crawl, draw, label, marks, numbers, objections, on_the_board,
@@ -162,13 +162,7 @@ fn hairs() -> List<Stroke> {
   List.filled_by(4, i => line([roots[i], hair_tips[i]]))
 }
 
-fn hairy_hand() -> List<Stroke> {
-  [
-    high_blob(),
-    line([(330.0, 232.0), (300.0, 370.0)]),
-    line([(390.0, 232.0), (420.0, 370.0)]),
-  ].list() + hairs()
-}
+fn hairy_hand() -> List<Stroke> { strutter() + hairs() }
 
 fn label_the_hair(tab: BrowserTab) {
   for (x, y) in hair_tips { label(tab, (x, y + 5.0), "Decoration") }
