@@ -3,7 +3,7 @@ import test_tabs { BrowserTab, css, open_tab, wait }
 import ./link
 import ./saved_crew { Damage, as_kept, damaged }
 import ./scribbles { blob, leg }
-import ./visitor { draw, return_to, tally }
+import ./visitor { copied_code, draw, return_to, tally }
 
 with test_tabs
 
@@ -109,7 +109,7 @@ test "each hand that can't be saved is named, and is saved with the next one tha
   expect not tab.bounding_box(warning).overlaps(tab.bounding_box(css(".tally")))
   expect names(tab) == ["Two", "One"]
   tab.press_in("Copy a link to Two", "enter")
-  expect link.unpack((tab.copied() else "").cut('#').1 else "")?.name == "Two"
+  expect link.unpack(copied_code(tab))?.name == "Two"
 
   tab.set_storage_full(false)
   send_a_scribble(tab, "Three")
@@ -171,7 +171,7 @@ test "the warning copies the hand's link, and goes if the hand retires" {
   tab.click("Retire Two")
   expect says_unsaved(tab, "One") and not says_unsaved(tab, "Two")
   tab.click("Copy link")
-  expect link.unpack((tab.copied() else "").cut('#').1 else "")?.name == "One"
+  expect link.unpack(copied_code(tab))?.name == "One"
 }
 
 test "an unsaved hand that's too big for a link isn't promised one" {

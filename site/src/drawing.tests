@@ -1,6 +1,6 @@
-import test_tabs { css, open_blank_tab, open_tab }
+import test_tabs { css, open_tab }
 import ./scribbles { blob, leg, line, ring }
-import ./visitor { center_of, draw, return_to, sheet, tally }
+import ./visitor { center_of, draw, open_touch_screen, return_to, sheet, tally }
 
 with test_tabs
 
@@ -47,9 +47,7 @@ test "one quick swipe erases all that it crosses, and an empty board hands back 
 }
 
 test "a second touch doesn't spoil a stroke, and one that's interrupted is kept" {
-  tab = open_blank_tab()
-  tab.add_touch_screen()
-  tab.visit("/")
+  tab = open_touch_screen()
   draw(tab, [blob()])
   tab.finger_down(sheet(), 420.0, 200.0)
   tab.finger_down(sheet(), 50.0, 50.0, finger: 2)

@@ -1,11 +1,11 @@
 // Moves, as a child makes them on the page.
-import test_tabs { BrowserTab, css, open_blank_tab, open_tab }
+import test_tabs { BrowserTab, css, open_tab }
 import ./geometry { Point }
 import ./scribbles { high_blob, labelled, left_leg, line, ring, strutter }
 import ./sketch { Stroke }
 import ./visitor {
-  board_with, center_of, coach, crawl, draw, label, marks, middle, numbers, objections,
-  on_the_board, sheet, tally,
+  board_with, center_of, coach, copied_code, crawl, draw, label, marks, middle, numbers, objections,
+  on_the_board, open_as_friend, open_touch_screen, sheet, tally,
 }
 
 with test_tabs
@@ -64,9 +64,7 @@ test "a Finger is obeyed once it's moved, and after a reload and in a link" {
 
   tab.click("Send to work")
   tab.click("Copy a link to Sprocket")
-  expect_an_obeyed_finger(
-    open_tab("/#{(tab.copied() else "").cut('#').1 else ""}", browser: "friend")
-  )
+  expect_an_obeyed_finger(open_as_friend(copied_code(tab)))
 }
 
 test "the palm takes everything along, by its inside or its ink, and one undo puts it all back" {
@@ -110,9 +108,7 @@ test "of two lines in one place, the later one moves" {
 
 test "a leg is shown as it's dragged away, and is then towed, unless the touch is interrupted" {
   set_time_limit(120s)
-  tab = open_blank_tab()
-  tab.add_touch_screen()
-  tab.visit("/")
+  tab = open_touch_screen()
   tab.click("Pause")
   draw(tab, strutter())
   hold(tab, (405.0, 301.0), (555.0, 301.0))
@@ -201,9 +197,7 @@ test "an undo during a drag drops the move, so that no other stroke is taken" {
 
 test "neither a second touch nor an idle redo spoils a move" {
   set_time_limit(120s)
-  tab = open_blank_tab()
-  tab.add_touch_screen()
-  tab.visit("/")
+  tab = open_touch_screen()
   tab.click("Pause")
   draw(tab, [high_blob(), stick(290.0)])
   tab.click("Move")

@@ -1,12 +1,12 @@
 // Repairs, as a child makes them on the page.
 import json
-import test_tabs { BrowserTab, css, open_blank_tab, open_tab, role }
+import test_tabs { BrowserTab, css, role }
 import ./geometry { Point }
 import ./scribbles { hand_of, high_blob, labelled, line, ring, strutter, traced_hand }
 import ./sketch { Stroke }
 import ./visitor {
-  board_with, center_of, coach, crawl, draw, label, marks, numbers, objections, on_the_board,
-  return_to, sheet, snip, tally, tap_with,
+  board_with, center_of, coach, copied_code, crawl, draw, label, marks, numbers, objections,
+  on_the_board, open_as_friend, open_touch_screen, return_to, sheet, snip, tally, tap_with,
 }
 
 with test_tabs
@@ -99,9 +99,7 @@ test "a snip is shown and made straight from press to release, even off the boar
 }
 
 test "a snip that misses or is interrupted makes no step" {
-  tab = open_blank_tab()
-  tab.add_touch_screen()
-  tab.visit("/")
+  tab = open_touch_screen()
   draw(tab, [high_blob()])
   snip(tab, (10.0, 10.0), (200.0, 10.0))
   expect coach(tab) == "Missed! Drag right across a line to cut it."
@@ -195,7 +193,7 @@ test "hair that's labelled Decoration stays so through a reload, the crew, a rem
   expect_to_strut_with_hair(tab)
 
   tab.click("Copy a link to Sprocket")
-  theirs = open_tab("/#{(tab.copied() else "").cut('#').1 else ""}", browser: "friend")
+  theirs = open_as_friend(copied_code(tab))
   expect_to_strut_with_hair(theirs)
   tap_with(theirs, "Eraser", (305.0, 350.0))
   expect on_the_board(theirs).filter(stroke => stroke.label is not none)
@@ -296,10 +294,7 @@ test "repaired hands keep their labels when the saved crew is cut short" {
 
 test "on a phone, the tools and the choices fit, and a touch leaves the choices open" {
   set_time_limit(120s)
-  tab = open_blank_tab()
-  tab.add_touch_screen()
-  tab.resize(390, 800)
-  tab.visit("/")
+  tab = open_touch_screen(size: (390, 800))
   x = each(5.0, 715.0)
   draw(tab, [high_blob(), line([(x, 5.0), (x, 445.0)])])
   top = tab.bounding_box(sheet()).y

@@ -1,5 +1,5 @@
 import test_tabs { css, open_tab }
-import ./visitor { tally }
+import ./visitor { copied_code, open_as_friend, tally }
 
 with test_tabs
 
@@ -12,9 +12,8 @@ test "a friend who opens a link gets the same hand, and a reload doesn't undo th
   mine.click("Send to work")
   mine.click("Copy a link to Zoë #1")
 
-  address = mine.copied() else ""
-  expect address.starts_with("http")
-  theirs = open_tab("/#{address.cut('#').1 else ""}", browser: "friend")
+  expect (mine.copied() else "").starts_with("http")
+  theirs = open_as_friend(copied_code(mine))
   expect tally(theirs) == parts and theirs.attribute(css(".sheet .palm"), "d") == palm
   expect theirs.value("Name") == "Zoë #1" and theirs.is_checked("Purple")
   theirs.click("Clear")
@@ -42,8 +41,8 @@ test "remixing copies a hand to the board, and leaves it on the crew" {
 test "a link that has lost its end says so, and isn't opened as part of a hand" {
   mine = open_tab("/")
   mine.click("Copy a link to Ratchet")
-  code = (mine.copied() else "").cut('#').1 else ""
-  theirs = open_tab("/#{code.first_bytes(code.size - 4)}", browser: "friend")
+  code = copied_code(mine)
+  theirs = open_as_friend(code.first_bytes(code.size - 4))
   expect tally(theirs) == "Nothing drawn yet."
   expect theirs.is_visible("That link doesn't hold a whole hand.")
 }

@@ -1,18 +1,14 @@
 // The board on a phone that's held sideways.
-import test_tabs { BrowserTab, css, open_blank_tab, wait }
+import test_tabs { BrowserTab, css, wait }
 import ./scribbles { strutter }
 import ./sketch { Stroke }
-import ./visitor { crawl, on_the_board, sheet, tally }
+import ./visitor { crawl, on_the_board, open_touch_screen, sheet, tally }
 
 with test_tabs
 
 // Opens the page, and scrolls it until the top of the drawing board is at the top of the screen.
 fn phone_at_the_board(width: Int, height: Int) -> BrowserTab {
-  tab = open_blank_tab()
-  tab.add_touch_screen()
-  tab.set_reduced_motion(true)
-  tab.resize(width, height)
-  tab.visit("/")
+  tab = open_touch_screen(size: (width, height), wants_less_motion: true)
   tab.scroll_by(css("h1"), 0.0, board_top(tab).floor())
   wait(1s)
   tab

@@ -1,6 +1,6 @@
 // What a visitor does on the page, and ways to read its drawings back, for the page tests.
 import json
-import test_tabs { BrowserTab, css, open_blank_tab, role }
+import test_tabs { BrowserTab, css, open_blank_tab, open_tab, role }
 import ./geometry { Point }
 import ./scribbles { line }
 import ./sketch { Stroke }
@@ -15,6 +15,24 @@ pub fn return_to(board: [Stroke], crew: [Design] = []) -> BrowserTab {
   tab.visit("/")
   tab
 }
+
+// Opens the page on a touch screen, in a window of this size if one is given.
+pub fn open_touch_screen(size: (Int, Int)? = none, wants_less_motion: Bool = false) -> BrowserTab {
+  tab = open_blank_tab()
+  tab.add_touch_screen()
+  if wants_less_motion { tab.set_reduced_motion(true) }
+  if size is some((width, height)) { tab.resize(width, height) }
+  tab.visit("/")
+  tab
+}
+
+// The part of the copied link that holds the hand.
+pub fn copied_code(tab: BrowserTab) -> Text {
+  tab.copied()?.cut('#').1 else panic("no link has been copied")
+}
+
+// Opens a link in a browser that has never seen the page.
+pub fn open_as_friend(code: Str) -> BrowserTab { open_tab("/#{code}", browser: "friend") }
 
 pub fn sheet() -> Text { css(".sheet") }
 
