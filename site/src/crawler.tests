@@ -1,5 +1,5 @@
+import ./crawl_checks { deepest_ink, deepest_joint, expect_a_sound_crawl, expect_fair_steps }
 import ./lines
-import ./pose { deepest_ink, deepest_joint, expect_a_sound_crawl }
 import ./scribbles { crawler_with, crooked_strokes, hand_of, leg, line, wild_strokes }
 
 test "the order of steps names fingers as they were drawn, and leaves out a stub" {
@@ -44,41 +44,6 @@ test "a small finger that's on the floor steps, if it's a third as long as the l
   expect smaller.style == :claw and treads(smaller) == [true, true, false]
 }
 
-// How high a point of the drawing is at rest, worked out without `Stance.place`.
-fn height_of(crawler: Crawler, drawn: Point) -> F64 {
-  (offset, tilt) = (drawn - crawler.hand.palm.center, crawler.stance.tilt)
-  crawler.stance.height - offset.x * tilt.sin() - offset.y * tilt.cos()
-}
-
-// The numbers here are README.md's, and not the code's constants.
-pub fn expect_fair_steps(crawler: Crawler) {
-  treaders = crawler.legs.filter(leg => leg.step is not none)
-  longest = treaders.map(leg => leg.limb.finger.length()).max() else 0.0
-  for i, finger in crawler.hand.fingers {
-    (height, has_step) = (height_of(crawler, finger.root()), crawler.legs[i].step is not none)
-    if height > 0.88 * finger.length() + 1e-6 { expect not has_step }
-    if finger.length() < longest / 3.0 - 1e-6 {
-      expect not has_step
-    } else if finger.length() >= 30.0
-        and height + crawler.stance.sway < 0.88 * finger.length() - 1e-6 {
-      expect has_step
-    }
-  }
-
-  // A hand that floated would have an excuse for every finger.
-  hand = crawler.hand
-  body = hand.palm.ink
-    + hand.fingers.map(finger => finger.root())
-    + hand.decorations_at(:on_palm).flat_map(decoration => decoration.ink)
-  clearance = body.map(point => height_of(crawler, point)).min() else panic("a palm has ink")
-  steps = crawler.legs.count(leg => leg.step is not none)
-  match crawler.stance.posture {
-    :on_wheels => expect steps == 0 and clearance.is_near(34.0, 1e-6)
-    :on_belly => expect steps >= 1 and clearance.is_near(0.0, 1e-6)
-    :standing => expect steps >= 2 and clearance > 13.0
-  }
-}
-
 test "a wild hand's fingers step if they can reach, and not otherwise" (seed: u32) {
   expect_fair_steps(Crawler(hand_of(wild_strokes(seed))))
   expect_fair_steps(Crawler(hand_of(crooked_strokes(seed))))
@@ -92,9 +57,7 @@ test "so do fingers of any shape" (shapes: List<List<(i8, i8)>>) {
     fingers.push(Stroke.through(points))
   }
 
-  crawler = crawler_with(fingers)
-  expect_fair_steps(crawler)
-  expect_a_sound_crawl(crawler)
+  expect_a_sound_crawl(crawler_with(fingers))
 }
 
 test "a long finger steps wherever its kink is, and however wide" {

@@ -1,6 +1,6 @@
+import ./crawl_checks { expect_a_sound_crawl }
 import ./crawler { Crawler }
 import ./gait { Style }
-import ./pose { expect_a_sound_crawl }
 import ./scribbles { hand_of }
 
 table usual_style(breed: Breed) -> Style {

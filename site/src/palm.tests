@@ -1,7 +1,7 @@
 import math { tau }
 import random
-import ./crawler { Crawler, expect_fair_steps }
-import ./pose { deepest_joint, expect_a_sound_crawl }
+import ./crawl_checks { expect_a_sound_crawl }
+import ./crawler { Crawler }
 import ./scribbles {
   blob, crooked_strokes, hand_of, high_blob, labelled, leg, line, loopy_strokes, ring, wild_strokes,
 }
@@ -79,10 +79,7 @@ fn expect_fingers_kept(strokes: [Stroke]) {
 }
 
 test "a hand with labelled loops of any shape keeps the rules of a crawl" (seed: u32) {
-  crawler = Crawler(hand_of(loopy_strokes(seed)))
-  expect deepest_joint(crawler, 37) <= 10.0
-  expect_fair_steps(crawler)
-  expect_a_sound_crawl(crawler)
+  expect_a_sound_crawl(Crawler(hand_of(loopy_strokes(seed))))
 }
 
 test "a stroke that's labelled Finger is one as soon as the palm is in reach" {

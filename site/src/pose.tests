@@ -1,31 +1,10 @@
-import ./crawler { expect_fair_steps }
+import ./crawl_checks { deepest_joint, expect_a_sound_crawl }
 import ./gait { Style }
 import ./rhythm { cycle }
 import ./scribbles {
   crawler_with, crooked_strokes, hand_of, leg, line, repaired, ring, wild_strokes,
 }
 import ./sketch { Stroke }
-
-// Watches two cycles, going by where each bone is drawn and not by the joints that are proved.
-pub fn expect_a_sound_crawl(crawler: Crawler) {
-  for tick in 0..2 * cycle by 397 {
-    (now, next) = (Pose.of(crawler, tick), Pose.of(crawler, tick + 397))
-    for i, finger in crawler.hand.fingers {
-      var joint = now.body.apply(finger.root())
-      for b, bone in finger.bones {
-        expect now.fingers[i].placement(b, bone).apply(bone.from).distance_to(joint) < 0.01
-        joint = now.fingers[i].placement(b, bone).apply(bone.to)
-        expect joint.y <= 10.0
-      }
-
-      if crawler.legs[i].is_planted(tick) and crawler.legs[i].is_planted(tick + 397) {
-        expect joint.y.abs() < 1e-6 and joint.distance_to(next.fingers[i].tip()) < 1e-6
-      }
-
-      expect joint.y < 0.01
-    }
-  }
-}
 
 test "a wild hand stays in one piece, and its fingertips stay out of the floor" (seed: u32) {
   expect_a_sound_crawl(Crawler(hand_of(wild_strokes(seed))))
@@ -74,33 +53,6 @@ test "a speck of a palm, with a finger that starts well clear of it" {
   expect_a_sound_crawl(Crawler(hand_of([speck].list() + fingers.list())))
 }
 
-// How far below the floor any joint gets in a cycle, looking once in this many ticks.
-pub fn deepest_joint(crawler: Crawler, ticks: Int) -> F64 {
-  var deepest = 0.0
-  for tick in 0..cycle by ticks {
-    for chain in Pose.of(crawler, tick).fingers {
-      for joint in chain.joints { deepest = max(deepest, joint.y) }
-    }
-  }
-
-  deepest
-}
-
-// How far below the floor any finger's ink is drawn in a cycle, looking once in this many ticks.
-pub fn deepest_ink(crawler: Crawler, ticks: Int) -> F64 {
-  var deepest = 0.0
-  for tick in 0..cycle by ticks {
-    for f, chain in Pose.of(crawler, tick).fingers {
-      for b, bone in crawler.hand.fingers[f].bones {
-        placement = chain.placement(b, bone)
-        for point in bone.ink { deepest = max(deepest, placement.apply(point).y) }
-      }
-    }
-  }
-
-  deepest
-}
-
 fn expect_clear_on_all_fingers(strokes: [Stroke], style: Style) {
   crawler = Crawler(hand_of(strokes))
   expect crawler.style == style
@@ -140,21 +92,6 @@ test "fingers with two bends bounce with their knuckles out of the floor" {
   expect_clear_on_all_fingers(strokes, :bounce)
 }
 
-// A knuckle may straighten, but it never bends to both sides.
-pub fn expect_knuckles_keep_their_sides(crawler: Crawler) {
-  poses = List.filled_by(100, i => Pose.of(crawler, i * cycle / 100))
-  for f, finger in crawler.hand.fingers {
-    for k in 1..finger.bones.size {
-      bends = poses.map(posed => {
-        joints = posed.fingers[f].joints
-        (joints[k] - joints[k - 1]).unit().cross((joints[k + 1] - joints[k]).unit())
-      })
-
-      expect bends.all(bend => bend > -1e-3) or bends.all(bend => bend < 1e-3)
-    }
-  }
-}
-
 // Whether a joint ever moves a tenth of its finger's length from one tick to the next.
 fn snaps(crawler: Crawler, moving: Leg, from: Size = 0, to: Size = cycle) -> Bool {
   first = place_finger(crawler, moving, place_body(crawler, from), from).joints
@@ -168,10 +105,7 @@ fn snaps(crawler: Crawler, moving: Leg, from: Size = 0, to: Size = cycle) -> Boo
 }
 
 test "crooked fingers of any size keep their knuckles up, and on one side" (seed: u32) {
-  crawler = Crawler(hand_of(crooked_strokes(seed)))
-  expect deepest_joint(crawler, 37) <= 10.0
-  expect_knuckles_keep_their_sides(crawler)
-  expect_a_sound_crawl(crawler)
+  expect_a_sound_crawl(Crawler(hand_of(crooked_strokes(seed))))
 }
 
 test "no finger of 20 or more snaps from one place to another" (seed: u32) {
@@ -195,9 +129,6 @@ test "a knuckle may go all but 10 below the floor, and not a hair further" {
 }
 
 test "a hand keeps the rules of a crawl, however it's been repaired" (seed: u32) {
-  crawler = Crawler(hand_of(repaired(each(wild_strokes(seed), crooked_strokes(seed)), seed)))
-  expect deepest_joint(crawler, 37) <= 10.0
-  expect_knuckles_keep_their_sides(crawler)
-  expect_fair_steps(crawler)
-  expect_a_sound_crawl(crawler)
+  strokes = repaired(each(wild_strokes(seed), crooked_strokes(seed)), seed)
+  expect_a_sound_crawl(Crawler(hand_of(strokes)))
 }
