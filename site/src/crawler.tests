@@ -1,6 +1,7 @@
 import ./crawl_checks { deepest_ink, deepest_joint, expect_a_sound_crawl, expect_fair_steps }
 import ./lines
 import ./scribbles { crawler_with, crooked_strokes, hand_of, leg, line, wild_strokes }
+import ./specimens { dips_just_enough, dips_just_too_far, stands_beside_little_fingers }
 
 test "the order of steps names fingers as they were drawn, and leaves out a stub" {
   crawler =
@@ -89,8 +90,9 @@ test "a little finger is no second leg to stand on" {
 }
 
 test "a hand that could stand doesn't lie down for a little finger" {
-  crawler = Crawler(hand_of(wild_strokes(314)))
+  crawler = Crawler(hand_of(stands_beside_little_fingers()))
   expect crawler.stance.posture == :standing and crawler.style == :limp
+  expect treads(crawler) == [false, true, true, false]
 }
 
 test "a little finger doesn't make two long legs limp" {
@@ -107,10 +109,21 @@ test "the last remedy keeps any finger's knuckles out of the floor" (seed: u32) 
   expect deepest_joint(Crawler.planned(hand, remedies), 97) <= 10.0
 }
 
+fn with_no_remedies(hand: Hand) -> Crawler {
+  Crawler.planned(hand, List<Remedy?>.filled(hand.fingers.size, none))
+}
+
+test "a knuckle may go all but 10 below the floor, and not a hair further" {
+  expect 9.99 < deepest_joint(Crawler(hand_of(dips_just_enough())), 1) <= 10.0
+
+  hand = hand_of(dips_just_too_far())
+  expect 10.0 < deepest_joint(with_no_remedies(hand), 1) < 10.03
+  expect deepest_joint(Crawler(hand), 1) <= 10.0
+}
+
 test "a hand that keeps clear gets no remedy, and one that doesn't keeps its crawl" (seed: u32) {
   hand = hand_of(crooked_strokes(seed))
-  (first, last) =
-    (Crawler.planned(hand, List<Remedy?>.filled(hand.fingers.size, none)), Crawler(hand))
+  (first, last) = (with_no_remedies(hand), Crawler(hand))
   expect last.style == first.style and treads(last) == treads(first)
   if last.legs != first.legs {
     expect deepest_joint(first, 1) > 9.999 or deepest_ink(first, 1) > 19.999

@@ -10,8 +10,9 @@ import ./scribbles {
   crooked_strokes, curly_strokes, hand_of, line, ring, strutter, wild_strokes, with_trinkets,
 }
 import ./sketch { Stroke }
+import ./specimens { wide_clawer, wide_heaver }
 import ./towing { trailers }
-import ./visitor { crawl, return_to, tally }
+import ./visitor { crawl, numbers, return_to, tally }
 
 fn with_a_head() -> List<Stroke> {
   strutter() + [line([(360.0, 120.0), (360.0, 85.0)]), ring(360.0, 45.0, 40.0)]
@@ -86,13 +87,18 @@ test "all of any hand's ink that's above the floor stays in the room that it's g
   }
 }
 
-// Each of these is as wide as the treadmill allows.
 test "a hand that lurches, or rides a long skateboard, stays on the treadmill" with test_tabs {
   set_time_limit(120s)
   pillar = line([(340.0, 10.0), (380.0, 10.0), (380.0, 410.0), (340.0, 410.0), (340.0, 10.0)])
-  (heaver, clawer) = (crooked_strokes(39), curly_strokes(64))
   skater: List<Stroke> = [pillar, line([(0.0, 449.0), (720.0, 449.0)])]
-  tab = return_to(each(heaver, clawer, skater))
+  (strokes, style) = each((wide_heaver(), "Heave."), (wide_clawer(), "Claw."), (skater, "Skate."))
+  tab = return_to(strokes)
+  expect crawl(tab) == style
+
+  // Each of these is as wide as the treadmill allows.
+  width = room_for(Crawler(hand_of(strokes)), origin: :camera).width()
+  expect (width * numbers(tab, ".camera", "transform")[2]).is_near(410.0, 1e-6)
+
   frame = tab.bounding_box(css(".treadmill"))
   for _ in 0..20 {
     wait(200ms)

@@ -6,6 +6,7 @@ import ./scribbles {
   blob, crooked_strokes, hand_of, high_blob, labelled, leg, line, loopy_strokes, ring, wild_strokes,
 }
 import ./sketch { Stroke }
+import ./specimens { loop_that_bends_back }
 
 fn palm_of(stroke: Stroke) -> Palm { Palm(0, stroke.points()) }
 
@@ -64,7 +65,7 @@ test "the label Finger never unmakes a finger, and only moves the bones of a clo
 }
 
 test "a thin loop whose tip bends back to the palm keeps its bones when it's labelled" {
-  expect_fingers_kept(loopy_strokes(1573137440))
+  expect_fingers_kept(loop_that_bends_back())
 }
 
 fn expect_fingers_kept(strokes: [Stroke]) {

@@ -5,6 +5,7 @@ import ./scribbles {
   crawler_with, crooked_strokes, hand_of, leg, line, repaired, ring, wild_strokes,
 }
 import ./sketch { Stroke }
+import ./specimens { fingertip_sinker }
 
 test "a wild hand stays in one piece, and its fingertips stay out of the floor" (seed: u32) {
   expect_a_sound_crawl(Crawler(hand_of(wild_strokes(seed))))
@@ -40,7 +41,7 @@ test "hooked fingers keep their knuckles out of the floor" {
 }
 
 test "a wild hand that once pushed a free fingertip through the floor" {
-  expect_a_sound_crawl(Crawler(hand_of(wild_strokes(88810))))
+  expect_a_sound_crawl(Crawler(hand_of(fingertip_sinker())))
 }
 
 test "a speck of a palm, with a finger that starts well clear of it" {
@@ -119,13 +120,6 @@ test "a little finger trails above the floor without flopping over, whichever wa
     crawler_with([line([(420.0, 200.0), (620.0, 240.0)]), line([(360.0, 260.0), (tip.x, tip.y)])])
   expect crawler.legs[1].step is none and not snaps(crawler, crawler.legs[1])
   expect deepest_joint(crawler, 37) <= 10.0
-}
-
-test "a knuckle may go all but 10 below the floor, and not a hair further" {
-  expect 9.99 < deepest_joint(Crawler(hand_of(wild_strokes(5265))), 1) <= 10.0
-
-  // With no remedy, this would go 10.03 under.
-  expect deepest_joint(Crawler(hand_of(crooked_strokes(6043))), 1) <= 10.0
 }
 
 test "a hand keeps the rules of a crawl, however it's been repaired" (seed: u32) {
