@@ -69,15 +69,6 @@ test "a stroke that leaves the board stops at its edge" {
   expect center_of(tab, ".sheet .tip") == Point(720.0, 200.0)
 }
 
-test "a stroke lands under the finger on a phone, where the board is drawn smaller" {
-  tab = open_tab("/")
-  tab.resize(390, 800)
-  expect tab.bounding_box(sheet()).width < 390.0
-  draw(tab, [blob(), leg(390.0, 150.0)])
-  expect center_of(tab, ".sheet .tip") == Point(390.0, 400.0)
-  expect not tab.overflows_horizontally(css("html"))
-}
-
 test "the page scribbles a different hand each time, and undo brings back one's own" {
   tab = open_tab("/")
   draw(tab, [blob()])

@@ -1,5 +1,5 @@
 // Moves, as a child makes them on the page.
-import test_tabs { BrowserTab, css, open_tab }
+import test_tabs { BrowserTab, css }
 import ./geometry { Point }
 import ./scribbles { high_blob, labelled, left_leg, line, ring, strutter }
 import ./sketch { Stroke }
@@ -209,17 +209,4 @@ test "neither a second touch nor an idle redo spoils a move" {
   tab.press("ctrl+shift+z")
   tab.finger_up()
   expect on_the_board(tab) == [high_blob(), stick(240.0)]
-}
-
-test "all six tools show in one row, on a phone and on a laptop" {
-  set_time_limit(120s)
-  width = each(390, 1280)
-  tab = open_tab("/")
-  tab.resize(width, 800)
-  tools = css("#board .segmented button")
-  expect tab.texts(tools) == ["Pen", "Eraser", "Snip", "Tape", "Label", "Move"]
-  (boxes, board) = (tab.bounding_boxes(tools), tab.bounding_box(css("#board")))
-  expect boxes.all(box => box.y == boxes[0].y and box.width >= 44.0)
-  expect boxes.all(box => board.x <= box.x and box.x + box.width <= board.x + board.width)
-  expect not tab.overflows_horizontally(css("html, #board header, #board .segmented"))
 }

@@ -4,10 +4,7 @@ import test_tabs { BrowserTab, css, role }
 import ./geometry { Point }
 import ./scribbles { hand_of, high_blob, labelled, line, ring, strutter, traced_hand }
 import ./sketch { Stroke }
-import ./visitor {
-  board_with, center_of, coach, copied_code, crawl, draw, label, marks, numbers, objections,
-  on_the_board, open_as_friend, open_touch_screen, return_to, sheet, snip, tally, tap_with,
-}
+import ./visitor { board_with, center_of, coach, copied_code, crawl, draw, label, marks, numbers, objections, on_the_board, open_as_friend, open_touch_screen, return_to, sheet, snip, tally, tap_with }
 
 with test_tabs
 
@@ -110,8 +107,6 @@ test "a snip that misses or is interrupted makes no step" {
   tab.click("Undo")
   expect tally(tab) == "Nothing drawn yet."
 }
-
-const repair_tools: List<Text> = ["Snip", "Tape", "Label", "Move"]
 
 test "the tools are off on a blank board, and each says what it does" {
   tab = board_with([])
@@ -290,25 +285,4 @@ test "repaired hands keep their labels when the saved crew is cut short" {
   expect marks(tab) == "F"
   tab.click("Remix Wiggles")
   expect marks(tab) == "DDDD"
-}
-
-test "on a phone, the tools and the choices fit, and a touch leaves the choices open" {
-  set_time_limit(120s)
-  tab = open_touch_screen(size: (390, 800))
-  x = each(5.0, 715.0)
-  draw(tab, [high_blob(), line([(x, 5.0), (x, 445.0)])])
-  top = tab.bounding_box(sheet()).y
-  for tool in repair_tools {
-    tap_with(tab, tool, (200.0, 400.0))
-    expect coach(tab).starts_with("Missed!") and tab.bounding_box(sheet()).y == top
-  }
-
-  tab.click("Label")
-  tab.finger_down(sheet(), x, 440.0)
-  tab.finger_up()
-  boxes = tab.bounding_boxes(css("#board button, [role=menuitemradio]"))
-  expect tab.count(role(:menuitemradio)) == 4 and not tab.overflows_horizontally(css("html"))
-  expect boxes.all(box => 0.0 <= box.x and box.x + box.width <= 390.0)
-  tab.tap(role(:menuitemradio, "Decoration"))
-  expect marks(tab) == "D"
 }

@@ -47,6 +47,8 @@ pub fn draw(tab: BrowserTab, strokes: [Stroke]) {
   }
 }
 
+pub const repair_tools: List<Text> = ["Snip", "Tape", "Label", "Move"]
+
 pub fn snip(tab: BrowserTab, from: (F64, F64), to: (F64, F64)) {
   tab.click("Snip")
   draw(tab, [line([from, to])])
@@ -124,3 +126,4 @@ pub fn middle(tab: BrowserTab, target: Str) -> Point {
   box = tab.bounding_box(target)
   Point(box.x + box.width / 2.0, box.y + box.height / 2.0)
 }
+

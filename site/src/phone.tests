@@ -1,10 +1,57 @@
-// The board on a phone that's held sideways.
-import test_tabs { BrowserTab, css, wait }
-import ./scribbles { strutter }
+// The board and its tools on a phone, upright or sideways.
+import test_tabs { BrowserTab, css, open_tab, role, wait }
+import ./geometry { Point }
+import ./scribbles { blob, high_blob, leg, line, strutter }
 import ./sketch { Stroke }
-import ./visitor { crawl, on_the_board, open_touch_screen, sheet, tally }
+import ./visitor {
+  center_of, coach, crawl, draw, marks, on_the_board, open_touch_screen, repair_tools, sheet, tally,
+  tap_with,
+}
 
 with test_tabs
+
+test "a stroke lands under the finger on a phone, where the board is drawn smaller" {
+  tab = open_tab("/")
+  tab.resize(390, 800)
+  expect tab.bounding_box(sheet()).width < 390.0
+  draw(tab, [blob(), leg(390.0, 150.0)])
+  expect center_of(tab, ".sheet .tip") == Point(390.0, 400.0)
+  expect not tab.overflows_horizontally(css("html"))
+}
+
+test "all six tools show in one row, on a phone and on a laptop" {
+  set_time_limit(120s)
+  width = each(390, 1280)
+  tab = open_tab("/")
+  tab.resize(width, 800)
+  tools = css("#board .segmented button")
+  expect tab.texts(tools) == ["Pen", "Eraser", "Snip", "Tape", "Label", "Move"]
+  (boxes, board) = (tab.bounding_boxes(tools), tab.bounding_box(css("#board")))
+  expect boxes.all(box => box.y == boxes[0].y and box.width >= 44.0)
+  expect boxes.all(box => board.x <= box.x and box.x + box.width <= board.x + board.width)
+  expect not tab.overflows_horizontally(css("html, #board header, #board .segmented"))
+}
+
+test "on a phone, the tools and the choices fit, and a touch leaves the choices open" {
+  set_time_limit(120s)
+  tab = open_touch_screen(size: (390, 800))
+  x = each(5.0, 715.0)
+  draw(tab, [high_blob(), line([(x, 5.0), (x, 445.0)])])
+  top = tab.bounding_box(sheet()).y
+  for tool in repair_tools {
+    tap_with(tab, tool, (200.0, 400.0))
+    expect coach(tab).starts_with("Missed!") and tab.bounding_box(sheet()).y == top
+  }
+
+  tab.click("Label")
+  tab.finger_down(sheet(), x, 440.0)
+  tab.finger_up()
+  boxes = tab.bounding_boxes(css("#board button, [role=menuitemradio]"))
+  expect tab.count(role(:menuitemradio)) == 4 and not tab.overflows_horizontally(css("html"))
+  expect boxes.all(box => 0.0 <= box.x and box.x + box.width <= 390.0)
+  tab.tap(role(:menuitemradio, "Decoration"))
+  expect marks(tab) == "D"
+}
 
 // Opens the page, and scrolls it until the top of the drawing board is at the top of the screen.
 fn phone_at_the_board(width: Int, height: Int) -> BrowserTab {
@@ -76,7 +123,7 @@ test "a sideways phone of any size has room for the board, its tools and a strip
   }
 }
 
-test "all 44 of that strip scroll and draw nothing, on the smallest phone and the largest" {
+test "the strip of 44 beside the board scrolls and draws nothing, on a small phone or a large" {
   set_time_limit(120s)
   (width, height) = each((568, 320), (1000, 480))
   tab = phone_at_the_board(width, height)
