@@ -1,6 +1,8 @@
 import test_tabs { css, open_tab }
-import ./scribbles { blob, leg, line, ring }
-import ./visitor { center_of, draw, open_touch_screen, return_to, sheet, tally }
+import ./scribbles { blob, high_blob, leg, line, ring }
+import ./visitor {
+  board_with, center_of, coach, draw, open_touch_screen, repair_tools, return_to, sheet, tally,
+}
 
 with test_tabs
 
@@ -108,4 +110,17 @@ test "a stroke is kept whole, whatever is undone or redone while the pen is down
   expect tab.count(css(".sheet .finger")) == 1 and tab.count(css(".sheet .trail")) == 0
   expect center_of(tab, ".sheet .root") == Point(420.0, 200.0)
   expect center_of(tab, ".sheet .tip") == Point(600.0, 200.0)
+}
+
+test "the tools are off on a blank board, and each says what it does" {
+  tab = board_with([])
+  expect repair_tools.all(tool => tab.is_disabled(tool))
+  var said: List<Text> = [coach(tab)]
+  draw(tab, [high_blob()])
+  for tool in ["Eraser"] + repair_tools {
+    tab.click(tool)
+    said.push(coach(tab))
+  }
+
+  expect Set.of(said).size == repair_tools.size + 2
 }

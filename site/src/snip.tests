@@ -1,5 +1,10 @@
-import ./scribbles { hand_of, labelled, line, traced_hand }
+import test_tabs { css }
+import ./scribbles { hand_of, high_blob, labelled, line, traced_hand }
 import ./sketch { Label }
+import ./visitor {
+  board_with, coach, crawl, draw, free_the_fingers, marks, numbers, on_the_board, open_touch_screen,
+  sheet, snip, tally,
+}
 
 fn level(from: F64, to: F64, y: F64) -> Blade { Blade { from: Point(from, y), to: Point(to, y) } }
 
@@ -135,4 +140,55 @@ test "a snip cuts where a walk along the ink crosses it, and moves no ink" (
 
   join = if crossings == 2 { second[0].distance_to(lines.end(second)) } else { 0.0 }
   expect (lines.length(first) + lines.length(second) - join).is_near(lines.length(ink), 1.0)
+}
+
+test "a traced hand's fingers are snipped free one at a time, and each snip is one step"
+    with test_tabs {
+  set_time_limit(120s)
+  traced = traced_hand(is_begun_at_tip: each(false, true))
+  tab = board_with([traced])
+  expect crawl(tab) == "Skate."
+  snip(tab, (260.0, 215.0), (460.0, 215.0))
+  expect coach(tab) == "Too many lines! Snip one finger at a time."
+  expect on_the_board(tab) == [traced]
+
+  free_the_fingers(tab)
+  expect tally(tab) == "4 strokes: 1 palm, 3 fingers, 0 decorations" and crawl(tab) == "Ripple."
+  expect on_the_board(tab).filter_map(stroke => stroke.label) == [:finger, :finger, :finger]
+  expect marks(tab) == "FFF"
+  expect coach(tab) == "Drag across a line or a finger to cut it."
+  snipped = on_the_board(tab)
+  for _ in 0..3 { tab.click("Undo") }
+  expect on_the_board(tab) == [traced]
+  tab.click("Undo")
+  expect tally(tab) == "Nothing drawn yet." and tab.attribute("Pen", "aria-pressed") == "true"
+  for _ in 0..4 { tab.click("Redo") }
+  expect on_the_board(tab) == snipped
+}
+
+test "a snip is shown and made straight from press to release, even off the board" with test_tabs {
+  tab = board_with([line([(700.0, 0.0), (700.0, 400.0)])])
+  tab.click("Snip")
+  tab.point_at(sheet(), 600.0, 100.0)
+  tab.pointer_down()
+  tab.point_at(sheet(), 620.0, 400.0)
+  tab.point_at(sheet(), 800.0, 300.0)
+  expect numbers(tab, ".blade", "d")[2..] == [600.0, 100.0, 800.0, 300.0]
+  tab.pointer_up()
+  expect on_the_board(tab)
+    == [line([(700.0, 0.0), (700.0, 200.0)]), line([(700.0, 200.0), (700.0, 400.0)])]
+  expect tab.count(css(".blade")) == 0
+}
+
+test "a snip that misses or is interrupted makes no step" with test_tabs {
+  tab = open_touch_screen()
+  draw(tab, [high_blob()])
+  snip(tab, (10.0, 10.0), (200.0, 10.0))
+  expect coach(tab) == "Missed! Drag right across a line to cut it."
+  tab.finger_down(sheet(), 360.0, 180.0)
+  tab.finger_move(sheet(), 600.0, 250.0)
+  tab.cancel_touch()
+  expect on_the_board(tab) == [high_blob()] and tab.count(css(".blade")) == 0
+  tab.click("Undo")
+  expect tally(tab) == "Nothing drawn yet."
 }

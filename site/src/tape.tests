@@ -1,5 +1,9 @@
-import ./scribbles { labelled, line }
+import test_tabs { css }
+import ./scribbles { hand_of, high_blob, labelled, line }
 import ./sketch { Label }
+import ./visitor {
+  board_with, center_of, coach, crawl, finger_lengths, on_the_board, tally, tap_with,
+}
 
 fn either_way(corners: [(F64, F64)], is_backward: Bool) -> Stroke {
   line(if is_backward { corners.reversed() } else { corners.list() })
@@ -63,4 +67,45 @@ test "tape joins the first two strokes in a list of all the ends, nearest first"
   merged = taped.remove(earlier)
   expect merged == Stroke.through(whole) or merged == Stroke.through(whole.reversed())
   expect taped == strokes[..earlier].list() + strokes[earlier + 1..later] + strokes[later + 1..]
+}
+
+test "a box of four lines is taped into a palm, and a tap that misses makes no step"
+    with test_tabs {
+  set_time_limit(120s)
+  corners = [(290.0, 120.0), (430.0, 120.0), (430.0, 232.0), (290.0, 232.0)]
+  sides = List.filled_by(4, i => line([corners[i], corners[(i + 1) % 4]]))
+  legs = [(330.0, 290.0), (360.0, 360.0), (390.0, 430.0)].map(((root, tip)) => line([
+    (root, 232.0),
+    (tip, 370.0),
+  ]))
+  tab = board_with(sides + legs)
+  for corner in corners[1..] { tap_with(tab, "Tape", corner) }
+  expect tally(tab) == "4 strokes: 1 palm, 3 fingers, 0 decorations" and crawl(tab) == "Ripple."
+  expect hand_of(on_the_board(tab)).palm.ink == line(corners.list() + [corners[0]]).points()
+
+  tap_with(tab, "Tape", corners[0])
+  expect coach(tab) == "Missed! Tap where two different lines end."
+  expect on_the_board(tab).size == 4
+  tab.click("Undo")
+  expect on_the_board(tab).size == 5
+  expect coach(tab) == "Tap where two lines' ends meet to join them."
+}
+
+test "legs that were drawn in two strokes are taped at the knee" with test_tabs {
+  set_time_limit(120s)
+  tab = board_with([
+    high_blob(),
+    line([(310.0, 215.0), (230.0, 260.0)]),
+    line([(220.0, 390.0), (228.0, 275.0)]),
+    line([(410.0, 215.0), (490.0, 260.0)]),
+    line([(490.0, 260.0), (500.0, 390.0)]),
+  ])
+  tap_with(tab, "Tape", (230.0, 300.0))
+  expect crawl(tab) == "Scuttle." and tab.count(css(".treadmill .trailer")) == 2
+  tap_with(tab, "Tape", (230.0, 268.0))
+  tap_with(tab, "Tape", (490.0, 260.0))
+  expect tally(tab) == "3 strokes: 1 palm, 2 fingers, 0 decorations" and crawl(tab) == "Strut."
+  expect finger_lengths(tab).all(length => length.is_near(222.0, 2.0))
+  expect center_of(tab, ".sheet .tint-0 .knuckle").distance_to(Point(230.0, 260.0)) < 5.0
+  expect center_of(tab, ".sheet .tint-1 .knuckle").distance_to(Point(490.0, 260.0)) < 5.0
 }

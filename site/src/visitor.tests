@@ -2,7 +2,7 @@
 import json
 import test_tabs { BrowserTab, css, open_blank_tab, open_tab, role }
 import ./geometry { Point }
-import ./scribbles { line }
+import ./scribbles { hand_of, line }
 import ./sketch { Stroke }
 import ./worker { Design }
 
@@ -54,6 +54,13 @@ pub fn snip(tab: BrowserTab, from: (F64, F64), to: (F64, F64)) {
   draw(tab, [line([from, to])])
 }
 
+// Snips each of the traced hand's three fingers off.
+pub fn free_the_fingers(tab: BrowserTab) {
+  for (from, to) in [(405.0, 460.0), (330.0, 390.0), (260.0, 315.0)] {
+    snip(tab, (from, 215.0), (to, 215.0))
+  }
+}
+
 pub fn tap_with(tab: BrowserTab, tool: Str, at: (F64, F64)) {
   tab.click(tool)
   draw(tab, [line([at])])
@@ -73,6 +80,10 @@ pub fn board_with(strokes: [Stroke]) -> BrowserTab {
 
 pub fn on_the_board(tab: BrowserTab) -> List<Stroke> {
   json.decode<List<Stroke>>(tab.stored(:tab, "board") else panic("no board is saved"))
+}
+
+pub fn finger_lengths(tab: BrowserTab) -> List<F64> {
+  hand_of(on_the_board(tab)).fingers.map(finger => finger.length())
 }
 
 pub fn label(tab: BrowserTab, at: (F64, F64), choice: Str) {
@@ -126,4 +137,3 @@ pub fn middle(tab: BrowserTab, target: Str) -> Point {
   box = tab.bounding_box(target)
   Point(box.x + box.width / 2.0, box.y + box.height / 2.0)
 }
-
