@@ -1,7 +1,7 @@
-import test_tabs { BrowserTab, becomes_true, css, open_tab, wait }
+import test_tabs { becomes_true, css, open_tab, wait }
 import ./scribbles { line }
 import ./sketch { Stroke }
-import ./visitor { return_to, tally }
+import ./visitor { return_to }
 import ./worker { Design }
 
 with test_tabs
@@ -80,47 +80,4 @@ test "the title is in front of the workshop's wall" {
   // This step fails if anything covers the title.
   tab.point_at(css("h1"), 20.0, 15.0)
   expect tab.bounding_box(css("h1")).overlaps(tab.bounding_box(css(".parade")))
-}
-
-test "the browser asks before a tab is closed on a drawing" {
-  tab = open_tab("/")
-  tab.click("Scribble one for me")
-  tab.close()
-  expect open_tab("/").browser_messages() == ["Leave site?"]
-}
-
-type Deed = scribble | send | clear | undo | fill_storage(Bool)
-
-fn tab_after(deeds: [Deed]) -> BrowserTab {
-  tab = return_to([])
-  tab.click("Pause")
-  for deed in deeds {
-    match deed {
-      :scribble => tab.click("Scribble one for me")
-      :send => if tab.is_enabled("Send to work") { tab.click("Send to work") }
-      :clear => if tab.is_enabled("Clear") { tab.click("Clear") }
-      :undo => if tab.is_enabled("Undo") { tab.click("Undo") }
-      :fill_storage(is_full) => tab.set_storage_full(is_full)
-    }
-  }
-
-  tab
-}
-
-fn hands_in(tab: BrowserTab) -> (Text, List<Text>) { (tally(tab), tab.texts(css(".member h3"))) }
-
-fn expect_no_silent_loss(tab: BrowserTab) {
-  made = hands_in(tab)
-  tab.close()
-  next = open_tab("/")
-  expect next.browser_messages().has("Leave site?") == (hands_in(next) != made)
-}
-
-test "closing a tab asks first, just when that would lose a hand" (deeds: [Deed; 6]) {
-  set_time_limit(120s)
-  expect_no_silent_loss(tab_after(deeds))
-}
-
-test "closing a tab asks about a hand that was sent but couldn't be saved" {
-  expect_no_silent_loss(tab_after([:fill_storage(true), :scribble, :send]))
 }

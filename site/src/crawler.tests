@@ -50,7 +50,9 @@ test "a wild hand's fingers step if they can reach, and not otherwise" (seed: u3
   expect_fair_steps(Crawler(hand_of(crooked_strokes(seed))))
 }
 
-test "so do fingers of any shape" (shapes: List<List<(i8, i8)>>) {
+test "fingers of any shape step if they can reach, and keep the rules of a crawl" (
+  shapes: List<List<(i8, i8)>>,
+) {
   var fingers = List<Stroke>()
   for i, moves in shapes.first_items(4) {
     var points: List<Point> = [Point(330.0 + 20.0 * F64(i), 250.0)]

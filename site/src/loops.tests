@@ -111,7 +111,7 @@ fn runs_along(finger: Finger, middle: [Point], within: F64) -> Bool {
     and finger.bones.all(bone => bone.ink.all(at => lines.distance_to_line(at, middle) < within))
 }
 
-test "so is a hooked outline, and one that slants under a wide palm" {
+test "a hooked outline is a finger up its middle, and so is one that slants under a wide palm" {
   hook = line([
     (475.0, 270.0), (455.0, 270.0), (455.0, 330.0), (365.0, 330.0), (365.0, 235.0), (345.0, 235.0),
     (345.0, 350.0), (475.0, 350.0), (475.0, 270.0),

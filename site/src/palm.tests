@@ -27,7 +27,7 @@ test "a fat loop that's labelled Finger has its bones up its middle, wherever it
   expect middle.all(point => (point.x - 360.0).abs() < 3.0)
 }
 
-test "so has a circle" (seed: u32) {
+test "a circle that's labelled Finger has its bones across its middle" (seed: u32) {
   var dice = random.new(seed)
   (out, radius) = (Point.at_angle(tau * dice.float()), 25.0 + 30.0 * dice.float())
   center = Point(360.0, 200.0) + out * (50.0 + 30.0 * dice.float() + radius)

@@ -11,13 +11,16 @@ test "a wild hand stays in one piece, and its fingertips stay out of the floor" 
   expect_a_sound_crawl(Crawler(hand_of(wild_strokes(seed))))
 }
 
-test "so does one that's made of any strokes at all" (first: Stroke, others: List<Stroke>) {
+test "a hand that's made of any strokes at all keeps the rules of a crawl" (
+  first: Stroke,
+  others: List<Stroke>,
+) {
   strokes =
     (others.first_items(6).list() + [first]).map(it => Stroke.through(it.points().first_items(8)))
   expect_a_sound_crawl(Crawler(hand_of(strokes)))
 }
 
-test "so does one with sixty fingers, which all get to step" {
+test "a hand with sixty fingers keeps the rules of a crawl, and all of them step" {
   crawler = crawler_with(List.filled_by(60, i => leg(330.0 + F64(i), 150.0)))
   expect crawler.step_order().size == 60
   expect_a_sound_crawl(crawler)
@@ -40,11 +43,11 @@ test "hooked fingers keep their knuckles out of the floor" {
   }
 }
 
-test "a wild hand that once pushed a free fingertip through the floor" {
+test "a fingertip that isn't planted is never pushed through the floor" {
   expect_a_sound_crawl(Crawler(hand_of(fingertip_sinker())))
 }
 
-test "a speck of a palm, with a finger that starts well clear of it" {
+test "a speck of a palm holds on to a finger that starts well clear of it" {
   speck = line([(1.0, 0.0), (0.0, 3.0), (0.0, 0.0)])
   fingers = [
     line([(178.0, 0.0), (0.0, 0.0)]),

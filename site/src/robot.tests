@@ -67,7 +67,7 @@ test "wherever a hand is shown, it has each stroke once, and each bone at its le
   }
 }
 
-test "the board has each stroke once too" {
+test "the board shows each stroke once, and each bone at its length" {
   tab = return_to(busy_hand())
   expect inks(tab, ".sheet", ".palm") == [blob().points()]
   expect inks(tab, ".sheet", ".decoration") == points_of(litter() + face() + rings() + shoes())

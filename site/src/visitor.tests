@@ -97,6 +97,22 @@ pub fn objections(tab: BrowserTab) -> Text {
   tab.texts(css(".objection")).join("").replace("!", "").trim()
 }
 
+pub const regular_names: List<Text> = [
+  "Ratchet", "Boing", "Old Clank", "Skitter", "Grabs", "Stilton",
+]
+
+pub fn crew_names(tab: BrowserTab) -> List<Text> { tab.texts(css(".member h3")) }
+
+pub fn send_a_scribble(tab: BrowserTab, name: Str) {
+  tab.click("Scribble one for me")
+  tab.type("Name", name)
+  tab.click("Send to work")
+}
+
+pub fn stored_crew(tab: BrowserTab) -> Text {
+  tab.stored(:local, "crew") else panic("no crew is saved")
+}
+
 // The numbers in an attribute, such as a path or a transform.
 pub fn numbers(tab: BrowserTab, selector: Str, attribute: Str) -> List<F64> {
   text = tab.attribute(css(selector), attribute) else panic("the attribute is missing")

@@ -1,11 +1,6 @@
 // Wherever a hand is scaled to fit, all of it that's above the floor shows.
 import test_tabs { BrowserTab, css, wait }
-import ./crawler { Crawler }
-import ./geometry { Point }
-import ./lines
 import ./pose { Pose }
-import ./rhythm { cycle }
-import ./room { Origin, room_for }
 import ./scribbles {
   crooked_strokes, curly_strokes, hand_of, line, ring, strutter, wild_strokes, with_trinkets,
 }
@@ -49,7 +44,7 @@ test "a head is all on the treadmill and on its card, and under its name" with t
 }
 
 // Where all of a hand's ink is drawn.
-pub fn ink_at(crawler: Crawler, tick: Size) -> List<Point> {
+fn ink_at(crawler: Crawler, tick: Size) -> List<Point> {
   (hand, posed) = (crawler.hand, Pose.of(crawler, tick))
   var points = hand.palm.ink.map(point => posed.body.apply(point)), towed = trailers(crawler, tick)
   for f, finger in hand.fingers {

@@ -3,8 +3,6 @@ import math { tau }
 import ./crawl_checks { deepest_ink, deepest_joint, expect_a_sound_crawl }
 import ./crawler { Crawler }
 import ./finger { Finger }
-import ./geometry { Point }
-import ./lines
 import ./scribbles { arc, curly_strokes, hand_of, high_blob, labelled, ring }
 import ./sketch { Stroke }
 
@@ -38,7 +36,7 @@ test "no loop or curl goes more than 20 below the floor, or costs its finger a s
   expect_a_sound_crawl(crawler)
 }
 
-test "nor does a foot on a leg that has too many corners for each to get a knuckle" {
+test "no foot goes more than 20 below the floor, even on a leg with more corners than knuckles" {
   (corners, width) = (each(3..=6), each(40.0, 70.0, 100.0))
   out = Point.at_angle(each(0.6, 1.1, 1.6))
   (root, aside) = (Point(360.0, 90.0) + out * 50.0, Point(-out.y, out.x) * width)
