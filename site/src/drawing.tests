@@ -1,7 +1,8 @@
 import test_tabs { css, open_tab }
 import ./scribbles { blob, high_blob, leg, line, ring }
 import ./visitor {
-  board_with, center_of, coach, draw, open_touch_screen, repair_tools, return_to, sheet, tally,
+  board_with, center_of, coach, crawl, draw, on_the_board, open_touch_screen, repair_tools,
+  return_to, sheet, tally, tap_with,
 }
 
 with test_tabs
@@ -48,6 +49,15 @@ test "one quick swipe erases all that it crosses, and an empty board hands back 
   expect tally(tab) == "1 stroke: 1 palm, 0 fingers, 0 decorations"
 }
 
+test "a tap of the eraser takes a line that's within 14 of it" {
+  stick = line([(500.0, 100.0), (500.0, 300.0)])
+  tab = board_with([high_blob(), stick])
+  tap_with(tab, "Eraser", (515.0, 200.0))
+  expect on_the_board(tab) == [high_blob(), stick]
+  tap_with(tab, "Eraser", (514.0, 200.0))
+  expect on_the_board(tab) == [high_blob()]
+}
+
 test "a second touch doesn't spoil a stroke, and one that's interrupted is kept" {
   tab = open_touch_screen()
   draw(tab, [blob()])
@@ -82,6 +92,15 @@ test "the page scribbles a different hand each time, and undo brings back one's 
   tab.click("Undo")
   tab.click("Undo")
   expect tally(tab) == "1 stroke: 1 palm, 0 fingers, 0 decorations"
+}
+
+test "the page scribbles a hand for each of seven crawls in turn, and then starts again" {
+  set_time_limit(120s)
+  tab = open_tab("/")
+  for style in ["Ripple", "Scuttle", "Bounce", "Limp", "Strut", "Claw", "Heave", "Ripple"] {
+    tab.click("Scribble one for me")
+    expect crawl(tab) == "{style}."
+  }
 }
 
 test "redo, with nothing to redo, doesn't wipe out the stroke that's being drawn" {

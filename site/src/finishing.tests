@@ -1,6 +1,7 @@
 import test_tabs { BrowserTab, css, open_tab }
 import ./link
-import ./scribbles { blob }
+import ./scribbles { blob, strutter }
+import ./visitor { board_with, on_the_board }
 
 with test_tabs
 
@@ -34,4 +35,15 @@ test "a reload leaves the whole desk as it was, whatever changed it last" {
   before = desk(tab)
   tab.reload()
   expect desk(tab) == before
+}
+
+test "sending a hand moves on to the next paint, and a remix brings back its paint but no name" {
+  set_time_limit(120s)
+  tab = board_with(strutter())
+  tab.click("Pink")
+  tab.type("Name", "Kid")
+  tab.click("Send to work")
+  expect tab.is_checked("Red")
+  tab.click("Remix Kid")
+  expect tab.is_checked("Pink") and tab.value("Name") == "" and on_the_board(tab) == strutter()
 }

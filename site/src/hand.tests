@@ -1,6 +1,6 @@
 import math { tau }
 import random
-import ./scribbles { blob, hand_of, labelled, leg, line, ring, scrawl }
+import ./scribbles { blob, hand_of, labelled, leg, line, ring, scrawl, strutter }
 
 expect Hand.of([]) is none
 
@@ -52,6 +52,21 @@ test "a decoration rides on what it touches, or else is towed" {
   hand = hand_of([nail, blob(), leg(330.0, 150.0), leg(390.0, 150.0), eye, hat, bobble, stray])
   expect hand.decorations.map(it => it.mount)
     == [:on_bone(1, 1), :on_palm, :on_palm, :on_palm, :towed]
+}
+
+fn mounts_on_strutter(decoration: Stroke) -> List<Mount> {
+  hand_of(strutter() + [decoration]).decorations.map(it => it.mount)
+}
+
+test "a dot rides on the palm if it's within 14 of it" {
+  expect mounts_on_strutter(line([(434.0, 180.0)])) == [:on_palm]
+  expect mounts_on_strutter(line([(435.0, 180.0)])) == [:towed]
+}
+
+test "a finger carries a box that's 90 wide, and no wider" {
+  (right, mount) = each((510.0, Mount.on_bone(1, 1)), (511.0, Mount.towed))
+  box = line([(420.0, 370.0), (right, 370.0), (right, 390.0), (420.0, 390.0), (420.0, 370.0)])
+  expect mounts_on_strutter(box) == [mount]
 }
 
 test "any strokes at all make a hand, with each used once" (first: Stroke, others: List<Stroke>) {

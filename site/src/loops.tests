@@ -1,14 +1,14 @@
 // Loops as a child draws them: begun anywhere, and often run on past their start.
 import math { tau }
 import random
-import test_tabs { css }
+import test_tabs { BrowserTab, css }
 import ./crawler { Crawler }
 import ./finger { Finger }
 import ./geometry { Point }
 import ./lines
-import ./scribbles { hand_of, high_blob, labelled, line, oval, ring, round_line, strutter }
+import ./scribbles { arc, hand_of, high_blob, labelled, line, oval, ring, round_line, strutter }
 import ./sketch { Dot, Label, Stroke }
-import ./visitor { crawl, marks, return_to, tally }
+import ./visitor { board_with, coach, crawl, inks, marks, on_the_board, return_to, snip, tally }
 
 // The one finger that a hand heaves on.
 fn only_finger(strokes: [Stroke]) -> Finger {
@@ -17,16 +17,20 @@ fn only_finger(strokes: [Stroke]) -> Finger {
   hand.fingers[0]
 }
 
+// An outline that's 30 wide and 165 long. It's begun on its left side, and runs 40 past its start.
+fn overshot_outline() -> Stroke {
+  line([
+    (345.0, 295.0), (345.0, 235.0), (375.0, 235.0), (375.0, 380.0), (360.0, 400.0), (345.0, 380.0),
+    (345.0, 255.0),
+  ])
+}
+
 test "an outline that runs on from its tip or its side is one finger, labelled or not" {
   from_tip = line([
     (360.0, 400.0), (345.0, 380.0), (345.0, 235.0), (375.0, 235.0), (375.0, 380.0), (360.0, 400.0),
     (345.0, 380.0), (345.0, 360.0),
   ])
-  from_side = line([
-    (345.0, 295.0), (345.0, 235.0), (375.0, 235.0), (375.0, 380.0), (360.0, 400.0), (345.0, 380.0),
-    (345.0, 255.0),
-  ])
-  drawn = labelled(each(from_tip, from_side), each(none, some(Label.finger)))
+  drawn = labelled(each(from_tip, overshot_outline()), each(none, some(Label.finger)))
   finger = only_finger([high_blob(), drawn])
   expect finger.root().distance_to(Point(360.0, 235.0)) < 3.0
   expect finger.tip().distance_to(Point(360.0, 400.0)) < 3.0
@@ -161,4 +165,32 @@ test "a palm, an eye, an ear or a finger is read the same with an overshoot as w
   }
 
   expect reading(overshot) == reading(exact)
+}
+
+fn expect_the_overshoot_on_the_board(tab: BrowserTab) {
+  expect tally(tab) == "2 strokes: 1 palm, 1 finger, 0 decorations"
+  expect on_the_board(tab) == [high_blob(), overshot_outline()]
+  expect inks(tab, ".sheet .finger", ".as-drawn") == [overshot_outline().points()]
+}
+
+test "an overshoot is still ink, which is shown, crossed by a snip and saved" with test_tabs {
+  set_time_limit(120s)
+  expect overshot_outline().dots.size == 7
+  tab = board_with([high_blob(), overshot_outline()])
+  expect_the_overshoot_on_the_board(tab)
+  snip(tab, (330.0, 275.0), (390.0, 275.0))
+  expect coach(tab) == "Too many lines! Snip one finger at a time."
+  expect_the_overshoot_on_the_board(tab)
+
+  tab.click("Send to work")
+  tab.reload()
+  tab.click("Remix Sprocket")
+  expect_the_overshoot_on_the_board(tab)
+}
+
+test "an eye that's drawn one and a half times round has one pupil, and no lens" with test_tabs {
+  set_time_limit(120s)
+  tab = board_with(strutter() + [Stroke.through(arc(Point(340.0, 170.0), 15.0, 0.0, 1.5))])
+  expect tally(tab) == "4 strokes: 1 palm, 2 fingers, 1 decoration"
+  expect [".eye", ".pupil", ".lens"].map(part => tab.count(css(".treadmill {part}"))) == [1, 1, 0]
 }

@@ -1,9 +1,9 @@
 // No claim says what a view draws, so these read whole robots back from the page.
 import test_tabs { BrowserTab, becomes_true, css, wait }
 import ./finger { Finger }
-import ./scribbles { blob, hand_of, leg, line, ring, wild_strokes }
+import ./scribbles { blob, hand_of, high_blob, leg, line, ring, wild_strokes }
 import ./sketch { Stroke }
-import ./visitor { children, inks, numbers, placed, return_to, transformed }
+import ./visitor { board_with, children, crawl, inks, numbers, placed, return_to, transformed }
 import ./worker { Design }
 
 with test_tabs
@@ -74,6 +74,12 @@ test "the board shows each stroke once, and each bone at its length" {
   expect children(tab, ".sheet", ".finger")
       .map(finger => inks(tab, finger, ".bone").map(ink => span(ink)))
     == [[24.0, 27.0, 30.0, 33.0, 96.0, 99.0], [75.0, 75.0], [18.0, 18.0]]
+}
+
+test "a bracket joins the palm to a finger that stops short of it" {
+  tab = board_with([high_blob(), line([(360.0, 260.0), (360.0, 400.0)])])
+  expect crawl(tab) == "Heave."
+  expect inks(tab, ".treadmill .body", ".bracket") == [[Point(360.0, 260.0), Point(360.0, 240.0)]]
 }
 
 test "towed parts are shown on the floor, one behind another" {

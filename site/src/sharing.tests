@@ -1,5 +1,6 @@
 import test_tabs { css, open_tab }
-import ./visitor { copied_code, open_as_friend, tally }
+import ./scribbles { high_blob }
+import ./visitor { copied_code, on_the_board, open_as_friend, tally }
 
 with test_tabs
 
@@ -45,4 +46,20 @@ test "a link that has lost its end says so, and isn't opened as part of a hand" 
   theirs = open_as_friend(code.first_bytes(code.size - 4))
   expect tally(theirs) == "Nothing drawn yet."
   expect theirs.is_visible("That link doesn't hold a whole hand.")
+}
+
+// The page won't make a link with too long a name, so this adds its letters by hand.
+fn code_for_as(letters: Int) -> Text {
+  plain = link.pack(Gift { name: "", paint: :red, strokes: [high_blob()] }) else panic("it fits")
+  parts = "red.{"41".repeat(letters)}.{plain.cut_last('.').1 else panic("it has a stroke")}"
+  "{parts.size}-{parts}"
+}
+
+test "a link opens with a name of 20 letters, and is refused with one of 21" {
+  opened = open_tab("/#{code_for_as(20)}")
+  expect opened.value("Name") == "A".repeat(20) and on_the_board(opened) == [high_blob()]
+
+  refused = open_as_friend(code_for_as(21))
+  expect refused.is_visible("That link doesn't hold a whole hand.")
+  expect tally(refused) == "Nothing drawn yet."
 }
