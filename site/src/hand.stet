@@ -1,4 +1,5 @@
 // Sorts a drawing's strokes into a palm, fingers and decorations.
+import ./figure { Figure }
 import ./finger { Finger }
 import ./geometry { Point }
 import ./lines
@@ -64,15 +65,17 @@ pub fn Hand.of(strokes: [Stroke]) -> Hand? {
   // One that's labelled Finger is a decoration only if there's a reason to give.
   claim if result is some(hand) {
     every part in hand.decorations {
-      if strokes[part.stroke].label == some(:finger) { hand.palm.misfit(part.ink) is not none }
+      if strokes[part.stroke].label == some(:finger) {
+        hand.palm.misfit(Figure(part.ink)) is not none
+      }
     }
   }
 
-  inks = strokes.map(stroke => stroke.points())
-  body = try find(inks, palm_candidates(strokes))
+  figures = strokes.map(stroke => Figure(stroke.points()))
+  body = try find(figures, palm_candidates(strokes))
   var fingers = List<Finger>(), loose = List<Decoration>()
-  for stroke, ink in inks {
-    invariant every other in 0..inks.size {
+  for stroke, figure in figures {
+    invariant every other in 0..figures.size {
       parts_from(other, fingers, loose)
         == if other < stroke and other != body.stroke { 1 } else { 0 }
     }
@@ -80,10 +83,10 @@ pub fn Hand.of(strokes: [Stroke]) -> Hand? {
     invariant fingers.size + loose.size == if body.stroke < stroke { stroke - 1 } else { stroke }
 
     if stroke == body.stroke { continue }
-    if finger_line(body, ink, strokes[stroke].label) is some(line) {
+    if finger_line(body, figure, strokes[stroke].label) is some(line) {
       fingers.push(Finger(stroke, line))
     } else {
-      loose.push(Decoration { stroke, ink, mount: :towed })
+      loose.push(Decoration { stroke, ink: figure.ink, mount: :towed })
     }
   }
 
@@ -115,11 +118,11 @@ fn palm_candidates(strokes: [Stroke]) -> List<Int> {
   if unlabelled.is_empty() { all } else { unlabelled }
 }
 
-fn finger_line(body: Palm, ink: [Point], label: Label?) -> List<Point>? {
+fn finger_line(body: Palm, figure: Figure, label: Label?) -> List<Point>? {
   match label {
     some(:decoration) => none
-    some(:finger) => body.labelled_finger_line(ink)
-    some(:palm) | none => body.finger_line(ink)
+    some(:finger) => body.labelled_finger_line(figure)
+    some(:palm) | none => body.finger_line(figure)
   }
 }
 

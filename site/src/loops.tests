@@ -3,6 +3,7 @@ import math { tau }
 import random
 import test_tabs { BrowserTab, css }
 import ./crawler { Crawler }
+import ./figure { Figure }
 import ./finger { Finger }
 import ./geometry { Point }
 import ./lines
@@ -37,7 +38,7 @@ test "an outline that runs on from its tip or its side is one finger, labelled o
   expect finger.length().is_near(165.0, 3.0)
 
   // A misfit would make its mark red.
-  expect hand_of([high_blob()]).palm.misfit(drawn.points()) is none
+  expect hand_of([high_blob()]).palm.misfit(Figure(drawn.points())) is none
 }
 
 test "a thin oval is one finger from any of 24 starts, either way, and up to half a turn over" {
@@ -138,7 +139,7 @@ fn reading(strokes: [Stroke]) -> List<Text> {
   hand = hand_of(strokes)
   ["palm {hand.palm.stroke}, {lines.area(hand.palm.outline).round()} in area"]
     + hand.fingers.map(it => "finger {it.stroke}, {it.length().round()} long")
-    + hand.decorations.map(it => "{it.stroke} {it.mount == :on_palm} {lines.is_loop(it.ink)}")
+    + hand.decorations.map(it => "{it.stroke} {it.mount == :on_palm} {Figure(it.ink).is_loop()}")
 }
 
 test "a palm, an eye, an ear or a finger is read the same with an overshoot as without" (

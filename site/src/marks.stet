@@ -2,6 +2,7 @@
 import widgets/floating
 import widgets/menus
 import ./drawing { Choice }
+import ./figure { Figure }
 import ./geometry { Point }
 import ./hand { Hand }
 import ./labels { labelling_range }
@@ -26,7 +27,7 @@ fn objection(hand: Hand, position: Int, stroke: Stroke) -> Text? {
   }
 
   if label != :finger { return none }
-  match try hand.palm.misfit(stroke.points()) {
+  match try hand.palm.misfit(Figure(stroke.points())) {
     :not_attached => "Not a finger: it doesn't start at the palm."
     :not_sticking_out => "Not a finger: it doesn't stick out enough."
   }

@@ -1,5 +1,6 @@
 // Picks out the body of a drawing, and the lines that stick out of it.
 import math { pi }
+import ./figure { Figure }
 import ./geometry { Point }
 import ./lines
 
@@ -16,60 +17,56 @@ const loop_samples = 200
 pub data Palm { stroke: Int, ink: List<Point>, outline: List<Point>, center: Point, radius: F64 }
   where 0.0 <= radius <= 1000.0
 
-fn Palm.new(stroke: Int, ink: [Point]) -> Palm {
-  claim result.stroke == stroke and identical(result.ink[..], ink)
+fn Palm.new(stroke: Int, figure: Figure) -> Palm {
+  claim result.stroke == stroke and identical(result.ink, figure.ink)
 
-  box = lines.bounds(ink)
+  box = lines.bounds(figure.ink)
   Palm {
     stroke,
-    ink: ink.list(),
-    outline: outline_of(lines.without_overshoot(ink)),
+    ink: figure.ink,
+    outline: outline_of(figure.path),
     center: box.center(),
     radius: box.longer_side() / 2.0,
   }
 }
 
 // A loop is its own outline. A zigzag or a spiral gets the band that would go round it.
-fn outline_of(ink: [Point]) -> List<Point> {
-  (ring, band) = (lines.closed(ink), lines.hull(ink))
+fn outline_of(path: [Point]) -> List<Point> {
+  (ring, band) = (lines.closed(path), lines.hull(path))
   if 0.35 * lines.area(band) < lines.area(ring) < 1.15 * lines.area(band) { ring } else { band }
 }
 
 // The palm is the most blob-like of the strokes at these positions. Having fingers counts too, so a
 // big balloon beside a small hand isn't mistaken for it.
-pub fn find(inks: [List<Point>], candidates: [Int]) -> Palm? {
-  proved require every i in candidates { 0 <= i < inks.size }
+pub fn find(figures: [Figure], candidates: [Int]) -> Palm? {
+  proved require every i in candidates { 0 <= i < figures.size }
 
   claim (result is none) == candidates.is_empty()
   claim if result is some(palm) {
-    candidates.has(palm.stroke) and identical(palm.ink, inks[palm.stroke])
+    candidates.has(palm.stroke) and identical(palm.ink, figures[palm.stroke].ink)
   }
 
-  palms = candidates.map(i => Palm(i, inks[i]))
-  shapes = inks.map(ink => lines.without_overshoot(ink))
-  best = try palms.max_by(palm => palm.score(shapes))
-  holders = palms.filter(palm => best.hangs_from(palm, inks))
-  holders.max_by(palm => palm.score(shapes)) else best
+  palms = candidates.map(i => Palm(i, figures[i]))
+  best = try palms.max_by(palm => palm.score(figures))
+  holders = palms.filter(palm => best.hangs_from(palm, figures))
+  holders.max_by(palm => palm.score(figures)) else best
 }
 
-fn Palm.score(self, inks: [List<Point>]) -> F64 {
-  blobbiness(@ink) * (1.0 + F64(min(inks.count(ink => @has_spoke(ink)), 5)))
+fn Palm.score(self, figures: [Figure]) -> F64 {
+  blobbiness(@ink) * (1.0 + F64(min(figures.count(figure => @has_spoke(figure.path)), 5)))
 }
 
 // A wide zigzag can cover more of the board than the loop that it's a finger of. A scribbled palm
 // may start near a loop too, but that's on its face or is its finger, or has less attached to it.
-fn Palm.hangs_from(self, other: Palm, inks: [List<Point>]) -> Bool {
-  if lines.is_loop(@ink) or not lines.is_loop(other.ink) or not other.has_spoke(@ink) {
-    return false
-  }
+fn Palm.hangs_from(self, other: Palm, figures: [Figure]) -> Bool {
+  (scribble, ring) = (figures[@stroke], figures[other.stroke])
+  if scribble.is_loop() or not ring.is_loop() or not other.has_spoke(scribble.path) { return false }
 
-  ring = lines.without_overshoot(other.ink)
-  is_on_face = ring.count(point => @distance_to(point) == 0.0) * 2 > ring.size
-  if is_on_face or @finger_line(other.ink) is not none { return false }
+  is_on_face = ring.path.count(point => @distance_to(point) == 0.0) * 2 > ring.path.size
+  if is_on_face or @finger_line(ring) is not none { return false }
 
-  rest =
-    inks.filter(ink => ink != @ink and ink != other.ink).map(ink => lines.without_overshoot(ink))
-  rest.count(ink => other.holds_an_end(ink)) >= rest.count(ink => @holds_an_end(ink))
+  rest = figures.filter(it => it.ink != @ink and it.ink != other.ink)
+  rest.count(it => other.holds_an_end(it.path)) >= rest.count(it => @holds_an_end(it.path))
 }
 
 // A stroke's area, marked down for being thin and, more heavily, for being left open.
@@ -85,33 +82,28 @@ pub fn Palm.distance_to(self, point: Point) -> F64 { lines.distance_to_shape(poi
 
 fn Palm.is_near(self, point: Point) -> Bool { @distance_to(point) <= attaching_range }
 
-fn Palm.has_spoke(self, ink: [Point]) -> Bool { @is_near(ink[0]) != @is_near(lines.end(ink)) }
-fn Palm.holds_an_end(self, ink: [Point]) -> Bool { @is_near(ink[0]) or @is_near(lines.end(ink)) }
+fn Palm.has_spoke(self, path: [Point]) -> Bool { @is_near(path[0]) != @is_near(lines.end(path)) }
+fn Palm.holds_an_end(self, path: [Point]) -> Bool { @is_near(path[0]) or @is_near(lines.end(path)) }
 
 // If a stroke is a finger of this palm, gives the line from its root to its tip.
-pub fn Palm.finger_line(self, drawn: [Point]) -> List<Point>? {
-  ink = lines.without_overshoot(drawn)
-  @middle_of_thin_loop(ink) else @middle_of_oval(ink) else @line_from_nearer_end(ink)
-}
-
-// Whether a line's ends meet, or nearly, so that it may have been begun anywhere along it.
-fn is_closed(ink: [Point]) -> Bool {
-  ink[0].distance_to(lines.end(ink)) < 0.1 * lines.length(lines.hull(ink))
+pub fn Palm.finger_line(self, figure: Figure) -> List<Point>? {
+  @middle_of_thin_loop(figure) else @middle_of_oval(figure) else @line_from_nearer_end(figure.path)
 }
 
 // A thin loop that leads well away from the palm is read from end to end, however it bends or
 // slants.
-fn Palm.middle_of_thin_loop(self, ink: [Point]) -> List<Point>? {
-  if not is_closed(ink) or @reach_of(ink) < shortest_stub { return none }
-  ring = lines.spaced_evenly(lines.closed(ink), loop_samples)
+fn Palm.middle_of_thin_loop(self, figure: Figure) -> List<Point>? {
+  path = figure.path
+  if not figure.is_closed() or @reach_of(path) < shortest_stub { return none }
+  ring = lines.spaced_evenly(lines.closed(path), loop_samples)
   from_end = begun_at(ring[..loop_samples], sharpest_turn(ring, 0, loop_samples))
   other_end = sharpest_turn(from_end, loop_samples / 4, loop_samples * 3 / 4)
   middle = @nearer_end_first(up_the_middle(from_end, other_end))
 
   length = lines.length(middle)
   leads_away = @is_near(middle[0]) and @reach_of(middle) >= @distance_to(middle[0]) + length / 3.0
-  if not leads_away or @misfit(ink) is not none { return none }
-  is_thin = ink.all(point => lines.distance_to_line(point, middle) < length / 6.0)
+  if not leads_away or @misfit(figure) is not none { return none }
+  is_thin = path.all(point => lines.distance_to_line(point, middle) < length / 6.0)
   if is_thin { middle } else { none }
 }
 
@@ -125,22 +117,23 @@ fn sharpest_turn(ring: [Point], from: Int, to: Int) -> Int {
 
 // Any other closed oval is read as if it was begun at the palm. One that's joined by its side, like
 // the brim of a hat, isn't a finger.
-fn Palm.middle_of_oval(self, ink: [Point]) -> List<Point>? {
-  if not is_closed(ink) { return none }
-  root = try List.filled_by(ink.size, i => i).min_by(i => ink[i].distance_to(@center))
+fn Palm.middle_of_oval(self, figure: Figure) -> List<Point>? {
+  path = figure.path
+  if not figure.is_closed() { return none }
+  root = try List.filled_by(path.size, i => i).min_by(i => path[i].distance_to(@center))
 
   // One that really was begun there has its root between its two ends.
-  if root == 0 or root == ink.size - 1 { return none }
-  middle = try @line_from_nearer_end(begun_at(ink, root))
-  perimeter = lines.length(lines.hull(ink))
+  if root == 0 or root == path.size - 1 { return none }
+  middle = try @line_from_nearer_end(begun_at(path, root))
+  perimeter = lines.length(lines.hull(path))
   if middle[0].distance_to(lines.end(middle)) > 0.35 * perimeter { middle } else { none }
 }
 
 // The same loop, from the point at this position round to that point again.
 fn begun_at(ring: [Point], start: Int) -> List<Point> { ring[start..].list() + ring[..=start] }
 
-fn Palm.line_from_nearer_end(self, ink: [Point]) -> List<Point>? {
-  line = @nearer_end_first(ink)
+fn Palm.line_from_nearer_end(self, path: [Point]) -> List<Point>? {
+  line = @nearer_end_first(path)
   if not @is_near(line[0]) { return none }
 
   reach = @reach_of(line)
@@ -150,8 +143,8 @@ fn Palm.line_from_nearer_end(self, ink: [Point]) -> List<Point>? {
   if comes_back { @middle_of_sausage(line, reach) } else { line }
 }
 
-fn Palm.nearer_end_first(self, ink: [Point]) -> List<Point> {
-  if @distance_to(lines.end(ink)) < @distance_to(ink[0]) { ink.reversed() } else { ink.list() }
+fn Palm.nearer_end_first(self, path: [Point]) -> List<Point> {
+  if @distance_to(lines.end(path)) < @distance_to(path[0]) { path.reversed() } else { path.list() }
 }
 
 // How far from the palm a line gets.
@@ -189,33 +182,33 @@ fn up_the_middle(samples: [Point], tip: Int) -> List<Point> {
 pub type Misfit = not_attached | not_sticking_out
 
 // A line is attached by one of its ends, and a closed loop by any part of it.
-pub fn Palm.misfit(self, drawn: [Point]) -> Misfit? {
-  ink = lines.without_overshoot(drawn)
-  var holds: List<Point> = [ink[0], lines.end(ink)]
-  if is_closed(ink) { holds = ink + lines.spaced_evenly(ink, loop_samples) }
+pub fn Palm.misfit(self, figure: Figure) -> Misfit? {
+  path = figure.path
+  var holds: List<Point> = [path[0], lines.end(path)]
+  if figure.is_closed() { holds = path + lines.spaced_evenly(path, loop_samples) }
   gap = holds.map(point => @distance_to(point)).min() else panic("a line has ends")
   if gap > attaching_range { return :not_attached }
-  if @reach_of(ink) < gap + shortest_stub { :not_sticking_out } else { none }
+  if @reach_of(path) < gap + shortest_stub { :not_sticking_out } else { none }
 }
 
 // Like `finger_line`, for a stroke that's labelled Finger, which may be a loop of any shape.
-pub fn Palm.labelled_finger_line(self, drawn: [Point]) -> List<Point>? {
-  claim (result is none) == (@misfit(drawn) is not none)
+pub fn Palm.labelled_finger_line(self, figure: Figure) -> List<Point>? {
+  claim (result is none) == (@misfit(figure) is not none)
 
-  if @misfit(drawn) is not none { return none }
-  ink = lines.without_overshoot(drawn)
-  if is_closed(ink) {
-    return @middle_of_thin_loop(ink) else @middle_of_any_loop(@begun_at_base(ink))
+  if @misfit(figure) is not none { return none }
+  path = figure.path
+  if figure.is_closed() {
+    return @middle_of_thin_loop(figure) else @middle_of_any_loop(@begun_at_base(path))
   }
 
   // All that's left for the guess to refuse is a loop that's too fat.
-  @line_from_nearer_end(ink) else @middle_of_any_loop(@nearer_end_first(ink))
+  @line_from_nearer_end(path) else @middle_of_any_loop(@nearer_end_first(path))
 }
 
 // A closed loop's root is halfway along the part that's nearest the palm. If it lies across the
 // palm, that may be out in the air, and the root is then as close to there as it can be attached.
-fn Palm.begun_at_base(self, ink: [Point]) -> List<Point> {
-  ring = lines.spaced_evenly(begun_at(ink, @furthest(ink)), loop_samples)
+fn Palm.begun_at_base(self, path: [Point]) -> List<Point> {
+  ring = lines.spaced_evenly(begun_at(path, @furthest(path)), loop_samples)
   gaps = ring.map(point => @distance_to(point))
   least = gaps.min() else panic("a loop has ink")
   base = halfway(gaps.map(gap => gap < least + shortest_stub)) else panic("one gap is the least")

@@ -8,19 +8,19 @@ import ./scribbles {
 import ./sketch { Stroke }
 import ./specimens { loop_that_bends_back }
 
-fn palm_of(stroke: Stroke) -> Palm { Palm(0, stroke.points()) }
+fn palm_of(stroke: Stroke) -> Palm { Palm(0, Figure(stroke.points())) }
 
 fn bones_of(palm: Stroke, drawn: Stroke) -> List<Point> {
-  palm_of(palm).labelled_finger_line(drawn.points()) else panic("it isn't a finger")
+  palm_of(palm).labelled_finger_line(Figure(drawn.points())) else panic("it isn't a finger")
 }
 
-fn misfit_of(drawn: Stroke) -> Misfit? { palm_of(blob()).misfit(drawn.points()) }
+fn misfit_of(drawn: Stroke) -> Misfit? { palm_of(blob()).misfit(Figure(drawn.points())) }
 
 test "a fat loop that's labelled Finger has its bones up its middle, wherever it was begun" {
   corners = line([(310.0, 213.0), (310.0, 330.0), (410.0, 330.0), (410.0, 213.0)]).points()
   var ink = each(corners, begun_at(corners, each(0..4)))
   if each(false, true) { ink.reverse() }
-  expect palm_of(high_blob()).finger_line(ink) is none
+  expect palm_of(high_blob()).finger_line(Figure(ink)) is none
   middle = bones_of(high_blob(), Stroke.through(ink))
   expect middle[0].distance_to(Point(360.0, 213.0)) < 3.0
   expect lines.end(middle).distance_to(Point(360.0, 330.0)) < 3.0
@@ -70,12 +70,10 @@ test "a thin loop whose tip bends back to the palm keeps its bones when it's lab
 
 fn expect_fingers_kept(strokes: [Stroke]) {
   palm = palm_of(strokes[0])
-  for ink in strokes[1..].map(stroke => stroke.points()) {
-    guessed = palm.finger_line(ink) else continue
-    expect palm.misfit(ink) is none
-    if not is_closed(lines.without_overshoot(ink)) {
-      expect palm.labelled_finger_line(ink) == guessed
-    }
+  for figure in strokes[1..].map(stroke => Figure(stroke.points())) {
+    guessed = palm.finger_line(figure) else continue
+    expect palm.misfit(figure) is none
+    if not figure.is_closed() { expect palm.labelled_finger_line(figure) == guessed }
   }
 }
 

@@ -1,6 +1,7 @@
 // Draws a hand as a robot, with the floor at y = 0. Each part keeps the shape that it has on the
 // board, and all that changes from frame to frame is its transform.
 import ./crawler { Crawler }
+import ./figure { Figure }
 import ./geometry { Point, Turn }
 import ./hand { Decoration, Hand }
 import ./lines
@@ -71,13 +72,13 @@ fn is_on_face(hand: Hand, decoration: Decoration) -> Bool {
 fn is_eye(hand: Hand, decoration: Decoration) -> Bool {
   box = lines.bounds(decoration.ink)
   is_round = min(box.width(), box.height()) > 0.6 * box.longer_side()
-  is_round and lines.is_loop(decoration.ink) and is_on_face(hand, decoration)
+  is_round and Figure(decoration.ink).is_loop() and is_on_face(hand, decoration)
 }
 
 view Ornament(decoration: Decoration, is_eye: Bool = false, tilt: F64 = 0.0) {
   <path
     class="ink ornament"
-    class.solid={lines.is_loop(decoration.ink)}
+    class.solid={Figure(decoration.ink).is_loop()}
     class.eye={is_eye}
     d={svg.path(decoration.ink)}
   />
