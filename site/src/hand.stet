@@ -1,10 +1,12 @@
 // Sorts a drawing's strokes into a palm, fingers and decorations.
 import ./figure { Figure }
 import ./finger { Finger }
+import ./finger_line
 import ./geometry { Point }
 import ./lines
-import ./palm { Palm, find }
-import ./sketch { Label, Stroke }
+import ./palm { Palm }
+import ./palm_choice { choose_palm }
+import ./sketch { Stroke }
 
 // A decoration sticks to a part that it comes this close to.
 const sticking_range = 14.0
@@ -72,7 +74,7 @@ pub fn Hand.of(strokes: [Stroke]) -> Hand? {
   }
 
   figures = strokes.map(stroke => Figure(stroke.points()))
-  body = try find(figures, palm_candidates(strokes))
+  body = try choose_palm(figures, palm_candidates(strokes))
   var fingers = List<Finger>(), loose = List<Decoration>()
   for stroke, figure in figures {
     invariant every other in 0..figures.size {
@@ -83,7 +85,7 @@ pub fn Hand.of(strokes: [Stroke]) -> Hand? {
     invariant fingers.size + loose.size == if body.stroke < stroke { stroke - 1 } else { stroke }
 
     if stroke == body.stroke { continue }
-    if finger_line(body, figure, strokes[stroke].label) is some(line) {
+    if finger_line.of(body, figure, strokes[stroke].label) is some(line) {
       fingers.push(Finger(stroke, line))
     } else {
       loose.push(Decoration { stroke, ink: figure.ink, mount: :towed })
@@ -116,14 +118,6 @@ fn palm_candidates(strokes: [Stroke]) -> List<Int> {
   if not palms.is_empty() { return palms }
   unlabelled = all.filter(i => strokes[i].label is none)
   if unlabelled.is_empty() { all } else { unlabelled }
-}
-
-fn finger_line(body: Palm, figure: Figure, label: Label?) -> List<Point>? {
-  match label {
-    some(:decoration) => none
-    some(:finger) => body.labelled_finger_line(figure)
-    some(:palm) | none => body.finger_line(figure)
-  }
 }
 
 spec fn is_ink_of(stroke: Int, ink: [Point], strokes: [Stroke]) -> Bool {

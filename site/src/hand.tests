@@ -1,6 +1,7 @@
 import math { tau }
 import random
 import ./scribbles { blob, hand_of, labelled, leg, line, ring, scrawl, strutter }
+import ./sketch { Label }
 
 expect Hand.of([]) is none
 

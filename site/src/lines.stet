@@ -50,6 +50,9 @@ pub fn furthest_move(from: [Point], to: [Point]) -> F64 {
 
 pub fn closed(line: [Point]) -> List<Point> { line.list() + [line[0]] }
 
+// The same loop, from the point at this position round to that point again.
+pub fn begun_at(ring: [Point], start: Int) -> List<Point> { ring[start..].list() + ring[..=start] }
+
 // Points at equal distances along the line, from its start to its end.
 pub fn spaced_evenly(line: [Point], gaps: Int) -> List<Point> {
   require gaps >= 1

@@ -3,10 +3,7 @@ import math { tau }
 import random
 import test_tabs { BrowserTab, css }
 import ./crawler { Crawler }
-import ./figure { Figure }
 import ./finger { Finger }
-import ./geometry { Point }
-import ./lines
 import ./scribbles { arc, hand_of, high_blob, labelled, line, oval, ring, round_line, strutter }
 import ./sketch { Dot, Label, Stroke }
 import ./visitor { board_with, coach, crawl, inks, marks, on_the_board, return_to, snip, tally }

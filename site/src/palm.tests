@@ -2,6 +2,7 @@ import math { tau }
 import random
 import ./crawl_checks { expect_a_sound_crawl }
 import ./crawler { Crawler }
+import ./finger_line
 import ./scribbles {
   blob, crooked_strokes, hand_of, high_blob, labelled, leg, line, loopy_strokes, ring, wild_strokes,
 }
@@ -11,16 +12,16 @@ import ./specimens { loop_that_bends_back }
 fn palm_of(stroke: Stroke) -> Palm { Palm(0, Figure(stroke.points())) }
 
 fn bones_of(palm: Stroke, drawn: Stroke) -> List<Point> {
-  palm_of(palm).labelled_finger_line(Figure(drawn.points())) else panic("it isn't a finger")
+  finger_line.of(palm_of(palm), Figure(drawn.points()), :finger) else panic("it isn't a finger")
 }
 
 fn misfit_of(drawn: Stroke) -> Misfit? { palm_of(blob()).misfit(Figure(drawn.points())) }
 
 test "a fat loop that's labelled Finger has its bones up its middle, wherever it was begun" {
   corners = line([(310.0, 213.0), (310.0, 330.0), (410.0, 330.0), (410.0, 213.0)]).points()
-  var ink = each(corners, begun_at(corners, each(0..4)))
+  var ink = each(corners, lines.begun_at(corners, each(0..4)))
   if each(false, true) { ink.reverse() }
-  expect palm_of(high_blob()).finger_line(Figure(ink)) is none
+  expect finger_line.guessed(palm_of(high_blob()), Figure(ink)) is none
   middle = bones_of(high_blob(), Stroke.through(ink))
   expect middle[0].distance_to(Point(360.0, 213.0)) < 3.0
   expect lines.end(middle).distance_to(Point(360.0, 330.0)) < 3.0
@@ -71,9 +72,9 @@ test "a thin loop whose tip bends back to the palm keeps its bones when it's lab
 fn expect_fingers_kept(strokes: [Stroke]) {
   palm = palm_of(strokes[0])
   for figure in strokes[1..].map(stroke => Figure(stroke.points())) {
-    guessed = palm.finger_line(figure) else continue
+    guessed = finger_line.guessed(palm, figure) else continue
     expect palm.misfit(figure) is none
-    if not figure.is_closed() { expect palm.labelled_finger_line(figure) == guessed }
+    if not figure.is_closed() { expect finger_line.of(palm, figure, :finger) == guessed }
   }
 }
 

@@ -178,11 +178,7 @@ pub fn loopy_strokes(seed: Int) -> List<Stroke> {
     }
 
     // Most are closed, and begun at any of their points.
-    if dice.chance(0.7) {
-      start = dice.below(points.size)
-      points = points[start..].list() + points[..=start]
-    }
-
+    if dice.chance(0.7) { points = lines.begun_at(points, dice.below(points.size)) }
     strokes.push(labelled(Stroke.through(points), :finger))
   }
 
