@@ -4,9 +4,59 @@ import random
 import test_tabs { BrowserTab, css }
 import ./crawler { Crawler }
 import ./finger { Finger }
-import ./scribbles { arc, hand_of, high_blob, labelled, line, oval, ring, round_line, strutter }
+import ./finger_line
+import ./scribbles {
+  arc, blob, hand_of, high_blob, labelled, line, oval, palm_of, ring, round_line, strutter,
+}
 import ./sketch { Dot, Label, Stroke }
 import ./visitor { board_with, coach, crawl, inks, marks, on_the_board, return_to, snip, tally }
+
+test "a thin loop is a finger up its middle, and a fat one is an ear" {
+  sausage = line([(418.0, 188.0), (540.0, 188.0), (552.0, 200.0), (540.0, 212.0), (418.0, 212.0)])
+  ear = line([(330.0, 150.0), (330.0, 110.0), (360.0, 100.0), (390.0, 110.0), (390.0, 150.0)])
+  hand = hand_of([blob(), sausage, ear])
+  expect hand.fingers.map(it => (it.root().rounded(), it.tip().rounded()))
+    == [(Point(418.0, 200.0), Point(552.0, 200.0))]
+  expect hand.decorations.map(it => it.mount) == [:on_palm]
+}
+
+test "a loop with a square end makes a straight finger" {
+  hand = hand_of([blob(), line([(418.0, 182.0), (560.0, 182.0), (560.0, 218.0), (418.0, 218.0)])])
+  expect hand.fingers[0].knuckles().size == 1
+  expect hand.fingers[0].tip().distance_to(Point(560.0, 200.0)) < 1e-6
+}
+
+test "a thin loop is a finger even if the pen went round from its tip" {
+  petal = line([(360.0, 20.0), (345.0, 80.0), (360.0, 140.0), (375.0, 80.0), (360.0, 20.0)])
+  fingers = hand_of([blob(), petal]).fingers
+  expect fingers.size == 1 and fingers[0].root() == Point(360.0, 140.0)
+  expect fingers[0].tip().distance_to(Point(360.0, 20.0)) < 1.0
+}
+
+test "a thin oval is a finger from end to end, wherever the pen starts and stops" (seed: u32) {
+  var dice = random.new(seed)
+  (out, length) = (Point.at_angle(tau * dice.float()), 70.0 + 60.0 * dice.float())
+  root = Point(360.0, 200.0) + out * (50.0 + 20.0 * dice.float())
+  aside = Point(-out.y, out.x) * length * (0.05 + 0.12 * dice.float()) * each(-1.0, 1.0)
+  (start, sweep) = (tau * dice.float(), tau * (0.96 + 0.08 * dice.float()))
+  oval = List.filled_by(61, i => {
+    round = Point.at_angle(start + sweep * F64(i) / 60.0)
+    root + out * length * (1.0 - round.x) / 2.0 + aside * round.y
+  })
+
+  fingers = hand_of([blob(), Stroke.through(oval)]).fingers
+  expect fingers.size == 1
+  expect fingers[0].root().distance_to(root) < 10.0
+
+  // Where the pen overlaps itself at the far end, the tip may be anywhere in the last 12 of it.
+  expect (fingers[0].tip() - root).dot(out) > length - 14.0
+}
+
+test "a thin loop that lies across the palm, or doesn't reach it, is a decoration" {
+  brim = line([(280.0, 135.0), (360.0, 130.0), (480.0, 135.0), (360.0, 140.0), (280.0, 135.0)])
+  leaf = line([(600.0, 200.0), (530.0, 190.0), (460.0, 200.0), (530.0, 210.0), (600.0, 200.0)])
+  expect hand_of([blob(), brim, leaf]).decorations.map(it => it.mount) == [:on_palm, :towed]
+}
 
 // The one finger that a hand heaves on.
 fn only_finger(strokes: [Stroke]) -> Finger {
@@ -45,13 +95,6 @@ test "a thin oval is one finger from any of 24 starts, either way, and up to hal
   expect finger.root().distance_to(Point(360.0, 232.0)) <= 10.0
   expect finger.tip().distance_to(Point(360.0, 382.0)) <= 10.0
   expect 140.0 <= finger.length() <= 165.0
-}
-
-test "the board shows an overshot Finger as one, and its mark isn't red" with test_tabs {
-  drawn = oval(Point(360.0, 307.0), Point(30.0, 150.0), 0.25, 1.2)
-  tab = return_to([high_blob(), labelled(drawn, :finger)])
-  expect tally(tab) == "2 strokes: 1 palm, 1 finger, 0 decorations" and crawl(tab) == "Heave."
-  expect marks(tab) == "F" and tab.count(css(".mark.refused")) == 0
 }
 
 test "a blob that's drawn one and a half times round is still the palm" {
@@ -163,6 +206,48 @@ test "a palm, an eye, an ear or a finger is read the same with an overshoot as w
   }
 
   expect reading(overshot) == reading(exact)
+}
+
+fn bones_of(palm: Stroke, drawn: Stroke) -> List<Point> {
+  finger_line.of(palm_of(palm), Figure(drawn.points()), :finger) else panic("it isn't a finger")
+}
+
+test "a fat loop that's labelled Finger has its bones up its middle, wherever it was begun" {
+  corners = line([(310.0, 213.0), (310.0, 330.0), (410.0, 330.0), (410.0, 213.0)]).points()
+  var ink = each(corners, lines.begun_at(corners, each(0..4)))
+  if each(false, true) { ink.reverse() }
+  expect finger_line.guessed(palm_of(high_blob()), Figure(ink)) is none
+  middle = bones_of(high_blob(), Stroke.through(ink))
+  expect middle[0].distance_to(Point(360.0, 213.0)) < 3.0
+  expect lines.end(middle).distance_to(Point(360.0, 330.0)) < 3.0
+  expect middle.all(point => (point.x - 360.0).abs() < 3.0)
+}
+
+test "a circle that's labelled Finger has its bones across its middle" (seed: u32) {
+  var dice = random.new(seed)
+  (out, radius) = (Point.at_angle(tau * dice.float()), 25.0 + 30.0 * dice.float())
+  center = Point(360.0, 200.0) + out * (50.0 + 30.0 * dice.float() + radius)
+  middle = bones_of(blob(), ring(center.x, center.y, radius))
+  expect middle[0].distance_to(center - out * radius) < 6.0
+  expect lines.end(middle).distance_to(center + out * radius) < 6.0
+}
+
+test "a loop that's labelled Finger has its root at the palm, even if it lies across it" {
+  brim = line([(240.0, 135.0), (360.0, 130.0), (520.0, 135.0), (360.0, 140.0), (240.0, 135.0)])
+  middle = bones_of(blob(), brim)
+  expect palm_of(blob()).is_near(middle[0]) and lines.end(middle).x > 510.0
+}
+
+test "a loop with a lobe on each side of the palm is a finger as far as the end of one" {
+  bow = line([(360.0, 200.0), (200.0, 200.0), (520.0, 200.0), (360.0, 200.0)])
+  expect (lines.end(bones_of(blob(), bow)).x - 360.0).abs() > 150.0
+}
+
+test "the board shows an overshot Finger as one, and its mark isn't red" with test_tabs {
+  drawn = oval(Point(360.0, 307.0), Point(30.0, 150.0), 0.25, 1.2)
+  tab = return_to([high_blob(), labelled(drawn, :finger)])
+  expect tally(tab) == "2 strokes: 1 palm, 1 finger, 0 decorations" and crawl(tab) == "Heave."
+  expect marks(tab) == "F" and tab.count(css(".mark.refused")) == 0
 }
 
 fn expect_the_overshoot_on_the_board(tab: BrowserTab) {

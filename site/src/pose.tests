@@ -2,7 +2,7 @@ import ./crawl_checks { deepest_joint, expect_a_sound_crawl }
 import ./gait { Style }
 import ./rhythm { cycle }
 import ./scribbles {
-  crawler_with, crooked_strokes, hand_of, leg, line, repaired, ring, wild_strokes,
+  crawler_with, crooked_strokes, hand_of, leg, line, loopy_strokes, repaired, ring, wild_strokes,
 }
 import ./sketch { Stroke }
 import ./specimens { fingertip_sinker }
@@ -128,4 +128,8 @@ test "a little finger trails above the floor without flopping over, whichever wa
 test "a hand keeps the rules of a crawl, however it's been repaired" (seed: u32) {
   strokes = repaired(each(wild_strokes(seed), crooked_strokes(seed)), seed)
   expect_a_sound_crawl(Crawler(hand_of(strokes)))
+}
+
+test "a hand with labelled loops of any shape keeps the rules of a crawl" (seed: u32) {
+  expect_a_sound_crawl(Crawler(hand_of(loopy_strokes(seed))))
 }

@@ -2,11 +2,13 @@
 import math { tau }
 import random { Rng }
 import ./crawler { Crawler }
+import ./figure { Figure }
 import ./geometry { Point }
 import ./hand { Hand }
 import ./labels { relabelled }
 import ./lines
 import ./move { Grip, Shift }
+import ./palm { Palm }
 import ./sketch { Label, Stroke }
 import ./snip { Blade }
 import ./tape { tape }
@@ -221,6 +223,8 @@ pub fn repaired(drawn: [Stroke], seed: Int) -> List<Stroke> {
 
   strokes
 }
+
+pub fn palm_of(stroke: Stroke) -> Palm { Palm(0, Figure(stroke.points())) }
 
 pub fn hand_of(strokes: [Stroke]) -> Hand { Hand.of(strokes) else panic("the drawing is blank") }
 
