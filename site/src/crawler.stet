@@ -4,7 +4,7 @@ import ./geometry { Point }
 import ./hand { Hand }
 import ./limb { Limb, has_same_reach }
 import ./rehearsal { digs_in }
-import ./remedy { Remedy, for_bulging, for_trailing, for_treading }
+import ./remedy { Remedy, Search }
 import ./rhythm { Rhythm, cycle, phase, plantings_repeat }
 import ./sketch { Stroke }
 import ./stance { Footing, Stance, choose, deserves_step, keeps_up }
@@ -89,36 +89,35 @@ pub fn Crawler.of(strokes: [Stroke]) -> Crawler? {
   Crawler(try Hand.of(strokes))
 }
 
-// Plans a crawl and rehearses it. Each finger that digs in tries one remedy after another.
+// Plans a crawl and rehearses it. Each finger that digs in moves on to its next remedy, and the
+// crawl is planned again, until every finger keeps clear or has nothing left to try.
 pub fn Crawler.new(hand: Hand) -> Crawler {
   claim identical(result.hand, hand)
 
   all = List.filled_by(hand.fingers.size, i => i)
-  var remedies = List<Remedy?>.filled(all.size, none), tries = List.filled(all.size, 0)
-  var watched = all, minds_ink = hand.fingers.map(finger => finger.bones.any(bone => bone.bulges()))
+  var plan = Crawler.planned(hand, List<Remedy?>.filled(all.size, none))
+  var searches = plan.legs.map(leg => leg.begin_search()), watched = all
   loop {
-    plan = Crawler.planned(hand, remedies)
-    var changed = List<Int>()
-    for i in watched {
-      // If no remedy keeps a finger's ink clear, it starts again and minds just its knuckles. Then
-      // if it comes to its last remedy, it keeps it.
-      next = plan.legs[i].remedies(minds_ink: minds_ink[i]).get(tries[i])
-      if next is none and not minds_ink[i] { continue }
-      if not digs_in(plan, plan.legs[i], minds_ink[i]) { continue }
-      remedies[i] = next
-      if next is none { (tries[i], minds_ink[i]) = (0, false) } else { tries[i] += 1 }
-      changed.push(i)
+    diggers = watched.filter(
+      i => not searches[i].is_over() and digs_in(plan, plan.legs[i], searches[i].concern)
+    )
+    if not diggers.is_empty() {
+      for i in diggers { searches[i].move_on() }
+      plan = Crawler.planned(hand, searches.map(search => search.remedy()))
+      watched = diggers
+    } else if watched != all {
+      // A remedy may change the stride, so all the fingers are watched again once these keep clear.
+      watched = all
+    } else {
+      return plan
     }
-
-    if changed.is_empty() and watched == all { return plan }
-
-    // A remedy may change the stride, so all the fingers are watched again once these keep clear.
-    watched = if changed.is_empty() { all } else { changed }
   }
 }
 
-fn Leg.remedies(self, minds_ink: Bool = false) -> [Remedy] {
-  if @step is none { for_trailing } else if minds_ink { for_bulging } else { for_treading }
+// No remedy changes whether a finger treads, so one search lasts it through every plan.
+fn Leg.begin_search(self) -> Search {
+  has_bulge = @limb.finger.bones.any(bone => bone.bulges())
+  Search(@step is not none, if has_bulge { :knuckles_and_ink } else { :knuckles })
 }
 
 fn Crawler.planned(take hand: Hand, remedies: [Remedy?]) -> Crawler {

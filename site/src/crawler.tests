@@ -104,10 +104,16 @@ test "a little finger doesn't make two long legs limp" {
   expect crawler.style == :strut and treads(crawler) == [true, true, false]
 }
 
+fn last_remedy(moving: Leg) -> Remedy? {
+  var search = Search(moving.step is not none, :knuckles)
+  while not search.is_over() { search.move_on() }
+  search.remedy()
+}
+
 // Nothing comes after it, and hardly any hand gets that far by itself.
 test "the last remedy keeps any finger's knuckles out of the floor" (seed: u32) {
   hand = hand_of(each(wild_strokes(seed), crooked_strokes(seed)))
-  remedies: List<Remedy?> = Crawler(hand).legs.map(leg => leg.remedies().last())
+  remedies = Crawler(hand).legs.map(last_remedy)
   expect deepest_joint(Crawler.planned(hand, remedies), 97) <= 10.0
 }
 

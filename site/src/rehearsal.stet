@@ -3,6 +3,7 @@ import ./crawler { Crawler, Leg }
 import ./geometry { Point }
 import ./lines
 import ./pose
+import ./remedy { Concern }
 import ./rhythm { cycle }
 
 // How far a knuckle may go below the floor, and how far ink may, less a little for rounding.
@@ -38,9 +39,9 @@ fn Rehearsal.look(self, tick: Size) -> Look {
   Look { tick, room, shape: lines.relative_to(shape, shape[0]) }
 }
 
-// Whether a knuckle ever goes too far below the floor, or the ink does if that's minded.
-pub fn digs_in(plan: Crawler, leg: Leg, minds_ink: Bool) -> Bool {
-  bones = if minds_ink { leg.limb.finger.bones[..] } else { [] }
+// Whether a knuckle ever goes too far below the floor, or the ink does if that's a concern.
+pub fn digs_in(plan: Crawler, leg: Leg, concern: Concern) -> Bool {
+  bones = if concern == :knuckles_and_ink { leg.limb.finger.bones[..] } else { [] }
   outlines = bones.map(bone => if bone.bulges() { lines.hull(bone.ink) } else { [] })
   rehearsal = Rehearsal { plan, leg, outlines }
   var last = rehearsal.look(0)
