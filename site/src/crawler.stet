@@ -1,13 +1,13 @@
 // Puts a hand, its stance and its gait together into a whole plan for crawling.
 import ./gait { Style, Walker, choose_style, is_share, lifts_to_jump, strides_never_fall }
-import ./geometry { Point }
 import ./hand { Hand }
-import ./limb { Limb, has_same_reach }
+import ./limb { Limb }
 import ./rehearsal { digs_in }
 import ./remedy { Remedy, Search }
 import ./rhythm { Rhythm, cycle, phase, plantings_repeat }
 import ./sketch { Stroke }
 import ./stance { Footing, Stance, choose, deserves_step, keeps_up }
+import ./tread { is_part_of, tread }
 
 part proofs/crawler
 
@@ -74,12 +74,6 @@ pub spec fn treads_in_reach(leg: Leg, held: Stance, style: Style) -> Bool {
       and held.footing(leg.limb) is some(whole)
       and is_part_of(step.footing, whole)
   }
-}
-
-pub spec fn is_part_of(part: Footing, whole: Footing) -> Bool {
-  part.is_in_range()
-    and whole.is_in_range()
-    and (part.middle - whole.middle).abs() + part.width / 2.0 <= whole.width / 2.0 + 1e-6
 }
 
 pub fn Crawler.of(strokes: [Stroke]) -> Crawler? {
@@ -182,59 +176,6 @@ fn give_steps(
   }
 
   legs
-}
-
-// How a finger bends as it treads, and the part of its footing that it keeps to.
-fn tread(limb: Limb, held: Stance, footing: Footing, chosen: Remedy?) -> (Limb, Footing) {
-  claim has_same_reach(result.0, limb)
-  claim if footing.is_in_range() and footing.middle.abs() <= 5e4 { is_part_of(result.1, footing) }
-
-  remedy = chosen else {
-    bent = if should_flip(limb, held, footing) { limb.flipped() } else { limb }
-    return (bent, trimmed(footing, bent, held))
-  }
-
-  points_ahead = footing.middle >= held.place(limb.finger.root()).x
-  part = end_of(footing, remedy.share, is_front: points_ahead != remedy.is_near)
-  (limb.bent(remedy.bend, points_ahead), part)
-}
-
-fn end_of(footing: Footing, share: F64, is_front: Bool) -> Footing {
-  proved require 0.0 <= share <= 1.0
-
-  claim if footing.is_in_range() and footing.middle.abs() <= 5e4 { is_part_of(result, footing) }
-
-  width = footing.width * share
-  shift = (footing.width - width) / 2.0
-  Footing { middle: if is_front { footing.middle + shift } else { footing.middle - shift }, width }
-}
-
-// A finger bends the way it was drawn, unless that would push a knuckle into the floor. One that
-// was drawn straight bends whichever way holds its knuckles higher.
-fn should_flip(limb: Limb, held: Stance, footing: Footing) -> Bool {
-  lowest = lowest_knuckle(limb, held, footing)
-  is_free = lowest > 0.0 or limb.finger.bends().all(bend => bend.abs() < 0.3)
-  is_free and lowest_knuckle(limb.flipped(), held, footing) < lowest
-}
-
-// If a knuckle would still dig in, the finger keeps to the better end of its footing.
-fn trimmed(footing: Footing, limb: Limb, held: Stance) -> Footing {
-  claim if footing.is_in_range() and footing.middle.abs() <= 5e4 { is_part_of(result, footing) }
-
-  if lowest_knuckle(limb, held, footing) <= 0.0 { return footing }
-  ends = [false, true].map(is_front => end_of(footing, 0.6, is_front))
-  ends.min_by(end => lowest_knuckle(limb, held, end)) else footing
-}
-
-fn lowest_knuckle(limb: Limb, held: Stance, footing: Footing) -> F64 {
-  var lowest = F64.min_value()
-  for share in [-0.5, 0.0, 0.5] {
-    tip = Point(footing.middle + footing.width * share, 0.0)
-    joints = limb.reach(held.place(limb.finger.root()), tip).joints
-    for knuckle in joints[1..joints.size - 1] { lowest = max(lowest, knuckle.y) }
-  }
-
-  lowest
 }
 
 // The longest stride that never carries the palm out of this finger's reach while it's planted.

@@ -1,4 +1,5 @@
 import ./crawl_checks { deepest_ink, deepest_joint, expect_a_sound_crawl, expect_fair_steps }
+import ./geometry { Point }
 import ./lines
 import ./scribbles { crawler_with, crooked_strokes, hand_of, leg, line, wild_strokes }
 import ./specimens { dips_just_enough, dips_just_too_far, stands_beside_little_fingers }

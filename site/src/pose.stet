@@ -1,8 +1,7 @@
 // Where every part of a crawling hand is at any tick. Nothing is simulated, so nothing can drift.
 import math { pi, tau }
 import ./crawler {
-  Crawler, Leg, Step, is_on_the_way, is_part_of, longest_proved_crawl, palm_keeps_pace,
-  treads_in_reach,
+  Crawler, Leg, Step, is_on_the_way, longest_proved_crawl, palm_keeps_pace, treads_in_reach,
 }
 import ./gait { ease }
 import ./geometry {
@@ -14,6 +13,7 @@ import ./limb {
 }
 import ./rhythm { one_planting, phase }
 import ./stance { Footing, Stance, along_floor, footing_is_in_reach }
+import ./tread { is_part_of }
 
 part proofs/pose
 
