@@ -46,13 +46,13 @@ fn blob(size: Point, edit dice: Rng) -> List<Point> {
   all_round(40).map(angle => rim(size * (1.0 + 0.06 * (lumps * angle + shift).sin()), angle))
 }
 
-// A finger of four pieces zigzags, and any other curls toward the floor.
+// A finger of four pieces zigzags, and any other droops toward the floor.
 fn finger(root: Point, angle: F64, length: F64, pieces: Int) -> List<Point> {
-  curl = if angle < pi / 2.0 { 0.75 } else { -0.75 }
+  droop = if angle < pi / 2.0 { 0.75 } else { -0.75 }
   var points: List<Point> = [root]
   for piece in 0..pieces {
     bend = if pieces == 4 { F64(piece % 2 * 2 - 1) } else { F64(piece) - 0.3 }
-    points.push(lines.end(points) + Point.at_angle(angle + curl * bend) * length / F64(pieces))
+    points.push(lines.end(points) + Point.at_angle(angle + droop * bend) * length / F64(pieces))
   }
 
   points

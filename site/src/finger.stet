@@ -18,7 +18,7 @@ const shortest_bone = 7
 // In radians. A gentler bend gets a knuckle only where the finger would be too stiff without one.
 const sharp_bend = 0.55
 
-// A finger can hardly curl if one bone is more than this share of it.
+// A finger can hardly flex if one bone is more than this share of it.
 const longest_bone_share = 0.62
 
 // A bone whose ink is this close to straight can't take it much deeper than its joints go.

@@ -1,8 +1,8 @@
 // Bends a finger so that it spans two points.
 //
-// All of a finger's knuckles bend together, as if one tendon pulled them. So one number, the curl,
+// All of a finger's knuckles bend together, as if one tendon pulled them. So one number, the flex,
 // gives its whole shape, and it keeps the look of its drawing: a hook coils, and a zigzag folds.
-// Curling hardly shortens some fingers, such as one with a small kink. Those use a hinge instead.
+// Flexing hardly shortens some fingers, such as one with a small kink. Those use a hinge instead.
 import ./finger { Bone, Finger, has_middle_knuckle, way_to_tip }
 import ./geometry {
   Placement, Point, Turn, faces, length_between, triangle_inequality, moving_keeps_length,
@@ -19,7 +19,7 @@ const tightest_bend = 2.4
 // No finger folds to less than this share of its length.
 const tightest_fold = 0.3
 
-// A finger is stiff if it can't curl to this share of its length.
+// A finger is stiff if it can't flex to this share of its length.
 const loosest_fold = 2.0 / 3.0
 
 // A finger that's ready to move. It can span any distance from `shortest` to `longest`.
@@ -28,7 +28,7 @@ pub type Limb {
   pub readonly shortest: F64,
   pub readonly longest: F64,
   bends: List<F64>,
-  fullest_curl: F64,
+  fullest_flex: F64,
   middle_knuckle: Int,
   is_stiff: Bool,
 }
@@ -41,22 +41,22 @@ pub fn Limb.new(finger: Finger) -> Limb {
   claim identical(result.finger, finger)
 
   bends = working_bends(finger)
-  fullest_curl = find_fullest_curl(finger, bends)
-  curled = chord(finger.bones, bends, fullest_curl).length()
-  is_stiff = not (curled <= finger.length() * loosest_fold)
+  fullest_flex = find_fullest_flex(finger, bends)
+  flexed = chord(finger.bones, bends, fullest_flex).length()
+  is_stiff = not (flexed <= finger.length() * loosest_fold)
   middle_knuckle = hinge.middle_knuckle(finger)
   hinged = hinge.folded_length(finger, middle_knuckle)
-  shortest = shortest_span(finger.length(), hinged, if is_stiff { hinged } else { curled })
-  Limb { finger, shortest, longest: finger.length(), bends, fullest_curl, middle_knuckle, is_stiff }
+  shortest = shortest_span(finger.length(), hinged, if is_stiff { hinged } else { flexed })
+  Limb { finger, shortest, longest: finger.length(), bends, fullest_flex, middle_knuckle, is_stiff }
 }
 
-// A finger never curls further than its hinge could follow, so the hinge can always stand in.
-fn shortest_span(length: F64, hinged: F64, curled: F64) -> F64 {
-  proved require 0.0 <= length <= 9000.0, 0.0 <= hinged <= 2e4, curled <= 2e4
+// A finger never flexes further than its hinge could follow, so the hinge can always stand in.
+fn shortest_span(length: F64, hinged: F64, flexed: F64) -> F64 {
+  proved require 0.0 <= length <= 9000.0, 0.0 <= hinged <= 2e4, flexed <= 2e4
 
   claim length * 0.3 <= result <= 2e4 and hinged <= result
 
-  max(max(hinged, length * tightest_fold), curled)
+  max(max(hinged, length * tightest_fold), flexed)
 }
 
 // The same finger with its knuckles bending the other way.
@@ -88,7 +88,7 @@ pub spec fn has_same_reach(first: Limb, second: Limb) -> Bool {
 
 fn Limb.hinges_clockwise(self) -> Bool { @bends[@middle_knuckle - 1] > 0.0 }
 
-// How far each knuckle bends at a curl of 1. One that was drawn straight follows the others. One
+// How far each knuckle bends at a flex of 1. One that was drawn straight follows the others. One
 // near the tip bends less, or it would tuck under and dig into the floor.
 fn working_bends(finger: Finger) -> List<F64> {
   drawn = finger.bends()
@@ -99,34 +99,34 @@ fn working_bends(finger: Finger) -> List<F64> {
   })
 }
 
-// Curling stops when a knuckle is shut, the tip nears the root, or the tip starts to go past it.
-fn find_fullest_curl(finger: Finger, bends: [F64]) -> F64 {
-  var curl = 0.0, span = finger.length()
+// Flexing stops when a knuckle is shut, the tip nears the root, or the tip starts to go past it.
+fn find_fullest_flex(finger: Finger, bends: [F64]) -> F64 {
+  var flex = 0.0, span = finger.length()
   loop {
-    next_curl = curl + 0.05
-    next_span = chord(finger.bones, bends, next_curl).length()
-    is_shut = bends.any(bend => bend.abs() * next_curl > tightest_bend)
-    if is_shut or next_span < tightest_fold * finger.length() or next_span >= span { return curl }
-    (curl, span) = (next_curl, next_span)
+    next_flex = flex + 0.05
+    next_span = chord(finger.bones, bends, next_flex).length()
+    is_shut = bends.any(bend => bend.abs() * next_flex > tightest_bend)
+    if is_shut or next_span < tightest_fold * finger.length() or next_span >= span { return flex }
+    (flex, span) = (next_flex, next_span)
   }
 }
 
-// The way from root to tip at this curl, if the first bone points along the x axis.
-fn chord(bones: [Bone], bends: [F64], curl: F64) -> Point {
+// The way from root to tip at this flex, if the first bone points along the x axis.
+fn chord(bones: [Bone], bends: [F64], flex: F64) -> Point {
   var tip = Point(bones[0].length(), 0.0), heading = 0.0
   for i, bend in bends {
-    heading += bend * curl
+    heading += bend * flex
     tip += Point.at_angle(heading) * bones[i + 1].length()
   }
 
   tip
 }
 
-fn Limb.curl_to_span(self, distance: F64) -> F64 {
-  var loose = 0.0, tight = @fullest_curl
+fn Limb.flex_to_span(self, distance: F64) -> F64 {
+  var loose = 0.0, tight = @fullest_flex
   for _ in 0..20 {
-    curl = (loose + tight) / 2.0
-    if chord(@finger.bones, @bends, curl).length() > distance { loose = curl } else { tight = curl }
+    flex = (loose + tight) / 2.0
+    if chord(@finger.bones, @bends, flex).length() > distance { loose = flex } else { tight = flex }
   }
 
   loose
@@ -217,10 +217,10 @@ pub fn Limb.reach(self, root: Point, tip: Point) -> Chain {
   claim is_end_to_end(result, @finger)
   claim if can_span(self, root, tip) { starts_at(result, root) }
 
-  // A curl is found by a search, so it's only used if it lands. A hinge can't miss.
+  // A flex is found by a search, so it's only used if it lands. A hinge can't miss.
   if not @is_stiff {
-    curled = lay_out(@finger, @curled_turns(tip - root), tip)
-    if curled.joints[0].is_near(root, 0.005) { return curled }
+    flexed = lay_out(@finger, @flexed_turns(tip - root), tip)
+    if flexed.joints[0].is_near(root, 0.005) { return flexed }
   }
 
   turns = hinge.turns(@finger, @middle_knuckle, @hinges_clockwise(), tip - root)
@@ -233,11 +233,11 @@ pub fn Limb.reach(self, root: Point, tip: Point) -> Chain {
   hinged
 }
 
-fn Limb.curled_turns(self, way: Point) -> List<Turn> {
-  curl = @curl_to_span(way.length())
-  var heading = chord(@finger.bones, @bends, curl).angle_to(way), turns = List<Turn>()
+fn Limb.flexed_turns(self, way: Point) -> List<Turn> {
+  flex = @flex_to_span(way.length())
+  var heading = chord(@finger.bones, @bends, flex).angle_to(way), turns = List<Turn>()
   for i, bone in @finger.bones {
-    if i > 0 { heading += @bends[i - 1] * curl }
+    if i > 0 { heading += @bends[i - 1] * flex }
     turns.push(Turn.by(bone.span().angle_to(Point.at_angle(heading))))
   }
 

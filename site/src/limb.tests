@@ -37,8 +37,8 @@ test "a finger with a small kink hinges at its middle knuckle, and holds the oth
   expect limb.flipped().reach(root, tip).joints[2].distance_to(Point(54.0, -72.0)) < 1e-6
 }
 
-// If curling broke, the hinge would stand in for it, and nothing else would notice.
-test "a finger that can curl bends every knuckle" (distance: u8) {
+// If flexing broke, the hinge would stand in for it, and nothing else would notice.
+test "a finger that can flex bends every knuckle" (distance: u8) {
   limb = limb_through([(0.0, 0.0), (60.0, 0.0), (60.0, 60.0), (each(0.0, 120.0), 60.0)])
   joints = limb.reach(Point(0.0, 0.0), Point(0.0, 110.0 + F64(distance) / 4.0)).joints
   for i in 1..=2 {

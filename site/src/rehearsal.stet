@@ -7,8 +7,8 @@ import ./remedy { Concern }
 import ./rhythm { cycle }
 
 // How far a knuckle may go below the floor, and how far ink may, less a little for rounding.
-const deepest_dip = 9.999
-const deepest_ink = 19.999
+const deepest_knuckle_dip = 9.999
+const deepest_ink_dip = 19.999
 
 // Posing a finger at every tick would be slow. So it's looked at this often, and then more closely
 // wherever it might go wrong.
@@ -18,8 +18,8 @@ const ticks_between_looks = 250
 // finger's length for each tick.
 const unseen_drift = 2e-4
 
-// `room` is how much further the finger could sink, and `shape` is measured from the root.
-data Look { tick: Size, room: F64, shape: List<Point> }
+// `leeway` is how much further the finger could sink, and `shape` is measured from the root.
+data Look { tick: Size, leeway: F64, shape: List<Point> }
 
 // Each outline goes round the ink of the bone at its position, or is empty if that isn't watched.
 data Rehearsal { plan: read Crawler, leg: read Leg, outlines: List<List<Point>> }
@@ -27,16 +27,16 @@ data Rehearsal { plan: read Crawler, leg: read Leg, outlines: List<List<Point>> 
 fn Rehearsal.look(self, tick: Size) -> Look {
   chain = pose.place_finger(@plan, @leg, pose.place_body(@plan, tick), tick)
   var shape = copy chain.joints
-  var room = deepest_dip - lines.bounds(shape[1..shape.size - 1]).bottom
+  var leeway = deepest_knuckle_dip - lines.bounds(shape[1..shape.size - 1]).bottom
   for i, outline in @outlines {
     placement = chain.placement(i, @leg.limb.finger.bones[i])
     for point in outline {
       shape.push(placement.apply(point))
-      room = min(room, deepest_ink - lines.end(shape).y)
+      leeway = min(leeway, deepest_ink_dip - lines.end(shape).y)
     }
   }
 
-  Look { tick, room, shape: lines.relative_to(shape, shape[0]) }
+  Look { tick, leeway, shape: lines.relative_to(shape, shape[0]) }
 }
 
 // Whether a knuckle ever goes too far below the floor, or the ink does if that's a concern.
@@ -55,12 +55,12 @@ pub fn digs_in(plan: Crawler, leg: Leg, concern: Concern) -> Bool {
 }
 
 fn Rehearsal.digs_in_between(self, from: Look, to: Look) -> Bool {
-  (ticks, room) = (to.tick - from.tick, min(from.room, to.room))
-  if room < 0.0 { return true }
+  (ticks, leeway) = (to.tick - from.tick, min(from.leeway, to.leeway))
+  if leeway < 0.0 { return true }
 
   could_sink =
     lines.furthest_move(from.shape, to.shape) + @leg.limb.longest * unseen_drift * F64(ticks)
-  if ticks == 1 or could_sink <= room { return false }
+  if ticks == 1 or could_sink <= leeway { return false }
 
   middle = @look(from.tick + ticks / 2)
   @digs_in_between(from, middle) or @digs_in_between(middle, to)

@@ -1,7 +1,7 @@
 // What a finger can do differently, if a rehearsal finds that its knuckles or its ink would sink in
 // the floor, and the order in which it tries those remedies.
 
-// A finger curls as it was drawn or the other way, or else arches up at its middle knuckle alone.
+// A finger flexes as it was drawn or the other way, or else arches up at its middle knuckle alone.
 pub type Bend = as_drawn | flipped | arched
 
 // A finger that treads keeps to a share of its footing, at the end that's near its root or far.
@@ -11,7 +11,7 @@ pub data Remedy { bend: Bend, share: F64 = 1.0, is_near: Bool = false } where 0.
 // not a lot, since that slows the whole hand. The last can't dig in, as it leaves the finger nearly
 // straight, and arched up between two ends that are no lower than the floor.
 const for_treading: List<Remedy> =
-  curls([1.0, 0.8, 0.6]) + arches([1.0, 0.8, 0.6, 0.45, 0.3, 0.15, 0.05])
+  flexes([1.0, 0.8, 0.6]) + arches([1.0, 0.8, 0.6, 0.45, 0.3, 0.15, 0.05])
 
 // A bone that bulges is steepest when its tip is near the root, so its finger tries arching there
 // too.
@@ -22,7 +22,7 @@ const for_bulging: List<Remedy> = (
 // A finger that trails has no footing. With any of these, it's swept back.
 const for_trailing: List<Remedy> = Bend.all.map(bend => Remedy { bend })
 
-fn curls(shares: [F64]) -> List<Remedy> {
+fn flexes(shares: [F64]) -> List<Remedy> {
   var found = List<Remedy>()
   for share in shares {
     for bend in [Bend.as_drawn, :flipped] {

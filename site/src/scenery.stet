@@ -3,7 +3,7 @@ import ./parade { bench_front }
 
 pub const widest = 2400.0
 
-pub view Room() {
+pub view Backdrop() {
   <pattern id="pegs" width="14" height="14" patternUnits="userSpaceOnUse">
     <circle class="peg" cx="7" cy="7" r="1.4"/>
   </pattern>

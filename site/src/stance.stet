@@ -118,7 +118,7 @@ fn Footing.between(near: F64, far: F64, root: Point, pointing: Turn) -> Footing?
   proved require 0.0 <= near <= 1e4, far.abs() <= 9000.0, root.is_within(2e4)
 
   claim if result is some(footing) { is_reachable(footing, root, near, far) }
-  claim if has_room(near, far, root.y) { result is not none } by {
+  claim if fits_a_step(near, far, root.y) { result is not none } by {
     floor_spreads_reach(near, far, root.y)
   }
 
@@ -145,8 +145,8 @@ spec fn lies_between(footing: Footing, x: F64, inner: F64, outer: F64) -> Bool {
     and (inner <= 0.0 or inner <= aside - footing.width / 2.0 + 1e-6)
 }
 
-// A finger 30 long has just this much room, if it's almost on tiptoe.
-spec fn has_room(near: F64, far: F64, root_y: F64) -> Bool {
+// Whether a finger's reach is sure to fit a step. At 30 long and almost on tiptoe, it only just is.
+spec fn fits_a_step(near: F64, far: F64, root_y: F64) -> Bool {
   0.0 <= near <= 3e4
     and 0.0 <= far <= 1e4
     and root_y.abs() <= 2e4

@@ -47,7 +47,7 @@ pub view Workshop() {
       role="img"
       aria-label="Robot hands crawling across a workshop to its workbench"
     >
-      <scenery.Room/>
+      <scenery.Backdrop/>
       <scenery.BenchDoorway/>
       for lane in Lane.all {
         for marcher in @procession.marchers if marcher.lane == lane key marcher.worker.id {

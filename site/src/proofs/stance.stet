@@ -3,7 +3,7 @@ part of stance
 // A finger covers at least as much floor as it has play, unless it folds enough to pass under its
 // root. Then it only needs a little length to spare.
 proof fn floor_spreads_reach(near: F64, far: F64, root_y: F64) {
-  require has_room(near, far, root_y)
+  require fits_a_step(near, far, root_y)
 
   claim 10.05 <= along_floor(far, root_y) <= 3e4
   claim along_floor(far, root_y) - along_floor(near, root_y) >= 8.0
@@ -26,7 +26,7 @@ proof fn has_spare_play(held: Stance, limb: Limb) {
   claim spare_play(limb) >= 0.0
   claim deserves_step(limb.finger, Stance { ..held, sway: 0.0 })
   claim if held.sway <= spare_play(limb) / 2.0 {
-    has_room(
+    fits_a_step(
       limb.shortest + held.sway,
       limb.longest * fullest_stretch - held.sway,
       held.place(limb.finger.root()).y,
