@@ -5,6 +5,8 @@ import ./lines
 
 // This many bends get a knuckle each, and one more knuckle may be added to a stiff bone.
 const most_bends = 4
+const most_knuckles = most_bends + 1
+const most_bones = most_knuckles + 1
 
 // A line is looked at in samples this far apart.
 const sample_spacing = 3.0
@@ -34,7 +36,9 @@ fn Bone.along(ink: [Point]) -> Bone { Bone { from: ink[0], to: lines.end(ink), i
 
 pub fn Bone.span(self) -> Point { @to - @from }
 
-pub fn Bone.bulges(self) -> Bool { lines.bulge(@ink) > slight_bulge }
+pub fn Bone.bulges(self) -> Bool { bulges(@ink) }
+
+fn bulges(ink: [Point]) -> Bool { lines.bulge(ink) > slight_bulge }
 
 pub fn Bone.length(self) -> F64 {
   claim 0.0 <= result <= 1420.0
@@ -44,7 +48,7 @@ pub fn Bone.length(self) -> F64 {
 
 // The bones run from the palm to the tip. `stroke` is the position of the stroke that it came from.
 pub type Finger { pub readonly stroke: Int, pub readonly bones: List<Bone> }
-  where 2 <= bones.size <= most_bends + 2
+  where 2 <= bones.size <= most_bones
   claim every i in 1..@bones.size { identical(@bones[i].from, @bones[i - 1].to) }
 
 // Makes a finger of a line that starts at the palm.
@@ -121,31 +125,32 @@ pub fn Finger.is_crooked(self) -> Bool { @bends().sum(bend => bend.abs()) > 2.2 
 // The positions of the samples at which bones end, in order, including the first and the last.
 fn find_joints(samples: [Point]) -> List<Int> {
   var joints = joints_at_bends(samples)
-  if is_straight_between(samples, joints) or not curl.is_curled(samples) { return joints }
+  if not (any_bone_bulges(samples, joints) and curl.is_curled(samples)) { return joints }
 
   // A curl has no corners to go by, and would swing through the floor if it were all one bone.
-  for straightest in curl.straightest_cuts(samples, most_bends + 2) {
+  for straightest in curl.straightest_cuts(samples, most_bones) {
     var cuts = copy straightest
     split_stiff_bone(samples, edit cuts)
-    if cuts.size - 1 <= most_bends + 2 { joints = cuts }
-    if is_straight_between(samples, joints) { break }
+    if cuts.size - 1 <= most_bones { joints = cuts }
+    if not any_bone_bulges(samples, joints) { break }
   }
 
   joints
 }
 
-fn is_straight_between(samples: [Point], joints: [Int]) -> Bool {
-  List
-    .filled_by(joints.size - 1, i => lines.bulge(samples[joints[i]..=joints[i + 1]]))
-    .all(bulge => bulge <= slight_bulge)
+fn any_bone_bulges(samples: [Point], joints: [Int]) -> Bool {
+  List.filled_by(joints.size - 1, i => i).any(i => bulges(samples[joints[i]..=joints[i + 1]]))
 }
 
 fn joints_at_bends(samples: [Point]) -> List<Int> {
   last = samples.size - 1
-  var joints: List<Int> = [0, last]
+  var joints: List<Int> = [0, last], bends = 0
   for at in List.filled_by(samples.size, i => i).sorted_by(i => -sharpness(samples, i)) {
-    if sharpness(samples, at) < sharp_bend or joints.size == most_bends + 2 { break }
-    if joints.all(joint => (joint - at).abs() >= shortest_bone) { joints.push(at) }
+    if sharpness(samples, at) < sharp_bend or bends == most_bends { break }
+    if joints.all(joint => (joint - at).abs() >= shortest_bone) {
+      joints.push(at)
+      bends += 1
+    }
   }
 
   joints.sort()

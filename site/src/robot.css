@@ -10,8 +10,8 @@ path { fill: none; stroke: var(--ink) }
 
 .bone-edge { stroke-width: 17 }
 .bone { stroke: var(--steel); stroke-width: 9 }
-.rivet, .pad { fill: var(--brass); stroke: var(--ink); stroke-width: 4 }
-.pad { fill: color-mix(in srgb, var(--tint) 45%, white) }
+.rivet { fill: var(--brass); stroke: var(--ink); stroke-width: 4 }
+.pad { fill: color-mix(in srgb, var(--tint) 45%, white); stroke: var(--ink) }
 .planted .pad { fill: var(--tint) }
 .idle .bone { stroke: #98a5ad }
 

@@ -10,6 +10,12 @@ import ./stance { skateboard_height, skateboard_nose, skateboard_reach }
 import ./svg
 import ./towing
 
+const pad_radius = 10.0
+const pad_outline = 4.0
+
+// How far a fingertip is drawn beyond the end of its bone.
+pub const fingertip_radius = pad_radius + pad_outline / 2.0
+
 pub view Robot(crawler: Frozen<Crawler>, tick: Size) {
   live posed = Pose.of(crawler.value, tick)
 
@@ -104,7 +110,7 @@ view BonePart(crawler: Frozen<Crawler>, finger: Int, position: Int) {
   <circle class="rivet" cx={@bone.from.x} cy={@bone.from.y} r="9"/>
   <circle class="pin" cx={@bone.from.x} cy={@bone.from.y} r="2.5"/>
   if position == @bones.size - 1 {
-    <circle class="pad" cx={@bone.to.x} cy={@bone.to.y} r="10"/>
+    <circle class="pad" cx={@bone.to.x} cy={@bone.to.y} r={pad_radius} stroke-width={pad_outline}/>
   }
   for i, trinket in crawler.hand.decorations_at(:on_bone(finger, position)) key i {
     <Ornament decoration={trinket}/>

@@ -14,6 +14,14 @@ const ticks_between_looks = cycle / 16
 // even pace, and so lets a hand that lurches get ahead of it or fall behind.
 pub type Origin = palm | camera
 
+// How far it has gone along the floor by this tick.
+pub fn Origin.travel(self, crawler: Crawler, tick: Size) -> F64 {
+  match self {
+    :palm => crawler.travel(tick)
+    :camera => crawler.stride * F64(tick) / F64(cycle)
+  }
+}
+
 // The room for a hand, and all that rides on it or is towed, through the whole of its crawl.
 pub fn room_for(crawler: Crawler, origin: Origin = :palm) -> Bounds {
   // Even a dot needs some room.
@@ -69,8 +77,7 @@ fn sweep(
   var corners = List<Point>(), last = List<Point>(), last_tick: Size = 0, gap: Size = 0
   while last_tick < cycle {
     tick = min(last_tick + gap, cycle)
-    x = if origin == :palm { crawler.travel(tick) } else { crawler.stride * F64(tick) / F64(cycle) }
-    points = lines.relative_to(points_at(tick), Point(x, 0.0))
+    points = lines.relative_to(points_at(tick), Point(origin.travel(crawler, tick), 0.0))
     box = lines.bounds(points)
     corners += [Point(box.left, box.top), Point(box.right, box.bottom)]
     if gap > 1 and lines.furthest_move(last, points) > longest_move {

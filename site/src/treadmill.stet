@@ -1,9 +1,8 @@
 // Shows a hand crawling on the spot. The camera follows the hand, and the belt is the floor.
 import ./crawler { Crawler }
 import ./laps { tick_in_run }
-import ./rhythm { cycle }
 import ./robot { Robot }
-import ./room { room_for }
+import ./room { Origin, room_for }
 
 const belt_top = 200.0
 const tread_spacing = 28.0
@@ -13,9 +12,9 @@ pub view Treadmill(crawler: Frozen<Crawler>, elapsed: Size) {
   live room = room_for(crawler.value, origin: :camera)
   live scale = @room.scale_to_fit(410.0, 175.0, 0.75)
 
-  // The belt runs evenly, so a hand that lurches is seen to.
-  live roll_per_tick = crawler.stride / F64(cycle) * @scale
-  live origin = 240.0 - @room.center().x * @scale - @roll_per_tick * F64(@tick)
+  // The belt keeps the camera's even pace, so a hand that lurches is seen to.
+  live rolled = Origin.camera.travel(crawler.value, elapsed) * @scale
+  live start = 240.0 - (@room.center().x + Origin.camera.travel(crawler.value, @tick)) * @scale
 
   <svg
     class="picture treadmill"
@@ -23,8 +22,8 @@ pub view Treadmill(crawler: Frozen<Crawler>, elapsed: Size) {
     role="img"
     aria-label="Your hand on a treadmill"
   >
-    <Belt rolled={@roll_per_tick * F64(elapsed)}/>
-    <g class="camera" transform="translate({@origin} {belt_top - 8.0 * @scale}) scale({@scale})">
+    <Belt rolled={@rolled}/>
+    <g class="camera" transform="translate({@start} {belt_top - 8.0 * @scale}) scale({@scale})">
       <Robot crawler={crawler} tick={@tick}/>
     </g>
   </svg>

@@ -3,12 +3,9 @@ import icons { Icon }
 import ./clock
 import ./crew
 import ./parade { Lane, Marcher, Parade }
-import ./robot { Robot }
+import ./robot { Robot, fingertip_radius }
 import ./scenery
 import ./worker { Worker }
-
-// A hand's room is measured to the middle of its lines, and a fingertip is drawn this far beyond.
-const fingertip_radius = 12.0
 
 var width = floor_width()
 var procession = Parade(crew.workers, @width)
@@ -72,6 +69,9 @@ pub view Workshop() {
 view OnTheFloor(marcher: Marcher) {
   live (hand, floor, scale) = (marcher.worker, marcher.lane.floor, marcher.scale)
 
+  // A hand's room is measured to the middle of its lines, so a raised fingertip shows above it.
+  live top = @hand.room.top - fingertip_radius
+
   <g class="marcher" style.--paint={@hand.paint.color}>
     <ellipse
       class="shadow"
@@ -83,13 +83,7 @@ view OnTheFloor(marcher: Marcher) {
     <g class="place" transform="translate({marcher.start} {@floor}) scale({@scale})">
       <Robot crawler={@hand.crawler} tick={marcher.tick}/>
     </g>
-    <text
-      class="name"
-      x={marcher.x()}
-      y={@floor + (@hand.room.top - fingertip_radius) * @scale - 8.0}
-    >
-      {@hand.name}
-    </text>
+    <text class="name" x={marcher.x()} y={@floor + @top * @scale - 8.0}>{@hand.name}</text>
   </g>
 }
 
