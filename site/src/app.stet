@@ -7,10 +7,9 @@ import widgets/shortcuts { Command, Listener }
 import widgets/toasts
 import widgets/tooltips
 import ./board { Board }
-import ./crew
 import ./drawing
-import ./finishing
 import ./roster { Roster }
+import ./saving
 import ./track { Track }
 import ./workshop { Workshop }
 
@@ -33,17 +32,9 @@ fn run(shortcut: Shortcut) {
 
 // The board goes with its tab, and so does a change to the crew that the browser couldn't save.
 task guard_unsaved_work {
-  run while not drawing.strokes.is_empty() or crew.is_unsaved
+  run while not drawing.strokes.is_empty() or saving.crew_text.has_failed
 
   await router.ask_before_leaving("Leave, and lose the hand that isn't saved?")
-}
-
-// This stands in for the slots' own notice, which would cover the tally.
-task warn_of_failed_save {
-  run while crew.is_unsaved or drawing.is_unsaved or finishing.is_unsaved
-
-  words = "Your changes couldn't be saved on this device."
-  _ = await toasts.show_with_button(words, "OK", kind: :warning, duration: 0s)
 }
 
 // This is when style.css has the desk in one column, and moves toasts out of the tally's way.

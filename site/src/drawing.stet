@@ -1,5 +1,4 @@
 // The state of the drawing board.
-import storage
 import extra/undo
 import ./crawler { Crawler }
 import ./doodle { Breed }
@@ -7,6 +6,7 @@ import ./geometry { Point }
 import ./labels { relabelled, stroke_at }
 import ./lines
 import ./move { Grip, Shift }
+import ./saving
 import ./sketch { Label, Stroke }
 import ./snip { Blade }
 import ./tape { tape }
@@ -26,8 +26,6 @@ pub data Choice { position: Int, stroke: Stroke, tap: Point }
 // Only Move has a grip, and only if its press took something.
 pub data Gesture { pointer: Int, tool: Tool, trail: Stroke, from: Point, to: Point, grip: Grip? }
 
-// Each tab has a board of its own, which outlasts a reload.
-live saved = storage.slot("board", List<Stroke>(), area: :tab, shows_notice: false)
 var history = undo.History<List<Stroke>>.new(max_steps: 200)
 var scribbles_made = 0
 
@@ -36,9 +34,8 @@ pub var gesture: Gesture? = none
 pub var miss: Miss? = none
 pub var choice: Choice? = none
 
-pub live strokes = @saved.value
+pub live strokes = saving.board.value
 pub live plan = Crawler.of(@strokes).map(it => Frozen.of(it))
-pub live is_unsaved = @saved.has_failed
 pub live can_undo = @history.can_undo()
 pub live can_redo = @history.can_redo()
 
@@ -164,5 +161,5 @@ fn show(take next: List<Stroke>) {
   // Another stroke may now be where the tapped one was, or the one that's being moved.
   @choice = none
   if @gesture is some(held) and held.tool == :move and next != @strokes { @gesture = none }
-  @saved.set(next)
+  saving.board.set(next)
 }

@@ -1,26 +1,21 @@
 // Paints and names the hand on the board, and sends it to work.
 import icons { Icon }
 import page
-import storage
 import widgets/toasts
 import ./crew
 import ./drawing
 import ./link { Gift }
+import ./saving
 import ./worker { Design, Paint, longest_name, unused_name }
 
-// These stay with the board, so they outlast a reload too.
-live saved_paint = storage.slot("paint", Paint.red, area: :tab, shows_notice: false)
-live saved_name = storage.slot<Text>("name", "", area: :tab, shows_notice: false)
-
-pub live paint = @saved_paint.value
-pub live is_unsaved = @saved_paint.has_failed or @saved_name.has_failed
-live name = @saved_name.value
+pub live paint = saving.paint.value
+live name = saving.name.value
 live spare_name = unused_name(crew.workers.map(hand => hand.name))
 
 pub fn put_on_board(gift: Gift) {
   drawing.start_from(gift.strokes)
-  @saved_name.set(gift.name)
-  @saved_paint.set(gift.paint)
+  saving.name.set(gift.name)
+  saving.paint.set(gift.paint)
   Window.scroll_into_view("board")
 }
 
@@ -32,8 +27,8 @@ fn send_to_work() {
   Window.scroll_into_view("workshop")
 
   drawing.start_from([])
-  @saved_name.set("")
-  @saved_paint.set(@paint.next())
+  saving.name.set("")
+  saving.paint.set(@paint.next())
 }
 
 pub view PaintPots() {
@@ -45,7 +40,7 @@ pub view PaintPots() {
         aria-label={pot.label}
         style.--pot={pot.color}
         checked={@paint == pot}
-        on.change={@saved_paint.set(pot)}
+        on.change={saving.paint.set(pot)}
       />
     }
   </div>
@@ -59,7 +54,7 @@ pub view SendForm() {
       maxlength={longest_name}
       autocomplete="off"
       value={@name}
-      on.input={@saved_name.set(value)}
+      on.input={saving.name.set(value)}
     />
     <button class="primary" disabled={drawing.strokes.is_empty()}>
       "Send to work"<Icon name={icons.arrow_right}/>

@@ -5,7 +5,7 @@
 import codec
 import ./lines
 import ./sketch { Across, Dot, Down, Label, Stroke }
-import ./worker { Paint, longest_name }
+import ./worker { Design, Paint, longest_name }
 
 // Anyone can write a link, so these keep one from freezing the page that opens it.
 const longest_code = 60_000
@@ -13,6 +13,10 @@ const most_strokes = 200
 const most_ink = 60_000.0
 
 pub data Gift { name: Text, paint: Paint, strokes: List<Stroke> }
+
+pub fn Gift.of(design: Design) -> Gift {
+  Gift { name: design.name, paint: design.paint, strokes: design.strokes }
+}
 
 // Gives none for a hand that's too big to be opened again.
 pub fn pack(gift: Gift) -> Text? {

@@ -1,12 +1,8 @@
-// What the page says when the browser can't save, and before a tab that isn't saved is closed.
-import json
 import test_tabs { BrowserTab, css, open_tab, wait }
-import ./link
 import ./scribbles { blob, leg }
 import ./visitor {
   copied_code, crew_names, regular_names, return_to, send_a_scribble, stored_crew, tally,
 }
-import ./worker { Design }
 
 with test_tabs
 
