@@ -22,6 +22,15 @@ test "a friend who opens a link gets the same hand, and a reload doesn't undo th
   expect tally(theirs) == "Nothing drawn yet."
 }
 
+test "README.md's example opens as it says" {
+  tab = open_tab("/#62-blue.5275737479.bo50au6g966g8c50963kau3kbo50.966g8caa.au6gboaa")
+  expect tab.is_visible("Someone sent you a hand! It's on the drawing board.")
+  expect tally(tab) == "3 strokes: 1 palm, 2 fingers, 0 decorations"
+  expect tab.texts(css(".verdict")) == ["Strut. Two long fingers take turns, like legs."]
+  tab.click("Send to work")
+  expect tab.is_visible("Rusty is off to work!")
+}
+
 test "a broken link says so, and leaves the board alone" {
   tab = open_tab("/")
   tab.click("Scribble one for me")
